@@ -1,0 +1,50 @@
+// Reads the formats of Linux's /proc, which proc(5) describes.
+import ./kernel { Id, Pid, Sighting, State }
+
+const forked_without_exec = 0x40  // PF_FORKNOEXEC
+
+table state_of(letter: u8) -> State {
+  'Z' or 'X' => :zombie
+  'T' or 't' => :stopped
+  'D'        => :blocked
+  else       => :running
+}
+
+// Parses /proc/PID/stat. A process chooses its own name, which may hold spaces, parentheses and
+// things that look like the fields after it, so only the last parenthesis ends the name.
+pub fn parse_stat(line: [u8]) -> Sighting? {
+  (head, tail) = line.cut_last(')')
+  (pid, name) = head.cut_bytes(" (")
+  after_name = (try tail).words().list()
+  if after_name.size < 20 { return none }
+
+  // These are fields 3, 4, 9, 20 and 22.
+  state = state_of(try after_name[0].first())
+  parent = try after_name[1].to_int()
+  flags = try after_name[6].to_int()
+  threads = try after_name[17].to_int()
+  start_time = try after_name[19].to_int()
+  Sighting {
+    id: Id { pid: try Pid.of(try pid.to_int()), start_time },
+    parent,
+    name: (try name).utf8_lossy(),
+    state,
+    has_threads: threads > 1,
+    is_fork: (flags & forked_without_exec) != 0,
+  }
+}
+
+// Parses /proc/PID/task/TID/children.
+pub fn parse_children(line: [u8]) -> List<Pid>? {
+  var pids = List<Pid>()
+  for word in line.words() { pids.push(try Pid.of(try word.to_int())) }
+  pids
+}
+
+// A process's stat gives the state of its first thread, which can stop or even exit while the
+// others go on forking. The process is as active as its most active thread.
+pub fn state_of_threads(threads: [State]) -> State {
+  if threads.has(:running) { return :running }
+  if threads.has(:blocked) { return :blocked }
+  if threads.has(:stopped) { :stopped } else { :zombie }
+}

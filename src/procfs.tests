@@ -1,0 +1,30 @@
+const fields = "2523 2525 2525 0 -1 4194368 99 0 1 0 0 0 0 0 30 10 3 0 25558 2990080 424 0 0\n"
+
+test "a stat line is parsed" {
+  expect parse_stat("2530 (sleep) T {fields}") == Sighting {
+    id: Id { pid: 2530, start_time: 25558 },
+    parent: 2523,
+    name: "sleep",
+    state: :stopped,
+    has_threads: true,
+    is_fork: true,
+  }
+}
+
+test "no name can pass for another parent or state" (name: List<u8>) {
+  seen = parse_stat(concat(["7 (", name, each("", ") Z 1 ("), ") S ", fields])) else panic("unread")
+  expect seen.id.pid == 7 and seen.parent == 2523 and seen.state == :running
+}
+
+expect parse_stat("") is none
+expect parse_stat("7 (sh) S 1 2 3") is none
+expect parse_children("") == []
+expect parse_children("12 7 ") == [12, 7]
+expect parse_children("12 x") is none
+
+test state_of_threads {
+  [:zombie, :running]  => :running
+  [:stopped, :blocked] => :blocked
+  [:zombie, :stopped]  => :stopped
+  [:zombie]            => :zombie
+}
