@@ -16,3 +16,17 @@ pub data Sighting {
   has_threads: Bool,
   is_fork: Bool,  // It still runs its parent's program, as a subshell does.
 }
+
+// `hidden` means that the process may be there, but the system wouldn't say.
+pub type Inspection = found(Sighting) | gone | hidden
+
+// Processes come and go between any two of these calls.
+pub port Kernel {
+  own_pid() -> Int
+  inspect(pid: Pid) -> Inspection
+
+  // These return none if the list can't be read. A list may miss a child while its siblings are
+  // exiting, and by the time it's read, any pid in it may belong to someone else.
+  own_children() -> List<Pid>?
+  children(parent: Sighting) -> List<Pid>?
+}

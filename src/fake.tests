@@ -1,0 +1,104 @@
+// A simulated kernel. It knows which processes really belong to the run, gives out the lowest free
+// pid so that pids are soon reused, and lets the world move before each call.
+import ./kernel { Id, Inspection, Kernel, Pid, Sighting, State }
+
+pub const watcher = 2
+pub const command: Pid = 3
+pub const stranger: Pid = 4
+
+pub data Process {
+  id: Id,
+  parent: Int,
+  is_member: Bool,
+  name: Text = "script",
+  state: State = :running,
+  is_hidden: Bool = false,
+}
+
+pub type Actor = Int where 3 <= it <= 9
+pub type Event = idle | fork(Actor) | exit(Actor) | wait(Actor)
+
+pub shared type FakeKernel {
+  pub processes: Map<Int, Process> = Map(),
+  pub events: List<Event> = [],  // One of these happens before each call.
+  ticks: Int = 0,
+}
+
+pub fn FakeKernel.new() -> FakeKernel {
+  FakeKernel {
+    processes: Map.of_pairs([
+      (3, Process { id: Id { pid: command, start_time: 0 }, parent: watcher, is_member: true }),
+      (4, Process { id: Id { pid: stranger, start_time: 0 }, parent: 1, is_member: false }),
+    ]),
+  }
+}
+
+pub fn FakeKernel.fork(edit self, parent: Int) -> ignorable Pid {
+  var pid: Pid = command
+  while @processes.has(pid) { pid += 1 }
+  @ticks += 1
+  @processes[pid] = Process { ..@processes[parent], id: Id { pid, start_time: @ticks }, parent }
+  pid
+}
+
+pub fn FakeKernel.exit(edit self, pid: Int) {
+  @processes[pid].state = :zombie
+  for child in @children_of(pid) {
+    @processes[child].parent = if @processes[child].is_member { watcher } else { 1 }
+  }
+
+  @wait(1)
+}
+
+// Collects every finished child.
+pub fn FakeKernel.wait(edit self, pid: Int) {
+  @processes.retain((_, process) => process.parent != pid or process.state != :zombie)
+}
+
+pub fn FakeKernel.hide(edit self, pid: Int) { @processes[pid].is_hidden = true }
+
+fn FakeKernel.children_of(self, pid: Int) -> List<Pid> {
+  @processes.values().filter(process => process.parent == pid).map(process => process.id.pid)
+}
+
+fn FakeKernel.is_running(self, pid: Int) -> Bool {
+  @processes.get(pid) is some(process) and process.state == :running
+}
+
+fn FakeKernel.step(edit self) {
+  if @events.is_empty() { return }
+  match @events.remove(0) {
+    :idle => {}
+    :fork(pid) => if @is_running(pid) { @fork(pid) }
+    :exit(pid) => if @is_running(pid) { @exit(pid) }
+    :wait(pid) => if @is_running(pid) { @wait(pid) }
+  }
+}
+
+pub FakeKernel is Kernel {
+  fn own_pid(self) -> Int { watcher }
+
+  fn inspect(edit self, pid: Pid) -> Inspection {
+    @step()
+    process = @processes.get(pid) else return :gone
+    if process.is_hidden { return :hidden }
+    :found(Sighting {
+      id: process.id,
+      parent: process.parent,
+      name: process.name,
+      state: process.state,
+      has_threads: false,
+      is_fork: false,
+    })
+  }
+
+  fn own_children(edit self) -> List<Pid>? {
+    @step()
+    @children_of(watcher)
+  }
+
+  fn children(edit self, parent: Sighting) -> List<Pid>? {
+    @step()
+    @children_of(parent.id.pid)
+  }
+}

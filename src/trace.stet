@@ -1,0 +1,42 @@
+// Decides whether a process belongs to this run. Only this module can make a Traced, and only a
+// Traced can be signaled.
+//
+// The watcher starts with no children and adopts the run's orphans, so the run is exactly its
+// descendants: its own children, and the children of any process that's already traced.
+import ./kernel { Id, Inspection, Kernel, Pid, Sighting }
+
+pub type Traced { pub readonly id: Id }
+
+// `lost` means that the process has gone or moved, or that its pid is now someone else's. If it's
+// still in the run, a later scan finds it.
+pub type Trace = traced(Traced, Sighting) | lost | hidden
+
+// Looks at this very process, and never at a later one with the same pid.
+pub fn Traced.inspect(self) -> Inspection {
+  match Kernel.inspect(@id.pid) {
+    :found(seen) => if seen.id == @id { :found(seen) } else { :gone }
+    :gone => :gone
+    :hidden => :hidden
+  }
+}
+
+// Traces a pid that was listed as a child of the watcher.
+pub fn own_child(pid: Pid) -> Trace {
+  match Kernel.inspect(pid) {
+    :found(seen) if seen.parent == Kernel.own_pid() => :traced(Traced { id: seen.id }, seen)
+    :found(_) => :lost
+    // Only the watcher can collect its child, so the child is there, however it looks.
+    :gone | :hidden => :hidden
+  }
+}
+
+// Traces a pid that was listed as a child of this process.
+pub fn Traced.child(self, pid: Pid) -> Trace {
+  match Kernel.inspect(pid) {
+    // The parent is checked last. If it still has its pid, then it had it when the child named it.
+    :found(seen) if seen.parent == @id.pid and @inspect() is :found(_) =>
+      :traced(Traced { id: seen.id }, seen)
+    :found(_) | :gone => :lost
+    :hidden => :hidden
+  }
+}
