@@ -1,6 +1,7 @@
 // A simulated kernel. It knows which processes really belong to the run, gives out the lowest free
 // pid so that pids are soon reused, and lets the world move before each call.
 import ./kernel { Id, Inspection, Kernel, Pid, Sighting, State }
+import ./trace { Traced }
 
 pub const watcher = 2
 pub const command: Pid = 3
@@ -100,5 +101,13 @@ pub FakeKernel is Kernel {
   fn children(edit self, parent: Sighting) -> List<Pid>? {
     @step()
     @children_of(parent.id.pid)
+  }
+
+  fn collect(edit self, orphan: Traced) -> Bool {
+    @step()
+    process = @processes[orphan.id.pid]
+    expect process.parent == watcher and process.state == :zombie and process.id.pid != command
+    @processes.swap_remove(orphan.id.pid)
+    true
   }
 }

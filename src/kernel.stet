@@ -1,4 +1,5 @@
 // What the watcher asks of the operating system. linux.stet provides it, and tests simulate it.
+import ./trace { Traced }
 
 pub type Pid = Int where it > 1  // Process 1 is nobody's child.
 
@@ -29,4 +30,8 @@ pub port Kernel {
   // exiting, and by the time it's read, any pid in it may belong to someone else.
   own_children() -> List<Pid>?
   children(parent: Sighting) -> List<Pid>?
+
+  // Collects a finished child of the watcher, and returns false if it can't do so yet. The command
+  // itself is left until the end, so that its pid goes on naming its process group.
+  collect(orphan: Traced) -> Bool
 }

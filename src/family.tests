@@ -1,0 +1,86 @@
+import ./fake { Event, FakeKernel, command, stranger }
+
+with Kernel = FakeKernel.new()
+
+fn Family.scan_all(edit self) -> Census { @scan((_, _) => true) }
+
+test "a scan counts the run, and nobody else" {
+  child = Kernel.fork(command)
+  Kernel.exit(Kernel.fork(child))
+  Kernel.fork(stranger)
+  var family = Family.new(command)
+  expect family.scan_all()
+    == Census { depth: 3, live: 2, uncollected: 1, births: 2, is_quiet: false }
+  expect family.scan_all() == Census { depth: 3, live: 2, uncollected: 1 }
+}
+
+test "generations are still counted after the ancestors have exited" {
+  var family = Family.new(command), pid = command
+  for _ in 0..5 {
+    child = Kernel.fork(pid)
+    _ = family.scan_all()
+    Kernel.exit(pid)
+    pid = child
+  }
+
+  _ = family.scan_all()
+  expect family.scan_all() == Census { depth: 6, live: 1 }
+  expect family.members.size == 6
+  Kernel.exit(pid)
+  _ = family.scan_all()
+  expect family.scan_all().is_over() and family.members.size == 1
+}
+
+test "a finished orphan is collected, and counts as a birth only" {
+  child = Kernel.fork(command)
+  orphan = Kernel.fork(child)
+  Kernel.exit(child)
+  Kernel.wait(command)
+  Kernel.exit(orphan)
+  var family = Family.new(command)
+  expect family.scan_all() == Census { depth: 1, live: 1, births: 1, is_quiet: false }
+  expect not Kernel.processes.has(orphan)
+}
+
+test "a scan can end early" {
+  for _ in 0..50 { Kernel.fork(command) }
+  var family = Family.new(command), visits = 0
+  census = family.scan((_, _) => {
+    visits += 1
+    visits < 5
+  })
+
+  expect census.live == 5 and not census.is_quiet
+  expect family.scan_all().live == 51
+}
+
+test "a run isn't over while a child is hidden, or a list can't be read" {
+  child = Kernel.fork(command)
+  Kernel.exit(command)
+  var family = Family.new(command)
+  Kernel.own_children.answer_next(none)
+  expect not family.scan_all().is_over()
+  Kernel.hide(child)
+  _ = family.scan_all()
+  census = family.scan_all()
+  expect census.hidden == [child] and not census.is_over()
+}
+
+test "whatever happens during scans, the family is the run" (events: List<Event>) {
+  Kernel.events = events
+  var family = Family.new(command), is_settled = false
+  while not is_settled {
+    had_events = not Kernel.events.is_empty()
+    census = family.scan_all()
+    is_settled = census.is_quiet and not had_events
+    if census.is_over() {
+      expect Kernel.processes.all((_, process) => not process.is_member or process.state == :zombie)
+    }
+  }
+
+  present = family.members.filter((_, member) => member.status != :exited).keys()
+  real = Kernel.processes.values().filter(
+    process => process.is_member and (process.id.pid != command or process.state != :zombie)
+  )
+  expect Set.of(present) == Set.of(real.map(process => process.id))
+}
