@@ -1,6 +1,6 @@
 // A simulated kernel. It knows which processes really belong to the run, gives out the lowest free
 // pid so that pids are soon reused, and lets the world move before each call.
-import ./kernel { Id, Inspection, Kernel, Pid, Sighting, State }
+import ./kernel { Delivery, Id, Inspection, Kernel, Pid, Sighting, Signal, State }
 import ./trace { Traced }
 
 pub const watcher = 2
@@ -14,14 +14,18 @@ pub data Process {
   name: Text = "script",
   state: State = :running,
   is_hidden: Bool = false,
+  has_left_group: Bool = false,
+  is_protected: Bool = false,  // Signals are refused, as they are under sudo.
+  is_stuck: Bool = false,      // Signals are accepted and have no effect, as on a hung disk.
 }
 
 pub type Actor = Int where 3 <= it <= 9
-pub type Event = idle | fork(Actor) | exit(Actor) | wait(Actor)
+pub type Event = idle | fork(Actor) | exit(Actor) | wait(Actor) | leave_group(Actor) | thaw(Actor)
 
 pub shared type FakeKernel {
   pub processes: Map<Int, Process> = Map(),
   pub events: List<Event> = [],  // One of these happens before each call.
+  pub signaled: List<(Process, Signal)> = [],
   ticks: Int = 0,
 }
 
@@ -57,6 +61,30 @@ pub fn FakeKernel.wait(edit self, pid: Int) {
 }
 
 pub fn FakeKernel.hide(edit self, pid: Int) { @processes[pid].is_hidden = true }
+pub fn FakeKernel.protect(edit self, pid: Int) { @processes[pid].is_protected = true }
+pub fn FakeKernel.jam(edit self, pid: Int) { @processes[pid].is_stuck = true }
+pub fn FakeKernel.leave_group(edit self, pid: Int) { @processes[pid].has_left_group = true }
+
+// The members of the run that are still alive.
+pub fn FakeKernel.living(self) -> List<Process> {
+  @processes.values().filter(process => process.is_member and process.state != :zombie)
+}
+
+fn FakeKernel.deliver(edit self, pid: Int, signal: Signal) -> ignorable Delivery {
+  process = @processes[pid]
+  if process.state == :zombie { return :gone }
+  if process.is_protected { return :refused }
+  @signaled.push((process, signal))
+  if process.is_stuck {
+    @processes[pid].state = :blocked
+  } else if signal == :kill {
+    @exit(pid)
+  } else {
+    @processes[pid].state = :stopped
+  }
+
+  :sent
+}
 
 fn FakeKernel.children_of(self, pid: Int) -> List<Pid> {
   @processes.values().filter(process => process.parent == pid).map(process => process.id.pid)
@@ -73,6 +101,10 @@ fn FakeKernel.step(edit self) {
     :fork(pid) => if @is_running(pid) { @fork(pid) }
     :exit(pid) => if @is_running(pid) { @exit(pid) }
     :wait(pid) => if @is_running(pid) { @wait(pid) }
+    :leave_group(pid) => if @is_running(pid) { @leave_group(pid) }
+    :thaw(pid) => if edit @processes.get(pid) is some(process) and process.state == :stopped {
+      process.state = :running
+    }
   }
 }
 
@@ -109,5 +141,19 @@ pub FakeKernel is Kernel {
     expect process.parent == watcher and process.state == :zombie and process.id.pid != command
     @processes.swap_remove(orphan.id.pid)
     true
+  }
+
+  // This goes by the pid and the start time, as Linux does, and not by who is really a member.
+  fn signal(edit self, member: Traced, signal: Signal) -> Delivery {
+    @step()
+    if @processes.get(member.id.pid)?.id != member.id { return :gone }
+    @deliver(member.id.pid, signal)
+  }
+
+  fn signal_group(edit self, signal: Signal) {
+    @step()
+    for process in @living() {
+      if not process.has_left_group { @deliver(process.id.pid, signal) }
+    }
   }
 }

@@ -21,6 +21,9 @@ pub data Sighting {
 // `hidden` means that the process may be there, but the system wouldn't say.
 pub type Inspection = found(Sighting) | gone | hidden
 
+pub type Signal = stop | kill
+pub type Delivery = sent | gone | refused
+
 // Processes come and go between any two of these calls.
 pub port Kernel {
   own_pid() -> Int
@@ -34,4 +37,10 @@ pub port Kernel {
   // Collects a finished child of the watcher, and returns false if it can't do so yet. The command
   // itself is left until the end, so that its pid goes on naming its process group.
   collect(orphan: Traced) -> Bool
+
+  signal(member: Traced, signal: Signal) -> Delivery
+
+  // Signals the command's process group, all at once, which no fork can outrun. The command has a
+  // session of its own, so nobody from outside the run can join that group.
+  signal_group(signal: Signal)
 }

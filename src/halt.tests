@@ -1,0 +1,84 @@
+import ./fake { Event, FakeKernel, command, stranger }
+
+with Kernel = FakeKernel.new()
+
+fn halt() -> Aftermath {
+  var family = Family.new(command)
+  _ = freeze(edit family)
+  end(edit family)
+}
+
+// A few members in and out of the group, and a few strangers.
+fn populate() {
+  Kernel.fork(stranger)
+  runaway = Kernel.fork(command)
+  Kernel.leave_group(runaway)
+  Kernel.fork(runaway)
+  Kernel.fork(stranger)
+}
+
+test "whatever happens meanwhile, the run is ended and no stranger is touched" (
+  before: List<Event>,
+  during: List<Event>,
+) {
+  populate()
+  var family = Family.new(command)
+  Kernel.events = before
+  while not Kernel.events.is_empty() { _ = family.scan((_, _) => true) }
+  Kernel.events = during
+  expect freeze(edit family)
+  expect Kernel.signaled.all(((_, signal)) => signal == :stop)
+  expect end(edit family) == Aftermath {}
+  expect Kernel.living().is_empty()
+  expect Kernel.signaled.all(((process, _)) => process.is_member)
+}
+
+test "a frozen family has every member, and each is stopped" (events: List<Event>) {
+  populate()
+  Kernel.events = events.filter(event => event is not :thaw(_))
+  var family = Family.new(command)
+  expect freeze(edit family)
+  expect Kernel.living()
+    .all(process => process.state == :stopped and family.members.has(process.id))
+}
+
+test "a stranger who gets a member's pid just before the kill is spared" {
+  pid = Kernel.fork(command)
+  var family = Family.new(command)
+  _ = family.scan((_, _) => true)
+  Kernel.exit(pid)
+  Kernel.wait(command)
+  expect Kernel.fork(stranger) == pid
+  expect end(edit family) == Aftermath {}
+  expect Kernel.processes[pid].state == :running
+}
+
+test "children are killed before their parents" {
+  child = Kernel.fork(command)
+  grandchild = Kernel.fork(child)
+  _ = halt()
+  kills = Kernel.signaled.filter(((_, signal)) => signal == :kill)
+  expect kills.map(((process, _)) => process.id.pid) == [grandchild, child, command]
+}
+
+test "every kind of survivor is named" {
+  protected = Kernel.fork(command)
+  stuck = Kernel.fork(command)
+  hidden = Kernel.fork(command)
+  Kernel.fork(command)
+  Kernel.protect(protected)
+  Kernel.jam(stuck)
+  Kernel.hide(hidden)
+  Kernel.protect(hidden)
+  aftermath = halt()
+  expect aftermath.is_complete and Kernel.living().size == 3
+  expect Set.of(aftermath.survivors)
+    == Set.of([:refused(protected, "script"), :still_there(stuck, "script"), :hidden(hidden)])
+}
+
+test "a run that keeps thawing is killed all the same" {
+  Kernel.events = List.filled(10_000, Event.thaw(command))
+  var family = Family.new(command)
+  expect not freeze(edit family)
+  expect end(edit family) == Aftermath {} and Kernel.living().is_empty()
+}
