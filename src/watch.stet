@@ -1,0 +1,54 @@
+// Samples a run until it finishes or has to be stopped.
+import sockets
+import unix
+import ./budget { Breach, Budgets, Meter, Sample }
+import ./family { Family }
+
+// Samples come quickly while members are being born, to see short-lived ones and their parents.
+const shortest_pause = 1ms
+const longest_pause = 20ms
+
+pub type Reason = broke(Breach) | interrupted(unix.SignalKind)
+pub data Alarm { reason: Reason, at: Duration }
+
+// Ctrl-Z is caught and ignored, since the run would go on with nobody watching.
+pub const caught_signals: List<unix.SignalKind> = [
+  :int,
+  :term,
+  :hup,
+  :quit,
+  :usr1,
+  :usr2,
+  :alrm,
+  :tstp,
+]
+
+// Returns none once every member has finished by itself.
+pub fn watch(edit family: Family, budgets: Budgets, signals: sockets.SignalQueue) -> Alarm? {
+  started = Clock.monotonic()
+  var meter = Meter.new(budgets), pause = shortest_pause
+  loop {
+    // Beyond the ceiling the verdict is certain, and the rest of the scan would only delay it.
+    var live = 0
+    census = family.scan((_, _) => {
+      live += 1
+      live <= budgets.ceiling(:live)
+    })
+
+    if census.is_over() { return none }
+    at = Clock.monotonic() - started
+    sample = Sample {
+      at,
+      depth: census.depth,
+      live: census.live,
+      uncollected: census.uncollected,
+      births: census.births,
+    }
+
+    if meter.judge(sample) is some(breach) { return Alarm { reason: :broke(breach), at } }
+    pause = if census.is_quiet { min(pause * 2, longest_pause) } else { shortest_pause }
+    if signals.next(wait: pause) is some(signal) and signal != :tstp {
+      return Alarm { reason: :interrupted(signal), at: Clock.monotonic() - started }
+    }
+  }
+}

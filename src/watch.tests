@@ -1,0 +1,81 @@
+import tasks
+import ./budget { Allowance }
+import ./fake { FakeKernel, command, stranger }
+import ./kernel { Kernel }
+
+with Kernel = FakeKernel.new(), Signals = sockets.FakeSignals.new()
+
+const small = Budgets {
+  depth: 3,
+  live: 4,
+  uncollected: 2,
+  births_per_second: 10,
+  allowance: Allowance { factor: 2, time: 1s, births: 20 },
+}
+
+// Watches while `script` plays the command.
+fn watch_while(script: concurrent fn()) -> Alarm? {
+  var family = Family.new(command)
+  (alarm, _) = sockets.receive_signals(
+    caught_signals,
+    signals => tasks.all(() => watch(edit family, small, signals), script),
+  )
+  expect Kernel.signaled.is_empty()
+  alarm
+}
+
+fn sleep(time: Duration) { _ = tasks.sleep(time) }
+
+test "a brief burst is left alone, however many strangers there are" {
+  alarm = watch_while(() => {
+    for _ in 0..100 { Kernel.fork(stranger) }
+    workers = List.filled_by(7, _ => Kernel.fork(command))
+    sleep(900ms)
+    for pid in workers { Kernel.exit(pid) }
+    Kernel.wait(command)
+    sleep(5s)
+    Kernel.exit(command)
+  })
+
+  expect alarm is none
+}
+
+test "the same burst raises the alarm if it lasts" {
+  alarm = watch_while(() => for _ in 0..7 { Kernel.fork(command) })
+  expect alarm is some(Alarm { reason: :broke(:too_long(:live, 8, _)), at }) and 1s < at < 1.1s
+}
+
+test "a flood raises the alarm without being counted in full" {
+  alarm = watch_while(() => for _ in 0..100 { Kernel.fork(command) })
+  expect alarm?.reason == :broke(:too_high(:live, 9))
+}
+
+test "a run that breeds quickly and stays small raises the alarm" {
+  alarm = watch_while(
+    () => for _ in 0..100 {
+      pid = Kernel.fork(command)
+      sleep(10ms)
+      Kernel.exit(pid)
+      Kernel.wait(command)
+    }
+  )
+
+  expect alarm?.reason == :broke(:too_fast)
+}
+
+test "what the command leaves behind is still watched" {
+  alarm = watch_while(() => {
+    orphan = Kernel.fork(command)
+    Kernel.exit(command)
+    sleep(1m)
+    for _ in 0..5 { Kernel.exit(Kernel.fork(orphan)) }
+  })
+
+  expect alarm?.reason == :broke(:too_high(:uncollected, 5))
+}
+
+test "Ctrl-C ends the watch, and Ctrl-Z doesn't" {
+  Signals.after(1s, :tstp)
+  Signals.after(2s, :int)
+  expect watch_while(() => {})?.reason == :interrupted(:int)
+}
