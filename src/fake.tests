@@ -1,6 +1,6 @@
 // A simulated kernel. It knows which processes really belong to the run, gives out the lowest free
 // pid so that pids are soon reused, and lets the world move before each call.
-import ./kernel { Delivery, Id, Inspection, Kernel, Pid, Sighting, Signal, State }
+import ./kernel { Delivery, Id, Kernel, Pid, Sighting, Signal, State }
 import ./trace { Traced }
 
 pub const watcher = 2
@@ -111,7 +111,7 @@ fn FakeKernel.step(edit self) {
 pub FakeKernel is Kernel {
   fn own_pid(self) -> Int { watcher }
 
-  fn inspect(edit self, pid: Pid) -> Inspection {
+  fn inspect(edit self, pid: Pid) -> Kernel.inspect {
     @step()
     process = @processes.get(pid) else return :gone
     if process.is_hidden { return :hidden }
@@ -125,22 +125,22 @@ pub FakeKernel is Kernel {
     })
   }
 
-  fn own_children(edit self) -> List<Pid>? {
+  fn own_children(edit self) -> Kernel.own_children {
     @step()
-    @children_of(watcher)
+    :listed(@children_of(watcher))
   }
 
-  fn children(edit self, parent: Sighting) -> List<Pid>? {
+  fn children(edit self, parent: Sighting) -> Kernel.children {
     @step()
-    @children_of(parent.id.pid)
+    :listed(@children_of(parent.id.pid))
   }
 
-  fn collect(edit self, orphan: Traced) -> Bool {
+  fn collect(edit self, orphan: Traced) -> Kernel.collect {
     @step()
     process = @processes[orphan.id.pid]
     expect process.parent == watcher and process.state == :zombie and process.id.pid != command
     @processes.swap_remove(orphan.id.pid)
-    true
+    :collected
   }
 
   // This goes by the pid and the start time, as Linux does, and not by who is really a member.

@@ -52,7 +52,7 @@ pub fn Family.scan(edit self, on_live: fn(Traced, State) -> Bool) -> Census {
     if member.status != :exited or @is_command(member) { pids.add(id.pid) }
   }
 
-  follow(edit leads, edit pids, edit census, none, Kernel.own_children())
+  follow(edit leads, edit pids, edit census, none, own_children())
   while leads.pop() is some(lead) {
     (traced, sighting) = @look(lead, edit census) else continue
     status = @members[traced.id].status
@@ -70,12 +70,20 @@ pub fn Family.scan(edit self, on_live: fn(Traced, State) -> Bool) -> Census {
     }
 
     if sighting is some(seen) {
-      follow(edit leads, edit pids, edit census, traced, Kernel.children(seen))
+      follow(edit leads, edit pids, edit census, traced, children_of(seen))
     }
   }
 
   @forget_the_gone()
   census
+}
+
+fn own_children() -> List<Pid>? {
+  if Kernel.own_children() is :listed(pids) { pids } else { none }
+}
+
+fn children_of(parent: Sighting) -> List<Pid>? {
+  if Kernel.children(parent) is :listed(pids) { pids } else { none }
 }
 
 // Adds a lead for each child that isn't among `pids`, which this scan has a lead for already.
@@ -156,7 +164,7 @@ fn Family.update(edit self, traced: Traced, seen: Sighting, edit census: Census)
     :live
   } else if seen.parent != Kernel.own_pid() {
     :uncollected
-  } else if traced.id.pid == @command or Kernel.collect(traced) {
+  } else if traced.id.pid == @command or Kernel.collect(traced) is :collected {
     :exited  // Collecting an orphan is the watcher's job, so it's not held against the student.
   } else {
     :uncollected

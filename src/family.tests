@@ -58,7 +58,7 @@ test "a run isn't over while a child is hidden, or a list can't be read" {
   child = Kernel.fork(command)
   Kernel.exit(command)
   var family = Family.new(command)
-  Kernel.own_children.answer_next(none)
+  Kernel.own_children.answer_next(:unreadable)
   expect not family.scan_all().is_over()
   Kernel.hide(child)
   _ = family.scan_all()

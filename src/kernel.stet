@@ -18,25 +18,24 @@ pub data Sighting {
   is_fork: Bool,  // It still runs its parent's program, as a subshell does.
 }
 
-// `hidden` means that the process may be there, but the system wouldn't say.
-pub type Inspection = found(Sighting) | gone | hidden
-
 pub type Signal = stop | kill
 pub type Delivery = sent | gone | refused
 
 // Processes come and go between any two of these calls.
 pub port Kernel {
   own_pid() -> Int
-  inspect(pid: Pid) -> Inspection
 
-  // These return none if the list can't be read. A list may miss a child while its siblings are
-  // exiting, and by the time it's read, any pid in it may belong to someone else.
-  own_children() -> List<Pid>?
-  children(parent: Sighting) -> List<Pid>?
+  // `hidden` means that the process may be there, but the system wouldn't say.
+  inspect(pid: Pid) within forever -> found(Sighting) | gone | hidden
 
-  // Collects a finished child of the watcher, and returns false if it can't do so yet. The command
-  // itself is left until the end, so that its pid goes on naming its process group.
-  collect(orphan: Traced) -> Bool
+  // A list may miss a child while its siblings are exiting, and by the time it's read, any pid in
+  // it may belong to someone else.
+  own_children() within forever -> listed(List<Pid>) | unreadable
+  children(parent: Sighting) within forever -> listed(List<Pid>) | unreadable
+
+  // Collects a finished child of the watcher. The command itself is left until the end, so that its
+  // pid goes on naming its process group.
+  collect(orphan: Traced) within forever -> collected | not_yet
 
   signal(member: Traced, signal: Signal) -> Delivery
 

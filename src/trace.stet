@@ -3,7 +3,7 @@
 //
 // The watcher starts with no children and adopts the run's orphans, so the run is exactly its
 // descendants: its own children, and the children of any process that's already traced.
-import ./kernel { Id, Inspection, Kernel, Pid, Sighting }
+import ./kernel { Id, Kernel, Pid, Sighting }
 
 pub type Traced { pub readonly id: Id }
 
@@ -11,12 +11,14 @@ pub type Traced { pub readonly id: Id }
 // still in the run, a later scan finds it.
 pub type Trace = traced(Traced, Sighting) | lost | hidden
 
+pub type Inspection = found(Sighting) | gone | hidden
+
 // Looks at this very process, and never at a later one with the same pid.
 pub fn Traced.inspect(self) -> Inspection {
   match Kernel.inspect(@id.pid) {
     :found(seen) => if seen.id == @id { :found(seen) } else { :gone }
     :gone => :gone
-    :hidden => :hidden
+    :hidden | :timed_out | :canceled | :malformed => :hidden
   }
 }
 
@@ -26,7 +28,7 @@ pub fn own_child(pid: Pid) -> Trace {
     :found(seen) if seen.parent == Kernel.own_pid() => :traced(Traced { id: seen.id }, seen)
     :found(_) => :lost
     // Only the watcher can collect its child, so the child is there, however it looks.
-    :gone | :hidden => :hidden
+    :gone | :hidden | :timed_out | :canceled | :malformed => :hidden
   }
 }
 
@@ -37,6 +39,6 @@ pub fn Traced.child(self, pid: Pid) -> Trace {
     :found(seen) if seen.parent == @id.pid and @inspect() is :found(_) =>
       :traced(Traced { id: seen.id }, seen)
     :found(_) | :gone => :lost
-    :hidden => :hidden
+    :hidden | :timed_out | :canceled | :malformed => :hidden
   }
 }

@@ -1,0 +1,162 @@
+// Starts the command on Linux, and provides the Kernel for its run.
+import error
+import exec
+import io
+import unix
+import ./kernel { Delivery, Kernel, Pid, Sighting, Signal, State }
+import ./procfs
+import ./trace { Traced }
+
+// The run gets a lower priority, so that a crowd of busy members can't starve the watcher.
+const extra_niceness = 10
+const highest_niceness = 19
+
+pub type Linux {
+  command: exec.Child,
+  own_pid: Int,
+  held: Map<Int, exec.Child> = Map(),  // finished orphans that a debugger hasn't let go of yet
+}
+
+pub table CantRun | exit_code: u8 | message: Str {
+  not_found       | 127           | "it wasn't found, or its #! line names a missing program"
+  denied          | 126           | "permission denied (is it executable?)"
+  not_a_program   | 126           | "it isn't a program (does the script have a #! line?)"
+}
+
+pub fn Linux.start(command: Command) -> Linux {
+  own_pid = Process.pid()
+  error.check(
+    own_children() is not none,
+    "can't list a process's children (that needs /proc, and CONFIG_PROC_CHILDREN in the kernel)",
+  )
+
+  if Exec.adopt_orphans() is :failed(cause) { fail error.other("can't adopt orphans: {cause}") }
+  :ok(niceness) = Process.priority() else fail error.other("can't read this process's priority")
+  options = exec.Start {
+    input: :inherit,
+    output: :inherit,
+    error: :inherit,
+    passes_inherited_fds: true,
+    group: :new_session,
+    priority: i8(min(niceness + extra_niceness, highest_niceness)),
+  }
+
+  match exec.start(command, options) {
+    :started(child) => Linux { command: child, own_pid }
+    :not_runnable => fail CantRun.not_a_program
+    :failed(:missing) => fail CantRun.not_found
+    :failed(:denied) => fail CantRun.denied
+    :failed(cause) => fail error.other("can't start the command: {cause}")
+  }
+}
+
+pub fn Linux.command_pid(self) -> Pid {
+  Pid.of(Exec.pid(@command)) else panic("the command is collected last")
+}
+
+// Collects the command, once the run is over, and returns its exit code as a shell would.
+pub fn Linux.exit_code(take self) -> u8 { wait_for_exit_code(@command) }
+
+fn wait_for_exit_code(child: exec.Child) -> u8 {
+  match exec.wait_for_end(child) {
+    :exited(code) => u8(code)
+    :killed(signal) => u8(128 + signal)
+    :gone | :timed_out => panic("a child is waited for once, with no time limit")
+  }
+}
+
+fn own_children() -> List<Pid>? { children_of_threads(Process.pid()) }
+
+// Returns none if the file can't be read. A process that's gone has no children.
+fn children_of_thread(pid: Int, thread: Int) -> List<Pid>? {
+  line = io.read("/proc/{pid}/task/{thread}/children") catch _ {
+    return if is_gone(thread) { [] } else { none }
+  }
+
+  procfs.parse_children(line)
+}
+
+// Each thread has its own list of the children that it started.
+fn children_of_threads(pid: Int) -> List<Pid>? {
+  var children = List<Pid>()
+  for thread in try threads_of(pid) { children.append(try children_of_thread(pid, thread)) }
+  children
+}
+
+fn threads_of(pid: Int) -> List<Int>? {
+  names = io.list_names("/proc/{pid}/task") catch _ {
+    return if is_gone(pid) { [] } else { none }
+  }
+
+  names.filter_map(name => name.to_int())
+}
+
+// A read fails in several ways if its process goes meanwhile, so a failure is followed by this.
+fn is_gone(pid: Int) -> Bool {
+  _ = io.open("/proc/{pid}/stat") catch e { return e.reason is :missing }
+  false
+}
+
+// A thread that can't be read is either gone, or has to be taken for running.
+fn state_of_thread(pid: Int, thread: Int) -> State {
+  line = io.read("/proc/{pid}/task/{thread}/stat") catch _ {
+    return if is_gone(thread) { :zombie } else { :running }
+  }
+
+  procfs.parse_stat(line)?.state else :running
+}
+
+table kind_of(signal: Signal) -> unix.SignalKind {
+  :stop => :stop
+  :kill => :kill
+}
+
+pub Linux is Kernel {
+  fn own_pid(self) -> Int { @own_pid }
+
+  fn inspect(self, pid: Pid) -> Kernel.inspect {
+    line = io.read("/proc/{pid}/stat") catch _ {
+      return if is_gone(pid) { :gone } else { :hidden }
+    }
+
+    var seen = procfs.parse_stat(line) else return :hidden
+    if seen.has_threads and seen.state != :running {
+      threads = threads_of(pid) else return :hidden
+      seen.state = procfs.state_of_threads(threads.map(thread => state_of_thread(pid, thread)))
+    }
+
+    :found(seen)
+  }
+
+  fn own_children(self) -> Kernel.own_children { :listed(own_children() else return :unreadable) }
+
+  fn children(self, parent: Sighting) -> Kernel.children {
+    pid = parent.id.pid
+    pids = if parent.has_threads { children_of_threads(pid) } else { children_of_thread(pid, pid) }
+    :listed(pids else return :unreadable)
+  }
+
+  fn collect(edit self, orphan: Traced) -> Kernel.collect {
+    pid = orphan.id.pid
+    if not @held.has(pid) {
+      :ok(child) = Exec.take_adopted(pid) else return :not_yet
+      @held[pid] = child
+    }
+
+    if not Exec.has_ended(@held[pid]) { return :not_yet }
+    _ = exec.wait_for_end(@held[pid])
+    _ = @held.swap_remove(pid)
+    :collected
+  }
+
+  fn signal(self, member: Traced, signal: Signal) -> Delivery {
+    match ProcessControl.signal_exact(member.id.pid, member.id.start_time, kind_of(signal)) {
+      :done => :sent
+      :failed(:missing) => :gone
+      :failed(_) => :refused
+    }
+  }
+
+  // This is only a head start. Each member is signaled by itself too, which shows any refusal.
+  fn signal_group(self, signal: Signal) { _ = Exec.signal(@command, kind_of(signal), group: true) }
+}

@@ -1,0 +1,30 @@
+// The command line.
+import cli
+import ./budget { Allowance, Budget, Budgets, Factor }
+
+type BurstTime = Duration where it >= 0s, "can't be negative"
+
+// Runs a command, and stops it if it creates processes out of control.
+pub data Options {
+  max_depth: Budget = 16,        // generations of processes, counting the command
+  max_live: Budget = 100,        // processes alive at once
+  max_uncollected: Budget = 30,  // finished children that nobody has waited for
+  max_rate: Budget = 100,        // new processes a second
+  burst_factor: Factor = 2,      // a burst may reach N times the first three budgets
+  burst_time: BurstTime = 1s,    // and stay over them for this long
+  burst_births: Budget = 1000,   // how many births a burst may run ahead of --max-rate
+  command: cli.Setting,
+  arguments: cli.Rest,
+}
+
+pub Options is cli.Cli { command as "COMMAND", arguments as "ARGUMENT" }
+
+pub fn Options.budgets(self) -> Budgets {
+  Budgets {
+    depth: @max_depth,
+    live: @max_live,
+    uncollected: @max_uncollected,
+    births_per_second: @max_rate,
+    allowance: Allowance { factor: @burst_factor, time: @burst_time, births: @burst_births },
+  }
+}

@@ -1,0 +1,58 @@
+#!/usr/bin/env python3
+"""The wrapper passes a healthy command through, and ends only what belongs to a runaway."""
+import signal
+import subprocess
+import time
+from pathlib import Path
+
+from harness import EXAMPLES, FAILED, STOPPED, finish, run, script, start, state_of
+
+# Arguments, streams and exit codes pass through, and the wrapper adds nothing.
+assert run(7, "sh", "-c", 'cat; echo "$1" >&2; exit 7', "sh", "--max-live", input="in") == (
+    "in", "--max-live\n")
+assert run(128 + signal.SIGUSR1, "sh", "-c", "kill -USR1 0") == ("", "")
+assert run(0, "sh", "-c", "(sleep 0.3; echo late) &") == ("late\n", "")
+
+assert "wasn't found" in run(127, "./missing")[1]
+assert "#! line" in run(126, script("bare", "echo hello\n"))[1]
+Path("plain").write_text("#!/bin/sh\n")
+assert "permission denied" in run(126, "./plain")[1]
+assert "--max-live" in run(FAILED, "--max-live", "0", "true")[1]
+assert "--burst-time" in run(FAILED, "--burst-time=-1s", "true")[1]
+
+# A burst is left alone within its allowance, and not without one.
+assert run(0, "--burst-time", "20s", EXAMPLES / "burst.sh") == ("all done\n", "")
+run(STOPPED, "--max-live", "10", "--burst-factor", "1", EXAMPLES / "burst.sh")
+
+# A process with the same name, user and parent is no part of the run.
+bystander = subprocess.Popen(["sleep", "30"])
+try:
+    for example in ["recursion.sh", "loop.sh", "no_waits.py"]:
+        run(STOPPED, EXAMPLES / example)
+    assert state_of(bystander.pid) == "S"
+finally:
+    bystander.kill()
+
+# Leaving the group, the session and the parent is no escape.
+run(STOPPED, "--max-live", "10", "sh", "-c", "for i in $(seq 100); do (setsid sleep 30 &); done")
+
+# Nor is forking from a second thread, even after the first has exited.
+run(STOPPED, "--max-live", "10", "python3", "-c", """
+import ctypes, subprocess, threading, time
+def launch():
+    time.sleep(0.2)
+    children = [subprocess.Popen(["sleep", "30"], start_new_session=True) for _ in range(100)]
+    time.sleep(30)
+threading.Thread(target=launch).start()
+ctypes.CDLL(None).pthread_exit(None)
+""")
+
+# A signal to the wrapper ends the whole run. Ctrl-Z doesn't suspend the watch.
+for sign in [signal.SIGINT, signal.SIGTERM]:
+    process = start("sh", "-c", "trap '' INT TERM; setsid sleep 30 & echo ready; sleep 30")
+    assert process.stdout.readline() == "ready\n"
+    process.send_signal(signal.SIGTSTP)
+    time.sleep(0.1)
+    assert state_of(process.pid) != "T"
+    process.send_signal(sign)
+    finish(process, -sign)
