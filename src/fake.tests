@@ -12,6 +12,8 @@ pub data Process {
   parent: Int,
   is_member: Bool,
   name: Text = "script",
+  arguments: List<Text> = [],
+  is_fork: Bool = false,
   state: State = :running,
   is_hidden: Bool = false,
   has_left_group: Bool = false,
@@ -42,8 +44,18 @@ pub fn FakeKernel.fork(edit self, parent: Int) -> ignorable Pid {
   var pid: Pid = command
   while @processes.has(pid) { pid += 1 }
   @ticks += 1
-  @processes[pid] = Process { ..@processes[parent], id: Id { pid, start_time: @ticks }, parent }
+  @processes[pid] = Process {
+    ..@processes[parent],
+    id: Id { pid, start_time: @ticks },
+    parent,
+    is_fork: true,
+  }
+
   pid
+}
+
+pub fn FakeKernel.exec(edit self, pid: Int, name: Str, arguments: [Text] = []) {
+  @processes[pid] = Process { ..@processes[pid], name, arguments, is_fork: false }
 }
 
 pub fn FakeKernel.exit(edit self, pid: Int) {
@@ -121,7 +133,7 @@ pub FakeKernel is Kernel {
       name: process.name,
       state: process.state,
       has_threads: false,
-      is_fork: false,
+      is_fork: process.is_fork,
     })
   }
 
@@ -133,6 +145,11 @@ pub FakeKernel is Kernel {
   fn children(edit self, parent: Sighting) -> Kernel.children {
     @step()
     :listed(@children_of(parent.id.pid))
+  }
+
+  fn arguments(edit self, pid: Pid) -> Kernel.arguments {
+    @step()
+    :listed(@processes.get(pid)?.arguments else return :unreadable)
   }
 
   fn collect(edit self, orphan: Traced) -> Kernel.collect {

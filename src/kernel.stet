@@ -33,6 +33,9 @@ pub port Kernel {
   own_children() within forever -> listed(List<Pid>) | unreadable
   children(parent: Sighting) within forever -> listed(List<Pid>) | unreadable
 
+  // Returns the arguments after the program's name. This can hang unless the process is stopped.
+  arguments(pid: Pid) within forever -> listed(List<Text>) | unreadable
+
   // Collects a finished child of the watcher. The command itself is left until the end, so that its
   // pid goes on naming its process group.
   collect(orphan: Traced) within forever -> collected | not_yet

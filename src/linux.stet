@@ -136,6 +136,11 @@ pub Linux is Kernel {
     :listed(pids else return :unreadable)
   }
 
+  fn arguments(self, pid: Pid) -> Kernel.arguments {
+    line = io.read("/proc/{pid}/cmdline") catch _ { return :unreadable }
+    :listed(procfs.parse_arguments(line))
+  }
+
   fn collect(edit self, orphan: Traced) -> Kernel.collect {
     pid = orphan.id.pid
     if not @held.has(pid) {

@@ -41,6 +41,12 @@ pub fn parse_children(line: [u8]) -> List<Pid>? {
   pids
 }
 
+// Parses /proc/PID/cmdline, and leaves out the program's name.
+pub fn parse_arguments(line: [u8]) -> List<Text> {
+  (_, some(arguments)) = (line.strip_suffix([0]) else line).cut(0) else return []
+  arguments.split(0).map(argument => argument.utf8_lossy())
+}
+
 // A process's stat gives the state of its first thread, which can stop or even exit while the
 // others go on forking. The process is as active as its most active thread.
 pub fn state_of_threads(threads: [State]) -> State {

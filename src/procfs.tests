@@ -21,6 +21,8 @@ expect parse_stat("7 (sh) S 1 2 3") is none
 expect parse_children("") == []
 expect parse_children("12 7 ") == [12, 7]
 expect parse_children("12 x") is none
+expect parse_arguments(concat(["sh", [0], "-c", [0], "a b", [0]])) == ["-c", "a b"]
+expect parse_arguments(concat(["sh", [0]])) == []
 
 test state_of_threads {
   [:zombie, :running]  => :running

@@ -1,0 +1,103 @@
+// The record of a frozen tree, from which the report is made.
+import ./family { Family, Member, Status }
+import ./kernel { Id, Kernel, Pid }
+
+// A `child` has its parent's position in the record. An `orphan`'s parent was never seen.
+pub type Origin = command | orphan | child(Size)
+
+pub data Entry {
+  pid: Pid,
+  origin: Origin,
+  generation: Int,
+  program: Text,  // its name, and for an interpreter also the script, as in "python3 grade.py"
+  status: Status,
+  is_fork: Bool,
+  launched: Size,
+}
+
+// A parent comes before its children.
+pub data Record { entries: List<Entry> }
+
+pub fn Record.of(family: Family) -> Record {
+  var entries = List<Entry>()
+  for _, member in family.members {
+    entries.push(Entry {
+      pid: member.traced.id.pid,
+      origin: origin_of(family, member),
+      generation: member.generation,
+      program: program_of(member),
+      status: member.status,
+      is_fork: member.is_fork,
+      launched: member.launched,
+    })
+  }
+
+  share_scripts(edit entries)
+  Record { entries }
+}
+
+fn origin_of(family: Family, member: Member) -> Origin {
+  parent = member.parent else return if family.is_command(member) { :command } else { :orphan }
+  :child(family.members.position(parent) else panic("a family keeps its members' ancestors"))
+}
+
+fn program_of(member: Member) -> Text {
+  option = inline_code_option(member.name) else return member.name
+  if member.traced.inspect() is :found(seen)
+      and seen.state == :stopped
+      and Kernel.arguments(seen.id.pid) is :listed(arguments)
+      and script_of(arguments, option) is some(script) {
+    return "{member.name} {script}"
+  }
+
+  member.name
+}
+
+// Returns the letter of an interpreter's option for code on the command line, or none if this isn't
+// an interpreter.
+fn inline_code_option(name: Str) -> u8? {
+  match name.trim_chars(ascii_set("0123456789.")) {
+    "sh" | "bash" | "dash" | "ksh" | "zsh" | "fish" | "python" | "pypy" => 'c'
+    "node" | "nodejs" | "perl" | "ruby" | "lua" => 'e'
+    "php" => 'r'
+    else => none
+  }
+}
+
+// A script's own arguments are left out, since a script that calls itself usually changes them.
+fn script_of(arguments: [Text], inline_code_option: u8) -> Text? {
+  for argument in arguments {
+    if not argument.starts_with("-") {
+      (whole, name) = argument.cut_last('/')
+      return name else whole
+    }
+
+    if not argument.starts_with("--") and argument.has(inline_code_option) {
+      return "-{Char(inline_code_option)}"
+    }
+  }
+
+  none
+}
+
+// A process that has finished has no arguments left to read. But a fork runs the same script as its
+// parent, so either one can tell us about the other.
+fn share_scripts(edit entries: [Entry]) {
+  for at in reverse 0..entries.size {
+    if entries[at].is_fork and entries[at].origin is :child(parent) {
+      share_script(edit entries, at, parent)
+    }
+  }
+
+  for at in 0..entries.size {
+    if entries[at].is_fork and entries[at].origin is :child(parent) {
+      share_script(edit entries, parent, at)
+    }
+  }
+}
+
+fn share_script(edit entries: [Entry], from: Size, to: Size) {
+  if entries[from].program.starts_with("{entries[to].program} ") {
+    entries[to].program = entries[from].program
+  }
+}

@@ -1,0 +1,41 @@
+import ./fake { FakeKernel, command }
+import ./halt
+
+with Kernel = FakeKernel.new()
+
+test script_of {
+  ["-u", "bin/grade.py", "3"], 'c' => "grade.py"
+  ["--norc", "-ec", "ls"], 'c'     => "-c"
+  ["-e", "run.sh", "-c"], 'c'      => "run.sh"
+  ["-i"], 'c'                      => none
+}
+
+test "the record has each member's place, program and status" {
+  Kernel.exec(command, "bash", ["./main.sh", "1"])
+  subshell = Kernel.fork(command)
+  worker = Kernel.fork(subshell)
+  Kernel.exec(worker, "python3.11", ["work.py"])
+  Kernel.exit(Kernel.fork(worker))
+  var family = Family.new(command)
+  _ = family.scan((_, _) => true)
+
+  Kernel.exec(Kernel.fork(command), "sleep", ["5"])
+  Kernel.exit(command)
+  expect halt.freeze(edit family)
+  expect Record.of(family).entries.map(entry => (entry.origin, entry.program, entry.status)) == [
+    (:command, "bash main.sh", :exited),
+    (:child(0), "bash main.sh", :live),
+    (:child(1), "python3.11 work.py", :live),
+    (:child(2), "python3.11 work.py", :uncollected),
+    (:orphan, "sleep", :live),
+  ]
+}
+
+test "the arguments of a process that isn't stopped are never read" {
+  Kernel.exec(command, "bash", ["main.sh"])
+  Kernel.jam(command)
+  var family = Family.new(command)
+  expect halt.freeze(edit family)
+  expect Record.of(family).entries[0].program == "bash"
+  expect Kernel.arguments never called
+}
