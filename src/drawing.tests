@@ -1,0 +1,57 @@
+import ./trees { Birth, Tree }
+
+test "siblings fold together, and so do their children" {
+  var tree = Tree.of("run.sh")
+  for number in 0..1200 {
+    worker = tree.add(:child(0), "worker", if number < 2 { :exited } else { :live })
+    tree.add(worker, "sleep")
+  }
+
+  tree.add(:child(0), "date", :uncollected)
+  tree.add(:orphan, "server")
+  expect draw(tree.entries).join("\n") == """
+          1  run.sh, pid 100
+      1,200  ├─ worker (1,198 live, 2 exited)
+      1,200  │  └─ sleep
+          1  └─ date, pid 2501 (uncollected)
+             (parents that exited before they were seen)
+          1  └─ server, pid 2502
+      ─────
+      2,403  recorded: 2,400 live, 1 uncollected, 2 exited
+    """
+}
+
+test "a chain folds, even when two programs take turns" {
+  var tree = Tree.of("again.py"), parent = Origin.child(0)
+  for _ in 0..20 { parent = tree.add(tree.add(parent, "sh -c"), "again.py") }
+  expect draw(tree.entries).join("\n") == """
+       1  again.py, pid 100
+       1  └─ sh -c, pid 101
+      20     └─ again.py, nested through generations 3 to 41
+      19        └─ sh -c
+      ──
+      41  recorded: 41 live
+    """
+}
+
+test "a name can't add a line or an escape" {
+  row = draw(Tree.of("a\n 9  b\u{1b}[2J\r\t").entries)[0]
+  expect row.bytes.all(byte => byte >= ' ')
+}
+
+test "the printed counts add up, in all and for each program" (births: List<Birth>) {
+  entries = Tree.grown(births).entries
+  lines = draw(entries)
+  rows = lines[..lines.size - 2]
+  expect count_on(lines[lines.size - 1]) == entries.size
+  expect rows.sum(count_on) == entries.size
+  for program in trees.Program.all {
+    expect rows.filter(row => row.contains(program.name)).sum(count_on)
+      == entries.count(entry => entry.program == program.name)
+  }
+}
+
+fn count_on(row: Text) -> Int {
+  if row.contains("(parents that") { return 0 }
+  row.words().first()?.replace(",", "").to_int() else panic("a row begins with its count")
+}
