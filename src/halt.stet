@@ -2,10 +2,19 @@
 import tasks
 import ./family { Family }
 import ./kernel { Id, Kernel, Pid }
+import ./record { Record }
 
 const still_scans_needed = 3
 const pause = 2ms  // A process needs a turn on a CPU before it acts on a signal.
 const patience = 3s
+
+pub data Halt { held_still: Bool, record: Record, aftermath: Aftermath }
+
+pub fn halt(edit family: Family) -> Halt {
+  held_still = freeze(edit family)
+  record = Record.of(family)
+  Halt { held_still, record, aftermath: end(edit family) }
+}
 
 // Stops every member, until several scans in a row find no newcomer and nobody running. Returns
 // false if that doesn't happen in time. A stopped process keeps its place and its pid, whereas
@@ -40,8 +49,10 @@ pub type Survivor =
 // `is_complete` is false if the last scan may have missed a survivor.
 pub data Aftermath { survivors: List<Survivor> = [], is_complete: Bool = true }
 
+pub fn Aftermath.is_clean(self) -> Bool { @survivors.is_empty() and @is_complete }
+
 // Kills every member, until none is left or their number has stopped falling.
-pub fn end(edit family: Family) -> Aftermath {
+fn end(edit family: Family) -> Aftermath {
   // Children go first. When a parent dies, the kernel may wake its stopped children.
   for position in reverse 0..family.members.size {
     member = family.members.value_at(position)

@@ -2,10 +2,9 @@ import ./fake { Event, FakeKernel, command, stranger }
 
 with Kernel = FakeKernel.new()
 
-fn halt() -> Aftermath {
+fn halt_run() -> Halt {
   var family = Family.new(command)
-  _ = freeze(edit family)
-  end(edit family)
+  halt(edit family)
 }
 
 // A few members in and out of the group, and a few strangers.
@@ -53,10 +52,10 @@ test "a stranger who gets a member's pid just before the kill is spared" {
   expect Kernel.processes[pid].state == :running
 }
 
-test "children are killed before their parents" {
+test "the tree is recorded alive, and then children are killed before their parents" {
   child = Kernel.fork(command)
   grandchild = Kernel.fork(child)
-  _ = halt()
+  expect halt_run().record.entries.map(entry => entry.status) == [:live, :live, :live]
   kills = Kernel.signaled.filter(((_, signal)) => signal == :kill)
   expect kills.map(((process, _)) => process.id.pid) == [grandchild, child, command]
 }
@@ -70,7 +69,7 @@ test "every kind of survivor is named" {
   Kernel.jam(stuck)
   Kernel.hide(hidden)
   Kernel.protect(hidden)
-  aftermath = halt()
+  aftermath = halt_run().aftermath
   expect aftermath.is_complete and Kernel.living().size == 3
   expect Set.of(aftermath.survivors)
     == Set.of([:refused(protected, "script"), :still_there(stuck, "script"), :hidden(hidden)])

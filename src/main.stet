@@ -6,10 +6,11 @@ import io
 import sockets
 import ./budget { Budgets }
 import ./family { Family }
-import ./halt { Aftermath }
+import ./halt { Halt }
 import ./kernel { Kernel }
 import ./linux { CantRun, Linux }
 import ./options { Options }
+import ./report
 import ./watch { Alarm }
 
 // Otherwise the exit code is the command's own, or 126 or 127 if it can't be run.
@@ -17,15 +18,14 @@ const stopped_code: u8 = 123
 const survivors_code: u8 = 124
 const failure_code: u8 = 125
 
-type Outcome = finished(exit_code: u8) | stopped(Alarm, Aftermath)
+type Outcome = finished(exit_code: u8) | stopped(Alarm, Halt)
 
 fn supervise(command: Command, budgets: Budgets, signals: sockets.SignalQueue) -> Outcome {
   var system = Linux.start(command)
   var family = Family.new(system.command_pid())
   with Kernel = edit system {
     if watch.watch(edit family, budgets, signals) is some(alarm) {
-      _ = halt.freeze(edit family)
-      return :stopped(alarm, halt.end(edit family))
+      return :stopped(alarm, halt.halt(edit family))
     }
   }
 
@@ -54,9 +54,9 @@ fn main() -> u8 {
 
   match outcome {
     :finished(exit_code) => exit_code
-    :stopped(alarm, aftermath) => {
-      io.print_error("forkwatch: stopped the run.")
-      if aftermath != Aftermath {} { return survivors_code }
+    :stopped(alarm, halted) => {
+      io.print_error(report.lines(options.budgets(), alarm, halted).join("\n"))
+      if not halted.aftermath.is_clean() { return survivors_code }
       if alarm.reason is :interrupted(signal) { Signals.exit_with_signal(signal) }
       stopped_code
     }

@@ -1,0 +1,54 @@
+import ./budget { Allowance }
+import ./record { Record }
+import ./trees { Tree }
+
+const budgets = Budgets {
+  depth: 3,
+  live: 4,
+  uncollected: 2,
+  births_per_second: 10,
+  allowance: Allowance { factor: 2, time: 1s, births: 20 },
+}
+
+fn report(
+  reason: watch.Reason,
+  aftermath: Aftermath = Aftermath {},
+  held_still: Bool = true,
+) -> List<Text> {
+  record = Record { entries: Tree.of("run.sh").entries }
+  lines(budgets, Alarm { reason, at: 1.5s }, Halt { held_still, record, aftermath })
+}
+
+test "a whole report" {
+  expect report(:interrupted(:int)).join("\n") == """
+    forkwatch: stopped the run after 1.50s.
+    The watcher received SIGINT. No budget was broken.
+
+      1  run.sh, pid 100
+      ─
+      1  recorded: 1 live
+
+    Every process of the run has ended.
+    """
+}
+
+test "a breach names its option and its allowance" {
+  expect describe_breach(budgets, :too_high(:depth, 7))
+    == "It reached 7 generations. --max-depth is 3, and a burst may reach 6."
+  expect describe_breach(budgets, :too_long(:uncollected, 3, 1.02s))
+    == "It had 3 uncollected children, and had been over budget for 1.02s. --max-uncollected is 2, and a burst may last 1s."
+  expect describe_breach(budgets, :too_fast)
+    == "It started processes too fast. --max-rate is 10 a second, and a burst may add 20."
+}
+
+test "survivors and doubts are reported, and then nothing says that all have ended" {
+  survivors: List<Survivor> = [:refused(7, "sudo"), :still_there(8, "cp"), :hidden(9)]
+  aftermath = Aftermath { survivors, is_complete: false }
+  expect report(:interrupted(:term), aftermath, held_still: false).last_items(5) == [
+    "The tree never held still, so this record may be incomplete.",
+    "SURVIVED: pid 7, sudo, which this user couldn't signal",
+    "SURVIVED: pid 8, cp, which was killed but hasn't exited",
+    "SURVIVED: pid 9, which couldn't be inspected, and so wasn't signaled by itself",
+    "The last scan was unsettled, so there may be survivors that it didn't see.",
+  ]
+}
