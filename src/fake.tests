@@ -11,6 +11,7 @@ pub data Process {
   id: Id,
   parent: Int,
   is_member: Bool,
+  generation: Int = 1,
   name: Text = "script",
   arguments: List<Text> = [],
   is_fork: Bool = false,
@@ -48,6 +49,7 @@ pub fn FakeKernel.fork(edit self, parent: Int) -> ignorable Pid {
     ..@processes[parent],
     id: Id { pid, start_time: @ticks },
     parent,
+    generation: @processes[parent].generation + 1,
     is_fork: true,
   }
 

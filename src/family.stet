@@ -8,8 +8,8 @@ pub type Status = live | uncollected | exited
 
 pub data Member {
   traced: Traced,
-  parent: Id?,  // This is none for the command, and for an orphan whose parent was never seen.
-  generation: Int,
+  parent: Id?,      // This is none for the command, and for an orphan whose parent was never seen.
+  generation: Int,  // This may be too low for an orphan and its descendants, but never too high.
   name: Text,
   is_fork: Bool,
   status: Status = :live,
@@ -24,16 +24,22 @@ pub data Census {
   births: Size = 0,
   hidden: List<Pid> = [],  // children of the run that couldn't be read, and so weren't traced
 
-  // True if the scan read every list, and saw nobody arrive or leave. Any other scan may have
-  // missed someone, as when a child moves to the watcher after the watcher's list was read.
-  is_quiet: Bool = true,
+  is_whole: Bool = true,     // The scan read every list, and followed up everyone in them.
+  saw_change: Bool = false,  // Somebody arrived or left.
 }
 
-pub fn Census.is_over(self) -> Bool { @is_quiet and @live == 0 and @hidden.is_empty() }
+// Any other scan may have missed someone, as when a parent exits and its child moves to the watcher
+// after the watcher's list was read.
+pub fn Census.is_quiet(self) -> Bool { @is_whole and not @saw_change }
+
+pub fn Census.is_over(self) -> Bool { @is_quiet() and @live == 0 and @hidden.is_empty() }
 
 pub type Family {
   pub readonly command: Pid,
   pub readonly members: Map<Id, Member> = Map(),  // A parent comes before its children.
+
+  // Whoever hasn't been seen yet descends from a member of this generation or a later one.
+  oldest_generation: Int = 1,
 }
 
 pub fn Family.new(command: Pid) -> Family { Family { command } }
@@ -52,6 +58,13 @@ pub fn Family.scan(edit self, on_live: fn(Traced, State) -> Bool) -> Census {
     if member.status != :exited or @is_command(member) { pids.add(id.pid) }
   }
 
+  were_live = @members.filter_map((_, member) => if member.status == :live {
+    member.generation
+  } else {
+    none
+  })
+
+  first_newcomer = @members.size
   follow(edit leads, edit pids, edit census, none, own_children())
   while leads.pop() is some(lead) {
     (traced, sighting) = @look(lead, edit census) else continue
@@ -65,7 +78,7 @@ pub fn Family.scan(edit self, on_live: fn(Traced, State) -> Bool) -> Census {
 
     census.live += 1
     if not on_live(traced, sighting?.state else :running) {
-      census.is_quiet = false
+      census.is_whole = false
       break
     }
 
@@ -74,8 +87,23 @@ pub fn Family.scan(edit self, on_live: fn(Traced, State) -> Bool) -> Census {
     }
   }
 
+  if census.is_whole and census.hidden.is_empty() {
+    @note_oldest_generation(were_live, first_newcomer)
+  }
+
   @forget_the_gone()
   census
+}
+
+// A whole scan can only miss a process that descends from a member who was live when it began, or
+// from one of its newcomers. This is how a script that starts a copy of itself and exits is seen to
+// get deeper, though no copy is ever seen with its parent.
+fn Family.note_oldest_generation(edit self, take generations: List<Int>, first_newcomer: Size) {
+  for position in first_newcomer..@members.size {
+    generations.push(@members.value_at(position).generation)
+  }
+
+  if generations.min() is some(oldest) { @oldest_generation = oldest }
 }
 
 fn own_children() -> List<Pid>? {
@@ -94,7 +122,7 @@ fn follow(
   parent: Traced?,
   children: List<Pid>?,
 ) {
-  if children is none { census.is_quiet = false }
+  if children is none { census.is_whole = false }
   for pid in children else [] {
     if pids.add(pid) { leads.push(:listed(parent, pid)) }
   }
@@ -110,8 +138,12 @@ fn Family.look(edit self, lead: Lead, edit census: Census) -> (Traced, Sighting?
       }
       :hidden => (traced, none)
       :gone => {
-        @members[traced.id].status = :exited
-        census.is_quiet = false
+        @mark(traced, :exited, edit census)
+        none
+      }
+      :replaced => {
+        @mark(traced, :exited, edit census)
+        census.is_whole = false  // If its successor was in a list, it was taken for this member.
         none
       }
     }
@@ -122,7 +154,7 @@ fn Family.look(edit self, lead: Lead, edit census: Census) -> (Traced, Sighting?
         (traced, seen)
       }
       :lost => {
-        census.is_quiet = false
+        census.saw_change = true
         none
       }
       :hidden => {
@@ -138,13 +170,12 @@ fn trace_child(parent: Traced?, pid: Pid) -> Trace {
 }
 
 fn Family.add(edit self, traced: Traced, parent: Id?, seen: Sighting, edit census: Census) {
-  census.is_quiet = false
+  census.saw_change = true
   if @members.has(traced.id) { return }  // It only seemed to be gone, while it was another user's.
   is_command = traced.id.pid == @command
   if not is_command { census.births += 1 }
 
-  // An orphan may be from any generation but the first, and gets the benefit of the doubt.
-  var generation = if is_command { 1 } else { 2 }
+  var generation = if is_command { 1 } else { @oldest_generation + 1 }
   if parent is some(id) {
     @members[id].launched += 1
     generation = @members[id].generation + 1
@@ -170,11 +201,14 @@ fn Family.update(edit self, traced: Traced, seen: Sighting, edit census: Census)
     :uncollected
   }
 
+  @mark(traced, status, edit census)
   edit member = @members[traced.id]
-  if member.status != status { census.is_quiet = false }
-  member.status = status
   member.name = seen.name
   member.is_fork = seen.is_fork
+}
+
+fn Family.mark(edit self, traced: Traced, status: Status, edit census: Census) {
+  if replace(edit @members[traced.id].status, status) != status { census.saw_change = true }
 }
 
 // Keeps only the command, the members that are still there and their ancestors, so that memory

@@ -10,7 +10,7 @@ test "a scan counts the run, and nobody else" {
   Kernel.fork(stranger)
   var family = Family.new(command)
   expect family.scan_all()
-    == Census { depth: 3, live: 2, uncollected: 1, births: 2, is_quiet: false }
+    == Census { depth: 3, live: 2, uncollected: 1, births: 2, saw_change: true }
   expect family.scan_all() == Census { depth: 3, live: 2, uncollected: 1 }
 }
 
@@ -31,6 +31,41 @@ test "generations are still counted after the ancestors have exited" {
   expect family.scan_all().is_over() and family.members.size == 1
 }
 
+test "a relay gets deeper, though no copy is seen with its parent" {
+  var family = Family.new(command), pid = command
+  for generation in 1..10 {
+    expect family.scan_all().depth == generation
+    _ = family.scan_all()
+    child = Kernel.fork(pid)
+    Kernel.exit(pid)
+    pid = child
+  }
+}
+
+test "orphans get no deeper while an old member could have started them" {
+  var family = Family.new(command)
+  for _ in 0..10 {
+    helper = Kernel.fork(command)
+    Kernel.fork(helper)
+    Kernel.exit(helper)
+    Kernel.wait(command)
+    expect family.scan_all().depth == 2
+  }
+}
+
+test "an orphan that reuses a member's pid is given its own generation" {
+  Kernel.fork(command)
+  pid = Kernel.fork(command)
+  Kernel.exit(pid)
+  var family = Family.new(command)
+  _ = family.scan_all()
+  Kernel.wait(command)
+  expect Kernel.fork(command) == pid
+  Kernel.exit(command)
+  expect not family.scan_all().is_whole
+  expect family.scan_all() == Census { depth: 2, live: 2, births: 1, saw_change: true }
+}
+
 test "a finished orphan is collected, and counts as a birth only" {
   child = Kernel.fork(command)
   orphan = Kernel.fork(child)
@@ -38,7 +73,7 @@ test "a finished orphan is collected, and counts as a birth only" {
   Kernel.wait(command)
   Kernel.exit(orphan)
   var family = Family.new(command)
-  expect family.scan_all() == Census { depth: 1, live: 1, births: 1, is_quiet: false }
+  expect family.scan_all() == Census { depth: 1, live: 1, births: 1, saw_change: true }
   expect not Kernel.processes.has(orphan)
 }
 
@@ -50,7 +85,7 @@ test "a scan can end early" {
     visits < 5
   })
 
-  expect census.live == 5 and not census.is_quiet
+  expect census.live == 5 and not census.is_quiet()
   expect family.scan_all().live == 51
 }
 
@@ -72,7 +107,13 @@ test "whatever happens during scans, the family is the run" (events: List<Event>
   while not is_settled {
     had_events = not Kernel.events.is_empty()
     census = family.scan_all()
-    is_settled = census.is_quiet and not had_events
+    is_settled = census.is_quiet() and not had_events
+    for id, member in family.members {
+      if Kernel.processes.get(id.pid) is some(process) and process.id == id {
+        expect member.generation <= process.generation
+      }
+    }
+
     if census.is_over() {
       expect Kernel.processes.all((_, process) => not process.is_member or process.state == :zombie)
     }

@@ -34,7 +34,7 @@ pub fn freeze(edit family: Family) -> Bool {
       true
     })
 
-    still_scans = if census.is_quiet and not is_moving { still_scans + 1 } else { 0 }
+    still_scans = if census.is_quiet() and not is_moving { still_scans + 1 } else { 0 }
     if still_scans == still_scans_needed { return true }
     if still_scans == 0 and Clock.monotonic() > deadline { return false }
     if census.births == 0 { _ = tasks.sleep(pause) }
@@ -75,7 +75,7 @@ fn end(edit family: Family) -> Aftermath {
     } else if Clock.monotonic() > deadline {
       return Aftermath {
         survivors: survivors(family, refusers, census.hidden),
-        is_complete: census.is_quiet,
+        is_complete: census.is_quiet(),
       }
     }
 

@@ -11,12 +11,13 @@ pub type Traced { pub readonly id: Id }
 // still in the run, a later scan finds it.
 pub type Trace = traced(Traced, Sighting) | lost | hidden
 
-pub type Inspection = found(Sighting) | gone | hidden
+// `replaced` means that it's gone, and another process has its pid.
+pub type Inspection = found(Sighting) | gone | replaced | hidden
 
 // Looks at this very process, and never at a later one with the same pid.
 pub fn Traced.inspect(self) -> Inspection {
   match Kernel.inspect(@id.pid) {
-    :found(seen) => if seen.id == @id { :found(seen) } else { :gone }
+    :found(seen) => if seen.id == @id { :found(seen) } else { :replaced }
     :gone => :gone
     :hidden | :timed_out | :canceled | :malformed => :hidden
   }

@@ -23,7 +23,7 @@ test "a stranger who takes over a member's pid brings no children into the run" 
   Kernel.exit(pid)
   Kernel.wait(command)
   expect Kernel.fork(stranger) == pid
-  expect member.inspect() is :gone
+  expect member.inspect() is :replaced
   expect member.child(Kernel.fork(pid)) is :lost
 }
 

@@ -46,7 +46,7 @@ pub fn watch(edit family: Family, budgets: Budgets, signals: sockets.SignalQueue
     }
 
     if meter.judge(sample) is some(breach) { return Alarm { reason: :broke(breach), at } }
-    pause = if census.is_quiet { min(pause * 2, longest_pause) } else { shortest_pause }
+    pause = if census.is_quiet() { min(pause * 2, longest_pause) } else { shortest_pause }
     if signals.next(wait: pause) is some(signal) and signal != :tstp {
       return Alarm { reason: :interrupted(signal), at: Clock.monotonic() - started }
     }
