@@ -27,6 +27,14 @@ pub type Breach =
   | too_long(count: Count, seen: Size, lasted: Duration)
   | too_fast
 
+// Returns none for the birth rate.
+pub fn Breach.count(self) -> Count? {
+  match self {
+    :too_high(count, _) | :too_long(count, _, _) => count
+    :too_fast => none
+  }
+}
+
 pub fn Budgets.of(self, count: Count) -> Budget {
   match count {
     :depth => @depth

@@ -37,6 +37,7 @@ pub fn Census.is_over(self) -> Bool { @is_quiet() and @live == 0 and @hidden.is_
 pub type Family {
   pub readonly command: Pid,
   pub readonly members: Map<Id, Member> = Map(),  // A parent comes before its children.
+  pub readonly orphans_born: Size = 0,            // how many members were first seen as orphans
 
   // Whoever hasn't been seen yet descends from a member of this generation or a later one.
   oldest_generation: Int = 1,
@@ -174,6 +175,7 @@ fn Family.add(edit self, traced: Traced, parent: Id?, seen: Sighting, edit censu
   if @members.has(traced.id) { return }  // It only seemed to be gone, while it was another user's.
   is_command = traced.id.pid == @command
   if not is_command { census.births += 1 }
+  if not is_command and parent is none { @orphans_born += 1 }
 
   var generation = if is_command { 1 } else { @oldest_generation + 1 }
   if parent is some(id) {

@@ -15,8 +15,10 @@ pub data Entry {
   launched: Size,
 }
 
-// A parent comes before its children.
-pub data Record { entries: List<Entry> }
+pub data Record {
+  entries: List<Entry>,    // A parent comes before its children.
+  orphans_born: Size = 0,  // This includes those that are gone.
+}
 
 pub fn Record.of(family: Family) -> Record {
   var entries = List<Entry>()
@@ -33,7 +35,7 @@ pub fn Record.of(family: Family) -> Record {
   }
 
   share_scripts(edit entries)
-  Record { entries }
+  Record { entries, orphans_born: family.orphans_born }
 }
 
 fn origin_of(family: Family, member: Member) -> Origin {

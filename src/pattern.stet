@@ -1,0 +1,157 @@
+// Works out which pattern caused a run's growth. Each pattern that the record shows is weighed by
+// how many processes it accounts for, and the heaviest is the answer.
+import ./budget { Breach }
+import ./record { Entry, Record }
+
+pub type Pattern =
+  | recursion(program: Text, levels: Int)
+  // recursion in which each copy exits, so that the chain isn't there to see
+  | relay(program: Text)
+  | launching_loop(launcher: Entry, launched: Int)
+  | detaching_loop(program: Text, launched: Int)
+  | missing_waits(parent: Entry, uncollected: Int)
+
+// An ordinary shell script nests a few forks of itself, for pipelines and $(…), so it takes more of
+// those to show recursion than it takes fresh starts of the program.
+const recursive_starts = 3
+const recursive_forks = 5
+const fewest_launches = 3
+const fewest_fast_launches = 10  // A loop that breaks the birth rate is seen at least this often.
+
+data Suspect { pattern: Pattern, weight: Int }
+
+// Returns none if the record shows no pattern clearly.
+pub fn diagnose(record: Record, breach: Breach) -> Pattern? {
+  recursion = find_recursion(record.entries, is_too_deep: breach.count() == :depth)
+  orphans = find_among_orphans(record, breach, recursion)
+  launcher = find_loop(record.entries, breach)
+  waits = find_missing_waits(record.entries)
+  suspects: List<Suspect?> = match breach.count() {
+    some(:depth) => [recursion, orphans]
+    // If no parent holds most of them, they're a side effect of something that made many parents.
+    some(:uncollected) if holds_most(waits, record.entries) => [waits]
+    some(:uncollected) => [waits, recursion, orphans]
+    some(:live) | none => [waits, recursion, orphans, launcher]
+  }
+
+  suspects.filter_map(suspect => suspect).min_by(suspect => -suspect.weight)?.pattern
+}
+
+// How many processes in one line of descent run the same program, and how many started it afresh.
+data Nesting { levels: Int = 0, starts: Int = 0 }
+
+fn nestings(entries: [Entry]) -> List<Nesting> {
+  var found = List<Nesting>()
+  for entry in entries {
+    var above = entry.origin
+    while above is :child(at) and entries[at].program != entry.program {
+      above = entries[at].origin
+    }
+
+    outer = if above is :child(at) { found[at] } else { Nesting {} }
+    found.push(Nesting {
+      levels: outer.levels + 1,
+      starts: outer.starts + if entry.is_fork { 0 } else { 1 },
+    })
+  }
+
+  found
+}
+
+fn find_recursion(entries: [Entry], is_too_deep: Bool) -> Suspect? {
+  nested = nestings(entries)
+  fewest_levels = if is_too_deep { recursive_starts } else { recursive_forks }
+  var candidates = List<(Str, Int)>()
+  for at, nesting in nested {
+    if nesting.starts >= recursive_starts or nesting.levels >= fewest_levels {
+      candidates.push((entries[at].program, nesting.levels))
+    }
+  }
+
+  // The `sh -c` that a call of system() puts between two copies isn't the culprit.
+  (program, levels) = try candidates.min_by(((name, depth)) => (name.ends_with("sh -c"), -depth))
+  Suspect {
+    pattern: :recursion(program, levels),
+    weight: nested.count(nesting => nesting.levels > 1),
+  }
+}
+
+// A launcher weighs double, since it explains its children better than their being nested does.
+fn find_loop(entries: [Entry], breach: Breach) -> Suspect? {
+  // Children that are long gone count toward the birth rate, but don't explain a crowd.
+  launches = if breach is :too_fast {
+    entries.map(entry => Int(entry.launched))
+  } else {
+    count_children(entries, child => child.status != :uncollected)
+  }
+
+  at = try launches.find_min_by(count => -count)
+  if launches[at] < fewest_launches { return none }
+  Suspect { pattern: :launching_loop(entries[at], launches[at]), weight: 2 * launches[at] }
+}
+
+// This weighs a little more than the loop that launched the same children.
+fn find_missing_waits(entries: [Entry]) -> Suspect? {
+  uncollected = count_children(entries, child => child.status == :uncollected)
+  at = try uncollected.find_min_by(count => -count)
+  if uncollected[at] == 0 { return none }
+  Suspect { pattern: :missing_waits(entries[at], uncollected[at]), weight: 3 * uncollected[at] }
+}
+
+fn holds_most(waits: Suspect?, entries: [Entry]) -> Bool {
+  waits?.pattern is some(:missing_waits(_, held))
+    and 2 * held > entries.count(entry => entry.status == :uncollected)
+}
+
+fn count_children(entries: [Entry], counts: fn(Entry) -> Bool) -> List<Int> {
+  var children = List.filled(entries.size, 0)
+  for entry in entries {
+    if entry.origin is :child(parent) and counts(entry) { children[parent] += 1 }
+  }
+
+  children
+}
+
+// Orphans come from a relay or from a loop that detaches what it launches.
+fn find_among_orphans(record: Record, breach: Breach, recursion: Suspect?) -> Suspect? {
+  var orphans = Map<Text, Int>()
+  for entry in record.entries {
+    if entry.origin is :orphan { orphans.increment(entry.program) }
+  }
+
+  commonest = try orphans.entry_list().min_by(orphan => -orphan.value)
+  weight: Int = if breach is :too_fast { record.orphans_born } else { orphans.values().sum() }
+  if recursion?.pattern is some(:recursion(program, _)) and orphans.has(program) {
+    return Suspect { pattern: :relay(program), weight }
+  }
+
+  if self_starting_orphan(record.entries) is some(program) {
+    return Suspect { pattern: :relay(program), weight }
+  }
+
+  // A loop would have a launcher, and wouldn't get deeper.
+  has_launcher = record.entries.any(entry => entry.launched >= fewest_fast_launches)
+  is_deep =
+    record.entries.any(entry => entry.origin is :orphan and entry.generation >= recursive_forks)
+  if (breach is :too_fast and not has_launcher) or (breach.count() == :depth and is_deep) {
+    return Suspect { pattern: :relay(commonest.key), weight }
+  }
+
+  if weight < fewest_launches or breach.count() is some(:depth | :uncollected) { return none }
+  Suspect { pattern: :detaching_loop(commonest.key, weight), weight }
+}
+
+// Looks for an orphan that is a fresh start of the command, or has started a copy of itself. A mere
+// fork only counts once the command is gone, since until then it may be a subshell in its loop.
+fn self_starting_orphan(entries: [Entry]) -> Text? {
+  command = try entries.first_where(entry => entry.origin is :command)
+  found = try entries.first_where(entry => match entry.origin {
+    :command => false
+    :orphan => not entry.is_fork and entry.program == command.program
+    :child(at) => entries[at].origin is :orphan
+      and entries[at].program == entry.program
+      and (not entry.is_fork or command.status == :exited)
+  })
+
+  found.program
+}

@@ -1,0 +1,117 @@
+import ./record { Origin }
+import ./trees { Birth, Tree }
+
+const crowded = Breach.too_high(:live, 201)
+const deep = Breach.too_high(:depth, 33)
+const littered = Breach.too_high(:uncollected, 61)
+
+fn Tree.pattern(self, breach: Breach) -> Pattern? {
+  diagnose(
+    Record { entries: @entries, orphans_born: @entries.count(entry => entry.origin is :orphan) },
+    breach,
+  )
+}
+
+fn Tree.add_chain(
+  edit self,
+  programs: [Str],
+  times: Int,
+  is_fork: Bool = false,
+) -> ignorable Origin {
+  var parent = Origin.child(@entries.size - 1)
+  for _ in 0..times {
+    for program in programs { parent = @add(parent, program, :live, is_fork) }
+  }
+
+  parent
+}
+
+test "a script that calls itself is recursion, and not the shell in between" {
+  var tree = Tree.of("sh -c")
+  tree.add_chain(["again.py", "sh -c"], 16)
+  expect tree.pattern(each(deep, crowded)) == :recursion("again.py", 16)
+}
+
+test "recursion that's wide and shallow isn't a loop" {
+  var tree = Tree.of("run.sh")
+  for _ in 0..40 {
+    child = tree.add(:child(0), "run.sh")
+    for _ in 0..4 { tree.add(child, "run.sh") }
+  }
+
+  expect tree.pattern(crowded) == :recursion("run.sh", 3)
+}
+
+test "a loop of subshells isn't recursion" {
+  var tree = Tree.of("run.sh")
+  for _ in 0..60 {
+    tree.add(:child(0), "run.sh", is_fork: true)
+    tree.add_chain(["run.sh"], 2, is_fork: true)
+  }
+
+  expect tree.pattern(crowded) is some(:launching_loop(Entry { pid: 100, .. }, 60))
+}
+
+test "a loop at the bottom of a modest recursion is a loop" {
+  var tree = Tree.of("walk.sh")
+  bottom = tree.add_chain(["walk.sh"], 6)
+  for _ in 0..200 { tree.add(bottom, "convert") }
+  expect tree.pattern(crowded) is some(:launching_loop(Entry { pid: 106, .. }, 200))
+}
+
+test "a loop that's over explains the birth rate, but not a crowd" {
+  var tree = Tree.of("run.sh")
+  tree.entries[0].launched = 2000
+  tree.add_chain(["again.sh"], 10)
+  expect tree.pattern(:too_fast) is some(:launching_loop(_, 2001))
+  expect tree.pattern(crowded) == :recursion("again.sh", 10)
+}
+
+test "uncollected children are missing waits, unless recursion left one at each level" {
+  var hoard = Tree.of("run.py"), chain = Tree.of("run.py"), parent = Origin.child(0)
+  for _ in 0..61 {
+    hoard.add(:child(0), "date", :uncollected)
+    chain.add(parent, "date", :uncollected)
+    parent = chain.add(parent, "run.py")
+  }
+
+  expect hoard.pattern(each(littered, :too_fast))
+    is some(:missing_waits(Entry { pid: 100, .. }, 61))
+  expect chain.pattern(littered) == :recursion("run.py", 62)
+}
+
+test "orphans are a detaching loop, until they're seen to start copies" {
+  var tree = Tree.of("bomb.sh", :exited)
+  for _ in 0..200 { tree.add(:orphan, "bomb.sh", is_fork: true) }
+  expect tree.pattern(crowded) == :detaching_loop("bomb.sh", 200)
+  tree.add(:child(1), "bomb.sh", is_fork: true)
+  expect tree.pattern(crowded) == :relay("bomb.sh")
+}
+
+test "a lone orphan after many births or generations is a relay" {
+  var tree = Tree.of("sh -c")
+  tree.add(:orphan, "relay.sh")
+  tree.entries[1].generation = 33
+  expect tree.pattern(each(deep, :too_fast)) == :relay("relay.sh")
+}
+
+test "a chain of different programs has no pattern" {
+  var tree = Tree.of("make")
+  tree.add_chain(["sh -c", "gcc", "cc1"], 1)
+  expect tree.pattern(each(deep, crowded, :too_fast)) is none
+}
+
+test "a pattern only says what the record shows" (births: List<Birth>, breach: Breach) {
+  tree = Tree.grown(births)
+  match tree.pattern(breach) {
+    some(:recursion(program, levels)) =>
+      expect 3 <= levels <= tree.entries.count(entry => entry.program == program)
+    some(:launching_loop(launcher, launched)) => expect 3 <= launched <= launcher.launched
+    some(:missing_waits(parent, count)) => expect count == tree.entries.count(
+      entry => entry.origin == :child(parent.pid - 100) and entry.status == :uncollected
+    )
+    some(:relay(program) | :detaching_loop(program, _)) =>
+      expect tree.entries.any(entry => entry.origin is :orphan and entry.program == program)
+    none => {}
+  }
+}
