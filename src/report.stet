@@ -2,6 +2,8 @@
 import ./budget { Breach, Budgets, Count }
 import ./drawing { printable }
 import ./halt { Aftermath, Halt, Survivor }
+import ./pattern { Pattern }
+import ./record { Entry }
 import ./watch { Alarm }
 
 pub fn lines(budgets: Budgets, alarm: Alarm, halt: Halt) -> List<Text> {
@@ -16,6 +18,11 @@ pub fn lines(budgets: Budgets, alarm: Alarm, halt: Halt) -> List<Text> {
   lines.push("")
   lines.append(drawing.draw(halt.record.entries))
   lines.push("")
+  if alarm.reason is :broke(breach) {
+    lines.append(explain(pattern.diagnose(halt.record, breach)))
+    lines.push("")
+  }
+
   if not halt.held_still {
     lines.push("The tree never held still, so this record may be incomplete.")
   }
@@ -41,6 +48,48 @@ fn describe_breach(budgets: Budgets, breach: Breach) -> Text {
     :too_fast => "It started processes too fast. --max-rate is {budgets.births_per_second} a second, and a burst may add {budgets.allowance.births}."
   }
 }
+
+const recursion_advice =
+  "  Look for a missing base case, or a script named after a command that it calls."
+
+const loop_advice =
+  "  Check that the loop ends, and have it wait for some children before it launches more."
+
+fn explain(found: Pattern?) -> List<Text> {
+  match found {
+    some(:recursion(program, levels)) => [
+      "Pattern: recursion",
+      "  {printable(program)} starts itself, and was nested {levels.with_commas()} levels deep.",
+      recursion_advice,
+    ]
+    some(:relay(program)) => [
+      "Pattern: recursion",
+      "  {printable(program)} starts itself in the background and exits, and each copy does the same.",
+      recursion_advice,
+    ]
+    some(:launching_loop(launcher, launched)) => [
+      "Pattern: launching loop",
+      "  {name_of(launcher)} was seen to launch {launched.with_commas()} processes.",
+      loop_advice,
+    ]
+    some(:detaching_loop(program, launched)) => [
+      "Pattern: launching loop",
+      "  {launched.with_commas()} processes, such as {printable(program)}, were launched by parents that exited at once.",
+      loop_advice,
+    ]
+    some(:missing_waits(parent, uncollected)) => [
+      "Pattern: missing waits",
+      "  {name_of(parent)} had {uncollected.with_noun("finished child", "finished children")} that it hadn't waited for.",
+      "  A finished child stays as a zombie until its parent calls wait, waitpid or join.",
+    ]
+    none => [
+      "Pattern: unclear",
+      "  The tree shows no recursion, launching loop or missing waits. The budget may be too tight.",
+    ]
+  }
+}
+
+fn name_of(entry: Entry) -> Text { "{printable(entry.program)} (pid {entry.pid})" }
 
 fn aftermath_lines(aftermath: Aftermath) -> List<Text> {
   if aftermath.is_clean() { return ["Every process of the run has ended."] }

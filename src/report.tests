@@ -41,6 +41,21 @@ test "a breach names its option and its allowance" {
     == "It started processes too fast. --max-rate is 10 a second, and a burst may add 20."
 }
 
+test "each pattern is explained" {
+  entry = Tree.of("run.sh").entries[0]
+  expect explain(:recursion("run.sh", 32))[..2]
+    == ["Pattern: recursion", "  run.sh starts itself, and was nested 32 levels deep."]
+  expect explain(:relay("run.sh"))[0] == "Pattern: recursion"
+  expect explain(:launching_loop(entry, 1200))[..2]
+    == ["Pattern: launching loop", "  run.sh (pid 100) was seen to launch 1,200 processes."]
+  expect explain(:detaching_loop("sleep", 200))[0] == "Pattern: launching loop"
+  expect explain(:missing_waits(entry, 61))[..2] == [
+    "Pattern: missing waits",
+    "  run.sh (pid 100) had 61 finished children that it hadn't waited for.",
+  ]
+  expect report(:broke(:too_fast)).has("Pattern: unclear")
+}
+
 test "survivors and doubts are reported, and then nothing says that all have ended" {
   survivors: List<Survivor> = [:refused(7, "sudo"), :still_there(8, "cp"), :hidden(9)]
   aftermath = Aftermath { survivors, is_complete: false }

@@ -1,0 +1,61 @@
+#!/usr/bin/env python3
+"""Real runaways of each kind are ended and explained, and the drawn counts add up."""
+import re
+
+from harness import EXAMPLES, STOPPED, run, script
+
+
+def check(pattern, *arguments):
+    report = run(STOPPED, *arguments)[1]
+    assert f"\nPattern: {pattern}\n" in report, report
+    assert report.endswith("\nEvery process of the run has ended.\n"), report
+    assert "never held still" not in report, report
+    tree = report.split("\n\n")[1]
+    *counts, total = [int(n.replace(",", "")) for n in re.findall(r"^ +([\d,]+)  ", tree, re.M)]
+    assert sum(counts) == total, report
+    return report
+
+
+check("recursion", EXAMPLES / "recursion.sh")
+check("launching loop", EXAMPLES / "loop.sh")
+check("missing waits", EXAMPLES / "no_waits.py")
+
+# Recursion through system(), with a shell between each two copies.
+report = check("recursion", "--max-depth", 4, "python3", script("again.py", """
+import os, sys, time
+level = int(sys.argv[1])
+os.system(f"python3 again.py {level + 1}; true") if level < 20 else time.sleep(30)
+"""), 1)
+assert "python3 again.py starts itself" in report, report
+
+# The classic shell bomb, whose parents exit at once, cut off at 512 leaves.
+check("recursion", "bash", script("bomb.sh", """
+f() { [ $1 -lt 9 ] || exec sleep 30; f $(($1 + 1)) | f $(($1 + 1)) & }
+f 0
+"""))
+
+# A fork bomb whose members each leave for a session of their own, cut off at 512 members.
+check("recursion", "python3", script("bomb.py", """
+import os, time
+for _ in range(9):
+    if os.fork() == 0:
+        os.setsid()
+time.sleep(30)
+"""))
+
+# A relay that changes its pid and its session as fast as it can.
+check("recursion", "python3", script("hop.py", """
+import os, time
+for _ in range(3000):
+    if os.fork():
+        os._exit(0)
+    os.setsid()
+time.sleep(30)
+"""))
+
+check("launching loop", "sh", "-c", "for i in $(seq 500); do (sleep 30 &); done; sleep 30")
+
+# A loop that only ever has one child breaks the birth rate.
+report = check("launching loop", "--max-rate", 1, "--burst-births", 20,
+               "sh", "-c", "for i in $(seq 1000); do sleep 0.01; done")
+assert "--max-rate" in report, report
