@@ -1,5 +1,6 @@
 // A simulated kernel. It knows which processes really belong to the run, gives out the lowest free
 // pid so that pids are soon reused, and lets the world move before each call.
+import sim
 import ./kernel { Delivery, Id, Kernel, Pid, Sighting, Signal, State }
 import ./trace { Traced }
 
@@ -29,6 +30,7 @@ pub shared type FakeKernel {
   pub processes: Map<Int, Process> = Map(),
   pub events: List<Event> = [],  // One of these happens before each call.
   pub signaled: List<(Process, Signal)> = [],
+  pub delay: Duration = 0s,  // how long each inspection takes
   ticks: Int = 0,
 }
 
@@ -126,6 +128,7 @@ pub FakeKernel is Kernel {
   fn own_pid(self) -> Int { watcher }
 
   fn inspect(edit self, pid: Pid) -> Kernel.inspect {
+    Sim.delay(@delay.ms())
     @step()
     process = @processes.get(pid) else return :gone
     if process.is_hidden { return :hidden }

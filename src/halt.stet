@@ -1,12 +1,24 @@
 // Freezes a run and ends it. Nothing else sends a signal to a member.
 import tasks
 import ./family { Family }
-import ./kernel { Id, Kernel, Pid }
+import ./kernel { Id, Kernel, Pid, Signal }
 import ./record { Record }
 
 const still_scans_needed = 3
 const pause = 2ms  // A process needs a turn on a CPU before it acts on a signal.
-const patience = 3s
+const time_without_progress = 3s
+
+// A large tree on a busy machine may take any time to deal with, so the watcher only gives up when
+// the work that's left has stopped shrinking.
+type Patience { least_left: Int = Int.max_value(), since: MonotonicTime }
+
+fn Patience.new() -> Patience { Patience { since: Clock.monotonic() } }
+
+fn Patience.has_run_out(edit self, left: Int) -> Bool {
+  now = Clock.monotonic()
+  if left < @least_left { self = Patience { least_left: left, since: now } }
+  now - @since > time_without_progress
+}
 
 pub data Halt { held_still: Bool, record: Record, aftermath: Aftermath }
 
@@ -16,27 +28,37 @@ pub fn halt(edit family: Family) -> Halt {
   Halt { held_still, record, aftermath: end(edit family) }
 }
 
+// This is much quicker than a scan, and the scans that follow deal with any refusal. Children go
+// first, since the kernel may wake stopped children when their parent dies.
+fn signal_known(family: Family, signal: Signal) {
+  for position in reverse 0..family.members.size {
+    member = family.members.value_at(position)
+    if member.status == :live { _ = Kernel.signal(member.traced, signal) }
+  }
+}
+
 // Stops every member, until several scans in a row find no newcomer and nobody running. Returns
-// false if that doesn't happen in time. A stopped process keeps its place and its pid, whereas
+// false if it gives up on that. A stopped process keeps its place and its pid, whereas
 // killing one only makes room for the others to grow.
 pub fn freeze(edit family: Family) -> Bool {
-  deadline = Clock.monotonic() + patience
-  var still_scans = 0
+  Kernel.signal_group(:stop)
+  signal_known(family, :stop)
+  var patience = Patience.new(), still_scans = 0
   loop {
     Kernel.signal_group(:stop)
-    var is_moving = false
+    var moving = 0
     census = family.scan((member, state) => {
       // A blocked member stops before it runs again, and one that refuses never will.
       if state != :stopped and Kernel.signal(member, :stop) != :refused and state == :running {
-        is_moving = true
+        moving += 1
       }
 
       true
     })
 
-    still_scans = if census.is_quiet() and not is_moving { still_scans + 1 } else { 0 }
+    still_scans = if census.is_quiet() and moving == 0 { still_scans + 1 } else { 0 }
     if still_scans == still_scans_needed { return true }
-    if still_scans == 0 and Clock.monotonic() > deadline { return false }
+    if still_scans == 0 and patience.has_run_out(moving) { return false }
     if census.births == 0 { _ = tasks.sleep(pause) }
   }
 }
@@ -53,13 +75,8 @@ pub fn Aftermath.is_clean(self) -> Bool { @survivors.is_empty() and @is_complete
 
 // Kills every member, until none is left or their number has stopped falling.
 fn end(edit family: Family) -> Aftermath {
-  // Children go first. When a parent dies, the kernel may wake its stopped children.
-  for position in reverse 0..family.members.size {
-    member = family.members.value_at(position)
-    if member.status == :live { _ = Kernel.signal(member.traced, :kill) }
-  }
-
-  var fewest = Int.max_value(), deadline = Clock.monotonic()
+  signal_known(family, :kill)
+  var patience = Patience.new()
   loop {
     Kernel.signal_group(:kill)
     var refusers = Set<Id>()
@@ -69,10 +86,7 @@ fn end(edit family: Family) -> Aftermath {
     })
 
     if census.is_over() { return Aftermath {} }
-    if census.live < fewest {
-      fewest = census.live
-      deadline = Clock.monotonic() + patience
-    } else if Clock.monotonic() > deadline {
+    if patience.has_run_out(census.live) {
       return Aftermath {
         survivors: survivors(family, refusers, census.hidden),
         is_complete: census.is_quiet(),

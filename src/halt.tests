@@ -81,3 +81,10 @@ test "a run that keeps thawing is killed all the same" {
   expect not freeze(edit family)
   expect end(edit family) == Aftermath {} and Kernel.living().is_empty()
 }
+
+test "a watcher that's starved of CPU time still sees the freeze through" {
+  populate()
+  Kernel.delay = 2s
+  halted = halt_run()
+  expect halted.held_still and halted.aftermath.is_clean()
+}
