@@ -15,8 +15,14 @@ pub type Pattern =
 // those to show recursion than it takes fresh starts of the program.
 const recursive_starts = 3
 const recursive_forks = 5
+
+// Forks that carry on their parent's loop of forks make a tree that's wide before it's deep. A
+// brood is more forks from one parent than a usual pipeline has.
+const brood_size = 4
+const recursive_broods = 3
+
 const fewest_launches = 3
-const fewest_fast_launches = 10  // A loop that breaks the birth rate is seen at least this often.
+const fewest_launches_of_helpers = 10  // A loop that makes a flood of orphans is seen this often.
 
 data Suspect { pattern: Pattern, weight: Int }
 
@@ -60,7 +66,12 @@ fn nestings(entries: [Entry]) -> List<Nesting> {
 
 fn find_recursion(entries: [Entry], is_too_deep: Bool) -> Suspect? {
   nested = nestings(entries)
-  fewest_levels = if is_too_deep { recursive_starts } else { recursive_forks }
+  fewest_levels = if is_too_deep or has_breeding_forks(entries) {
+    recursive_starts
+  } else {
+    recursive_forks
+  }
+
   var candidates = List<(Str, Int)>()
   for at, nesting in nested {
     if nesting.starts >= recursive_starts or nesting.levels >= fewest_levels {
@@ -74,6 +85,21 @@ fn find_recursion(entries: [Entry], is_too_deep: Bool) -> Suspect? {
     pattern: :recursion(program, levels),
     weight: nested.count(nesting => nesting.levels > 1),
   }
+}
+
+fn has_breeding_forks(entries: [Entry]) -> Bool {
+  forks = count_children(entries, child => child.is_fork)
+  var broods = 0
+  for at, entry in entries {
+    // If forks are starting other programs, a brood is just a long pipeline that's about to.
+    if not entry.is_fork and entry.origin is :child(parent) and entries[parent].is_fork {
+      return false
+    }
+
+    if entry.is_fork and forks[at] >= brood_size { broods += 1 }
+  }
+
+  broods >= recursive_broods
 }
 
 // A launcher weighs double, since it explains its children better than their being nested does.
@@ -125,12 +151,12 @@ fn find_among_orphans(record: Record, breach: Breach, recursion: Suspect?) -> Su
     return Suspect { pattern: :relay(program), weight }
   }
 
-  if self_starting_orphan(record.entries) is some(program) {
+  has_launcher = record.entries.any(entry => entry.launched >= fewest_launches_of_helpers)
+  if self_starting_orphan(record.entries, has_launcher) is some(program) {
     return Suspect { pattern: :relay(program), weight }
   }
 
   // A loop would have a launcher, and wouldn't get deeper.
-  has_launcher = record.entries.any(entry => entry.launched >= fewest_fast_launches)
   is_deep =
     record.entries.any(entry => entry.origin is :orphan and entry.generation >= recursive_forks)
   if (breach is :too_fast and not has_launcher) or (breach.count() == :depth and is_deep) {
@@ -142,15 +168,15 @@ fn find_among_orphans(record: Record, breach: Breach, recursion: Suspect?) -> Su
 }
 
 // Looks for an orphan that is a fresh start of the command, or has started a copy of itself. A mere
-// fork only counts once the command is gone, since until then it may be a subshell in its loop.
-fn self_starting_orphan(entries: [Entry]) -> Text? {
+// fork doesn't count while the command may be running a loop, whose workers may have subshells.
+fn self_starting_orphan(entries: [Entry], has_launcher: Bool) -> Text? {
   command = try entries.first_where(entry => entry.origin is :command)
   found = try entries.first_where(entry => match entry.origin {
     :command => false
     :orphan => not entry.is_fork and entry.program == command.program
     :child(at) => entries[at].origin is :orphan
       and entries[at].program == entry.program
-      and (not entry.is_fork or command.status == :exited)
+      and (not entry.is_fork or command.status == :exited or not has_launcher)
   })
 
   found.program

@@ -52,6 +52,20 @@ test "a loop of subshells isn't recursion" {
   expect tree.pattern(crowded) is some(:launching_loop(Entry { pid: 100, .. }, 60))
 }
 
+test "forks that carry on their parent's loop are recursion" {
+  var tree = Tree.of("bomb")
+  for _ in 0..30 {
+    child = tree.add(:child(0), "bomb", is_fork: true)
+    for _ in 0..6 { tree.add(child, "bomb", is_fork: true) }
+  }
+
+  expect tree.pattern(crowded) == :recursion("bomb", 3)
+
+  // A loop of long pipelines has the same shape, until their stages start their programs.
+  tree.add(:child(1), "grep")
+  expect tree.pattern(crowded) is some(:launching_loop(Entry { pid: 100, .. }, 30))
+}
+
 test "a loop at the bottom of a modest recursion is a loop" {
   var tree = Tree.of("walk.sh")
   bottom = tree.add_chain(["walk.sh"], 6)
@@ -86,6 +100,17 @@ test "orphans are a detaching loop, until they're seen to start copies" {
   expect tree.pattern(crowded) == :detaching_loop("bomb.sh", 200)
   tree.add(:child(1), "bomb.sh", is_fork: true)
   expect tree.pattern(crowded) == :relay("bomb.sh")
+}
+
+test "under a live command, orphans with subshells are a relay unless a launcher was seen" {
+  var tree = Tree.of("run.sh")
+  for _ in 0..100 {
+    tree.add(tree.add(:orphan, "run.sh", is_fork: true), "run.sh", is_fork: true)
+  }
+
+  expect tree.pattern(crowded) == :relay("run.sh")
+  tree.entries[0].launched = 40
+  expect tree.pattern(crowded) == :detaching_loop("run.sh", 100)
 }
 
 test "a lone orphan after many births or generations is a relay" {
