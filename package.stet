@@ -2,8 +2,9 @@ stet 55 sha384:26ddffcae810c9e652173bd82c143449b901fbec22662ef3d37be99e9c436ea6b
 
 // All that this program may access.
 limits src/main.stet
-  may run $1 *
+  may run $1 *, /proc/self/exe *
   may read /proc
-  only src/main may use exec.any_program
-  only src/linux may use ProcessControl, Exec.signal
+  only src/main, src/fresh_start may use exec.any_program
+  only src/linux may use ProcessControl
+  only src/linux, src/fresh_start may use Exec.signal
   only src/halt may use src/kernel.Kernel.signal, src/kernel.Kernel.signal_group

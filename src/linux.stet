@@ -23,13 +23,8 @@ pub table CantRun | exit_code: u8 | message: Str {
   not_a_program   | 126           | "it isn't a program (does the script have a #! line?)"
 }
 
+// Call this only in a process that has no children (see fresh_start.stet).
 pub fn Linux.start(command: Command) -> Linux {
-  own_pid = Process.pid()
-  error.check(
-    own_children() is not none,
-    "can't list a process's children (that needs /proc, and CONFIG_PROC_CHILDREN in the kernel)",
-  )
-
   if Exec.adopt_orphans() is :failed(cause) { fail error.other("can't adopt orphans: {cause}") }
   :ok(niceness) = Process.priority() else fail error.other("can't read this process's priority")
   options = exec.Start {
@@ -42,7 +37,7 @@ pub fn Linux.start(command: Command) -> Linux {
   }
 
   match exec.start(command, options) {
-    :started(child) => Linux { command: child, own_pid }
+    :started(child) => Linux { command: child, own_pid: Process.pid() }
     :not_runnable => fail CantRun.not_a_program
     :failed(:missing) => fail CantRun.not_found
     :failed(:denied) => fail CantRun.denied
@@ -54,18 +49,22 @@ pub fn Linux.command_pid(self) -> Pid {
   Pid.of(Exec.pid(@command)) else panic("the command is collected last")
 }
 
-// Collects the command, once the run is over, and returns its exit code as a shell would.
-pub fn Linux.exit_code(take self) -> u8 { wait_for_exit_code(@command) }
+// Collects the command, once the run is over, and returns its exit code.
+pub fn Linux.exit_code(take self) -> u8 { exit_code_of(exec.wait_for_end(@command)) }
 
-fn wait_for_exit_code(child: exec.Child) -> u8 {
-  match exec.wait_for_end(child) {
+// Returns the exit code as a shell would.
+pub fn exit_code_of(ending: exec.StopResult) -> u8 {
+  match ending {
     :exited(code) => u8(code)
     :killed(signal) => u8(128 + signal)
     :gone | :timed_out => panic("a child is waited for once, with no time limit")
   }
 }
 
-fn own_children() -> List<Pid>? { children_of_threads(Process.pid()) }
+// A kernel without CONFIG_PROC_CHILDREN has no such lists, and then nothing can be watched.
+pub fn own_children_or_fail() -> List<Pid> {
+  children_of_threads(Process.pid()) else fail error.other("can't read /proc/PID/task/PID/children")
+}
 
 // Returns none if the file can't be read. A process that's gone has no children.
 fn children_of_thread(pid: Int, thread: Int) -> List<Pid>? {
@@ -128,7 +127,9 @@ pub Linux is Kernel {
     :found(seen)
   }
 
-  fn own_children(self) -> Kernel.own_children { :listed(own_children() else return :unreadable) }
+  fn own_children(self) -> Kernel.own_children {
+    :listed(children_of_threads(@own_pid) else return :unreadable)
+  }
 
   fn children(self, parent: Sighting) -> Kernel.children {
     pid = parent.id.pid

@@ -6,6 +6,7 @@ import io
 import sockets
 import ./budget { Budgets }
 import ./family { Family }
+import ./fresh_start
 import ./halt { Halt }
 import ./kernel { Kernel }
 import ./linux { CantRun, Linux }
@@ -21,6 +22,7 @@ const failure_code: u8 = 125
 type Outcome = finished(exit_code: u8) | stopped(Alarm, Halt)
 
 fn supervise(command: Command, budgets: Budgets, signals: sockets.SignalQueue) -> Outcome {
+  if fresh_start.is_needed() { return :finished(fresh_start.run_copy(signals)) }
   var system = Linux.start(command)
   var family = Family.new(system.command_pid())
   with Kernel = edit system {

@@ -1,5 +1,6 @@
 #!/usr/bin/env python3
 """The wrapper passes a healthy command through, and ends only what belongs to a runaway."""
+import os
 import signal
 import subprocess
 import time
@@ -55,12 +56,29 @@ threading.Thread(target=launch).start()
 ctypes.CDLL(None).pthread_exit(None)
 """)
 
+# A child that the wrapper inherits is no part of the run. Nor is an orphan that it leaves meanwhile.
+INHERITING = ["sh", "-c", """
+    (sleep 0.1; sleep 30 & echo $! > orphan) >/dev/null 2>&1 &
+    sleep 30 >/dev/null 2>&1 & echo $! > sibling
+    exec "$@"
+""", "sh"]
+late_loop = 'until [ -s orphan ]; do sleep 0.05; done; sleep 0.1; exec "$0"'
+finish(start("sh", "-c", late_loop, EXAMPLES / "loop.sh", prefix=INHERITING), STOPPED)
+for name in ["sibling", "orphan"]:
+    pid = int(Path(name).read_text())
+    assert state_of(pid) == "S"
+    os.kill(pid, signal.SIGKILL)
+
+WITH_A_CHILD = ["sh", "-c", 'sleep 0.5 & exec "$@"', "sh"]
+assert finish(start("sh", "-c", "cat; exit 7", prefix=WITH_A_CHILD), 7, "in") == ("in", "")
+
 # A signal to the wrapper ends the whole run. Ctrl-Z doesn't suspend the watch.
-for sign in [signal.SIGINT, signal.SIGTERM]:
-    process = start("sh", "-c", "trap '' INT TERM; setsid sleep 30 & echo ready; sleep 30")
+for sign, prefix in [(signal.SIGINT, []), (signal.SIGTERM, []), (signal.SIGTERM, WITH_A_CHILD)]:
+    stubborn = "trap '' INT TERM; setsid sleep 30 & echo ready; sleep 30"
+    process = start("sh", "-c", stubborn, prefix=prefix)
     assert process.stdout.readline() == "ready\n"
     process.send_signal(signal.SIGTSTP)
     time.sleep(0.1)
     assert state_of(process.pid) != "T"
     process.send_signal(sign)
-    finish(process, -sign)
+    assert f"received {sign.name}" in finish(process, -sign)[1]
