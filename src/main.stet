@@ -57,10 +57,24 @@ fn main() -> u8 {
   match outcome {
     :finished(exit_code) => exit_code
     :stopped(alarm, halted) => {
+      is_saved = save_record(options.record?.path(), halted)
       io.print_error(report.lines(options.budgets(), alarm, halted).join("\n"))
       if not halted.aftermath.is_clean() { return survivors_code }
+      if not is_saved { return failure_code }
       if alarm.reason is :interrupted(signal) { Signals.exit_with_signal(signal) }
       stopped_code
     }
   }
+}
+
+// This comes after the run has been ended, so that a slow disk can't leave it frozen, and before
+// the report, since writing to a closed pipe ends the watcher.
+fn save_record(file: Path?, halted: Halt) -> Bool {
+  path = file else return true
+  io.save(path, report.unfolded(halted.record.entries)) catch e {
+    Log.line("forkwatch: the record wasn't saved: {e}")
+    return false
+  }
+
+  true
 }

@@ -13,6 +13,7 @@ pub data Options {
   burst_factor: Factor = 2,      // a burst may reach N times the first three budgets
   burst_time: BurstTime = 1s,    // and stay over them for this long
   burst_births: Budget = 1000,   // how many births a burst may run ahead of --max-rate
+  record: cli.File?,             // if the run is stopped, save every recorded process here
   command: cli.Setting,
   arguments: cli.Rest,
 }

@@ -31,6 +31,24 @@ pub fn lines(budgets: Budgets, alarm: Alarm, halt: Halt) -> List<Text> {
   lines
 }
 
+// The whole record, unfolded, as tab-separated values.
+pub fn unfolded(entries: [Entry]) -> Text {
+  var text = "pid\tparent\tgeneration\tstatus\tprogram\n"
+  for entry in entries {
+    parent = match entry.origin {
+      :command => "none"
+      :orphan => "unseen"
+      :child(at) => "{entries[at].pid}"
+    }
+
+    text.add(
+      "{entry.pid}\t{parent}\t{entry.generation}\t{entry.status.name}\t{printable(entry.program)}\n"
+    )
+  }
+
+  text
+}
+
 fn seconds(time: Duration) -> Text { "{time.float_seconds().to_fixed(2)}s" }
 
 fn describe_count(count: Count, seen: Size) -> Text {

@@ -1,18 +1,20 @@
 #!/usr/bin/env python3
 """Real runaways of each kind are ended and explained, and the drawn counts add up."""
 import re
+from pathlib import Path
 
-from harness import EXAMPLES, STOPPED, run, script
+from harness import EXAMPLES, FAILED, STOPPED, run, script
 
 
 def check(pattern, *arguments):
-    report = run(STOPPED, *arguments)[1]
+    report = run(STOPPED, "--record", "record.tsv", *arguments)[1]
     assert f"\nPattern: {pattern}\n" in report, report
     assert report.endswith("\nEvery process of the run has ended.\n"), report
     assert "never held still" not in report, report
     tree = report.split("\n\n")[1]
     *counts, total = [int(n.replace(",", "")) for n in re.findall(r"^ +([\d,]+)  ", tree, re.M)]
-    assert sum(counts) == total, report
+    recorded = Path("record.tsv").read_text().splitlines()[1:]
+    assert sum(counts) == total == len(recorded), report
     return report
 
 
@@ -59,3 +61,12 @@ check("launching loop", "sh", "-c", "for i in $(seq 500); do (sleep 30 &); done;
 report = check("launching loop", "--max-rate", 1, "--burst-births", 20,
                "sh", "-c", "for i in $(seq 1000); do sleep 0.01; done")
 assert "--max-rate" in report, report
+
+# A wide tree is folded into a few lines.
+report = check("launching loop", "--max-live", 2000, "--burst-factor", 1, "--max-rate", 1000000,
+               "sh", "-c", "for i in $(seq 2100); do sleep 30 & done; wait")
+assert len(report.splitlines()) < 20, report
+
+# If the record can't be saved, the run is still ended and reported.
+report = run(FAILED, "--record", "missing/record.tsv", EXAMPLES / "loop.sh")[1]
+assert "Pattern: launching loop" in report and "the record wasn't saved" in report, report
