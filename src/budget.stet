@@ -84,15 +84,115 @@ pub type Meter {
   live: Gauge = Gauge {},
   uncollected: Gauge = Gauge {},
   births: Bucket = Bucket {},
+  pub readonly samples: ProofOnly<List<Sample>> = proof_only([]),
 }
+  claim @depth.over_since == streak_start(@samples, :depth, @budgets.depth)
+  claim @live.over_since == streak_start(@samples, :live, @budgets.live)
+  claim @uncollected.over_since == streak_start(@samples, :uncollected, @budgets.uncollected)
+  claim @births.backlog == worst_excess(@samples, @budgets.births_per_second)
+  claim @births.at.micros() == time_after(@samples, @samples.size)
 
 pub fn Meter.new(budgets: Budgets) -> Meter { Meter { budgets } }
 
 // If one sample breaks several budgets, this returns the one that says most about the cause.
 pub fn Meter.judge(edit self, sample: Sample) -> Breach? {
+  claim @samples == old @samples + [sample] and @budgets == old @budgets
+  claim if is_in_order(@samples) { (result is not none) == is_broken(@budgets, @samples) }
+
+  // Whatever the clock does, nobody is blamed for a count that's within its budget.
+  claim if result is some(:too_high(count, seen) | :too_long(count, seen, _)) {
+    seen == level(sample, count) and seen > @budgets.of(count)
+  }
+
+  // A run can't be too fast before it has started more processes than one burst may.
+  claim if result is some(:too_fast) and is_in_order(@samples) {
+    @samples.sum(each_one => each_one.births) > @budgets.allowance.births
+  }
+
+  @samples = proof_only(@samples + [sample])
   depth = @depth.update(@budgets, :depth, sample.depth, sample.at)
   uncollected = @uncollected.update(@budgets, :uncollected, sample.uncollected, sample.at)
   live = @live.update(@budgets, :live, sample.live, sample.at)
   is_too_fast = @births.overflows(@budgets, sample.births, sample.at)
   depth else uncollected else live else if is_too_fast { :too_fast } else { none }
+}
+
+// The rule itself, which looks back over all the samples of a run.
+pub spec fn is_broken(budgets: Budgets, samples: [Sample]) -> Bool {
+  is_count_broken(samples, :depth, budgets.depth, budgets.allowance)
+    or is_count_broken(samples, :live, budgets.live, budgets.allowance)
+    or is_count_broken(samples, :uncollected, budgets.uncollected, budgets.allowance)
+    or any from in 0..samples.size {
+      excess(samples, from, budgets.births_per_second) > budgets.allowance.births * 1_000_000
+    }
+}
+
+spec fn is_count_broken(
+  samples: [Sample],
+  count: Count,
+  budget: Int,
+  allowance: Allowance,
+) -> Bool {
+  last = samples.last() else return false
+  level(last, count) > budget * allowance.factor or any from in 0..samples.size {
+    is_over_from(samples, from, count, budget)
+      and last.at.micros() - samples[from].at.micros() > allowance.time.micros()
+  }
+}
+
+spec fn is_over_from(samples: [Sample], from: Int, count: Count, budget: Int) -> Bool {
+  every at in 0..samples.size {
+    if at >= from { level(samples[at], count) > budget }
+  }
+}
+
+spec fn level(sample: Sample, count: Count) -> Int {
+  match count {
+    :depth => sample.depth
+    :live => sample.live
+    :uncollected => sample.uncollected
+  }
+}
+
+// How far the births from this sample on are ahead of their rate, in millionths of a birth.
+spec fn excess(samples: [Sample], from: Int, rate: Int) -> Int {
+  if not 0 <= from <= samples.size { return 0 }
+  samples[from..].sum(sample => sample.births) * 1_000_000
+    - rate * (time_after(samples, samples.size) - time_after(samples, from))
+}
+
+// The time in microseconds once this many samples had been taken.
+spec fn time_after(samples: [Sample], taken: Int) -> Int {
+  if 0 < taken <= samples.size { samples[taken - 1].at.micros() } else { 0 }
+}
+
+pub spec fn is_in_order(samples: [Sample]) -> Bool {
+  every at in 0..samples.size {
+    samples[at].at >= 0s and every earlier in 0..at { samples[earlier].at <= samples[at].at }
+  }
+}
+
+// What a Gauge remembers.
+spec fn streak_start(samples: [Sample], count: Count, budget: Int) -> Duration? {
+  at = streak_position(samples, count, budget)
+  if at < samples.size { samples[at].at } else { none }
+}
+
+spec fn streak_position(samples: [Sample], count: Count, budget: Int) -> Int {
+  claim 0 <= result <= samples.size and is_over_from(samples, result, count, budget)
+  claim result == 0 or level(samples[result - 1], count) <= budget
+
+  last = samples.last() else return 0
+  if level(last, count) <= budget { return samples.size }
+  streak_position(samples[..samples.size - 1], count, budget)
+}
+
+// What a Bucket remembers.
+spec fn worst_excess(samples: [Sample], rate: Int) -> Int {
+  claim every from in 0..=samples.size { excess(samples, from, rate) <= result }
+  claim any from in 0..=samples.size { excess(samples, from, rate) == result }
+
+  last = samples.last() else return 0
+  drained = rate * (last.at.micros() - time_after(samples, samples.size - 1))
+  max(worst_excess(samples[..samples.size - 1], rate) + last.births * 1_000_000 - drained, 0)
 }
