@@ -23,6 +23,20 @@ fn Patience.has_run_out(edit self, left: Int) -> Bool {
 pub data Halt { held_still: Bool, record: Record, aftermath: Aftermath }
 
 pub fn halt(edit family: Family) -> Halt {
+  // Nobody is killed until the tree has been frozen, and then recorded.
+  claim before Record.of(_) { freeze returned _ }
+  claim before Kernel.signal(_, signal) {
+    if signal == :kill { Record.of returned _ }
+  }
+
+  claim before Kernel.signal_group(signal) {
+    if signal == :kill { Record.of returned _ }
+  }
+
+  claim last freeze returned held_still and result.held_still == held_still
+  claim last Record.of returned record and result.record == record
+  claim last end returned aftermath and result.aftermath == aftermath
+
   held_still = freeze(edit family)
   record = Record.of(family)
   Halt { held_still, record, aftermath: end(edit family) }
@@ -41,6 +55,13 @@ fn signal_known(family: Family, signal: Signal) {
 // false if it gives up on that. A stopped process keeps its place and its pid, whereas
 // killing one only makes room for the others to grow.
 pub fn freeze(edit family: Family) -> Bool {
+  claim if result {
+    Family.scan.calls.size >= 3
+      and last Family.scan returned census
+      and census.is_whole
+      and not census.saw_change
+  }
+
   Kernel.signal_group(:stop)
   signal_known(family, :stop)
   var patience = Patience.new(), still_scans = 0

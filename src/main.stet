@@ -19,9 +19,15 @@ const stopped_code: u8 = 123
 const survivors_code: u8 = 124
 const failure_code: u8 = 125
 
+// No member gets a signal unless the watch has raised an alarm.
+claim before Kernel.signal(_, _) { last watch.watch returned some(_) }
+claim before Kernel.signal_group(_) { last watch.watch returned some(_) }
+
 type Outcome = finished(exit_code: u8) | stopped(Alarm, Halt)
 
 fn supervise(command: Command, budgets: Budgets, signals: sockets.SignalQueue) -> Outcome {
+  claim after watch.watch returned some(_) { halt.halt called }
+
   if fresh_start.is_needed() { return :finished(fresh_start.run_copy(signals)) }
   var system = Linux.start(command)
   var family = Family.new(system.command_pid())

@@ -3,6 +3,7 @@ import sockets
 import unix
 import ./budget { Breach, Budgets, Meter, Sample }
 import ./family { Family }
+import ./kernel { Kernel }
 
 // Samples come quickly while members are being born, to see short-lived ones and their parents.
 const shortest_pause = 1ms
@@ -25,6 +26,30 @@ pub const caught_signals: List<unix.SignalKind> = [
 
 // Returns none once every member has finished by itself.
 pub fn watch(edit family: Family, budgets: Budgets, signals: sockets.SignalQueue) -> Alarm? {
+  // Watching leaves the run alone.
+  claim Kernel.signal never called and Kernel.signal_group never called
+
+  // It stops at the first breach, and otherwise only for a signal or once the run is over.
+  claim before Meter.judge(meter, _) { meter.budgets == budgets }
+  claim before Family.scan(_, _) {
+    every Meter.judge returned verdict { verdict is none }
+  }
+
+  claim match result?.reason {
+    some(:broke(breach)) => last Meter.judge returned verdict and verdict == breach
+    some(:interrupted(signal)) => last sockets.SignalQueue.next returned got and got == signal
+    none => last Family.scan returned census and census.is_over()
+  }
+
+  // The meter is given what the latest scan found.
+  claim before Meter.judge(_, sample) {
+    last Family.scan returned census
+      and (sample.depth, sample.live) == (census.depth, census.live)
+      and (sample.uncollected, sample.births) == (census.uncollected, census.births)
+  }
+
+  claim Meter.judge.calls.size == Family.scan.calls.size - if result is none { 1 } else { 0 }
+
   started = Clock.monotonic()
   var meter = Meter.new(budgets), pause = shortest_pause
   loop {
