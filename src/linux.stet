@@ -156,6 +156,10 @@ pub Linux is Kernel {
   }
 
   fn signal(self, member: Traced, signal: Signal) -> Delivery {
+    claim before ProcessControl.signal_exact(pid, start_time, kind) {
+      pid == member.id.pid and start_time == member.id.start_time and kind == kind_of(signal)
+    }
+
     match ProcessControl.signal_exact(member.id.pid, member.id.start_time, kind_of(signal)) {
       :done => :sent
       :failed(:missing) => :gone
