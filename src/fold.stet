@@ -30,8 +30,20 @@ pub data Branch {
 }
 
 pub fn fold(entries: [Entry]) -> List<Branch> {
+  claim result.sum(branch => branch.tally.total()) == entries.size
+
+  // Nor is any process counted under another program's name, or with another status.
+  claim every program: Text, status: Status {
+    counted(result, program, status) == recorded(entries, program, status)
+  }
+
   var branches = List<Branch>(), branch_of = List<Size>(), known = Map<(Origin, Text), Size>()
-  for entry in entries {
+  for done, entry in entries {
+    invariant every key, at in known { at < branches.size and branches[at].program == key.1 }
+    invariant every program: Text, status: Status {
+      counted(branches, program, status) == recorded(entries[..done], program, status)
+    }
+
     origin: Origin = if entry.origin is :child(parent) {
       :child(branch_of[parent])
     } else {
@@ -67,6 +79,8 @@ fn Branch.add(edit self, entry: Entry, is_nested: Bool) {
 
 // If two of the branches from `origin` upward run this program, returns the nearer.
 fn enclosing_branch(branches: [Branch], origin: Origin, program: Str) -> Size? {
+  claim if result is some(at) { at < branches.size and branches[at].program == program }
+
   var above = origin, nearest: Size? = none
   while above is :child(at) {
     if branches[at].program == program {
@@ -78,4 +92,20 @@ fn enclosing_branch(branches: [Branch], origin: Origin, program: Str) -> Size? {
   }
 
   none
+}
+
+spec fn recorded(entries: [Entry], program: Text, status: Status) -> Int {
+  entries.count(entry => entry.program == program and entry.status == status)
+}
+
+spec fn counted(branches: [Branch], program: Text, status: Status) -> Int {
+  branches.sum(branch => if branch.program == program { part(branch.tally, status) } else { 0 })
+}
+
+spec fn part(tally: Tally, status: Status) -> Int {
+  match status {
+    :live => tally.live
+    :uncollected => tally.uncollected
+    :exited => tally.exited
+  }
 }
