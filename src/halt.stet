@@ -89,6 +89,16 @@ pub type Survivor =
   | still_there(pid: Pid, name: Text)
   | hidden(pid: Pid)
 
+pub spec fn pid_of(survivor: Survivor) -> Pid {
+  match survivor {
+    :refused(pid, _) | :still_there(pid, _) | :hidden(pid) => pid
+  }
+}
+
+spec fn is_named(survivors: [Survivor], pid: Pid) -> Bool {
+  survivors.any(survivor => pid_of(survivor) == pid)
+}
+
 // `is_complete` is false if the last scan may have missed a survivor.
 pub data Aftermath { survivors: List<Survivor> = [], is_complete: Bool = true }
 
@@ -96,6 +106,14 @@ pub fn Aftermath.is_clean(self) -> Bool { @survivors.is_empty() and @is_complete
 
 // Kills every member, until none is left or their number has stopped falling.
 fn end(edit family: Family) -> Aftermath {
+  claim every id, member in family.members {
+    if member.status == :live { is_named(result.survivors, id.pid) }
+  }
+
+  claim last Family.scan returned census
+    and result.is_complete == (census.is_whole and not census.saw_change)
+    and every pid in census.hidden { is_named(result.survivors, pid) }
+
   signal_known(family, :kill)
   var patience = Patience.new()
   loop {
@@ -106,8 +124,7 @@ fn end(edit family: Family) -> Aftermath {
       true
     })
 
-    if census.is_over() { return Aftermath {} }
-    if patience.has_run_out(census.live) {
+    if census.is_over() or patience.has_run_out(census.live) {
       return Aftermath {
         survivors: survivors(family, refusers, census.hidden),
         is_complete: census.is_quiet(),
@@ -119,6 +136,12 @@ fn end(edit family: Family) -> Aftermath {
 }
 
 fn survivors(family: Family, refusers: Set<Id>, hidden: [Pid]) -> List<Survivor> {
+  claim every id, member in family.members {
+    if member.status == :live { is_named(result, id.pid) }
+  }
+
+  claim every pid in hidden { is_named(result, pid) }
+
   var found = List<Survivor>()
   for id, member in family.members {
     if member.status != :live { continue }

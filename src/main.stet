@@ -62,15 +62,23 @@ fn main() -> u8 {
 
   match outcome {
     :finished(exit_code) => exit_code
-    :stopped(alarm, halted) => {
-      is_saved = save_record(options.record?.path(), halted)
-      io.print_error(report.lines(options.budgets(), alarm, halted).join("\n"))
-      if not halted.aftermath.is_clean() { return survivors_code }
-      if not is_saved { return failure_code }
-      if alarm.reason is :interrupted(signal) { Signals.exit_with_signal(signal) }
-      stopped_code
-    }
+    :stopped(alarm, halted) => conclude(options, alarm, halted)
   }
+}
+
+// Reports on a run that was stopped, and returns the exit code.
+fn conclude(options: Options, alarm: Alarm, halted: Halt) -> u8 {
+  claim last report.lines(_, _, halted) returned lines
+    and last io.print_error(printed) returned _
+    and printed == lines.join("\n")
+  claim (result == 124) == not halted.aftermath.is_clean()
+
+  is_saved = save_record(options.record?.path(), halted)
+  io.print_error(report.lines(options.budgets(), alarm, halted).join("\n"))
+  if not halted.aftermath.is_clean() { return survivors_code }
+  if not is_saved { return failure_code }
+  if alarm.reason is :interrupted(signal) { Signals.exit_with_signal(signal) }
+  stopped_code
 }
 
 // This comes after the run has been ended, so that a slow disk can't leave it frozen, and before

@@ -1,12 +1,14 @@
 // Words the report on a run that was stopped.
 import ./budget { Breach, Budgets, Count }
 import ./drawing { printable }
-import ./halt { Aftermath, Halt, Survivor }
+import ./halt { Aftermath, Halt, Survivor, pid_of }
 import ./pattern { Pattern }
 import ./record { Entry }
 import ./watch { Alarm }
 
 pub fn lines(budgets: Budgets, alarm: Alarm, halt: Halt) -> List<Text> {
+  claim every survivor in halt.aftermath.survivors { result.has(survivor_line(survivor)) }
+
   var lines = List<Text>()
   lines.push("forkwatch: stopped the run after {seconds(alarm.at)}.")
   lines.push(match alarm.reason {
@@ -121,6 +123,8 @@ fn aftermath_lines(aftermath: Aftermath) -> List<Text> {
 }
 
 fn survivor_line(survivor: Survivor) -> Text {
+  claim result.starts_with("SURVIVED: pid {pid_of(survivor)}, ")
+
   match survivor {
     :refused(pid, name) => "SURVIVED: pid {pid}, {printable(name)}, which this user couldn't signal"
     :still_there(pid, name) =>
