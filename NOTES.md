@@ -15,3 +15,24 @@
 4. The tree is frozen and recorded before any of it is killed.
 5. The counts in the folded tree add up to the recorded tree.
 6. Any process that survives is named in the report.
+
+## Other rules that a user would notice
+- Samples come every 1 ms while the tree is changing, and up to 20 ms apart while it isn't. A process
+  that lives and dies between two samples isn't counted.
+- Births count even if each child is waited for, so a long, fast loop of short commands can break
+  the birth rate.
+- An orphan whose parent was never seen gets the lowest generation that it could have.
+- The watcher collects finished orphans itself, and they don't count as uncollected.
+- The freeze is done when three scans in a row find no change and nobody running. Freezing and
+  ending each give up after 3 seconds without progress, and the report then says so.
+- The pattern is reported as "unclear" if the tree shows none of the three.
+- The command runs in a session of its own, at 10 more niceness. It can read a terminal on its
+  standard input, but can't open /dev/tty, as a password prompt would.
+- Ctrl-C, or SIGTERM, SIGHUP, SIGQUIT, SIGUSR1, SIGUSR2 or SIGALRM to the watcher, ends the run as a
+  breach would, with no pattern in the report. If nothing survived and any record was saved, the
+  watcher then dies of that signal. Ctrl-Z is ignored. SIGKILL leaves the run going, unwatched.
+- A child that /proc hides, such as another user's under `hidepid`, isn't traced or counted. It keeps
+  the watch going, and is named as a survivor if the run is stopped.
+- A script with no `#!` line isn't handed to a shell. It's refused, with exit code 126.
+- A watcher that inherits children, or is process 1, starts a copy of itself to do the watching, so
+  that they aren't taken for the run.

@@ -1,4 +1,89 @@
 # forkwatch
 
-Runs a student's command, watches it for runaway process creation, freezes the growing tree before
-ending it, and explains which pattern caused the growth. SPEC.md has the brief, and NOTES.md the rules.
+Runs a student's command and watches its process tree. If the tree breaks a budget, forkwatch
+freezes it, records it, ends it, and explains whether it saw recursion, a launching loop or missing
+waits. It needs Linux, with `/proc/PID/task/PID/children`, and no special privileges.
+
+```sh
+stet build
+tmp/main examples/recursion.sh
+```
+
+```
+forkwatch: stopped the run after 0.71s.
+It reached 33 generations. --max-depth is 16, and a burst may reach 32.
+
+   1  recursion.sh, pid 13224
+  31  └─ recursion.sh, nested through generations 2 to 32
+   1     └─ sleep, pid 13287
+  ──
+  33  recorded: 33 live
+
+Pattern: recursion
+  recursion.sh starts itself, and was nested 32 levels deep.
+  Look for a missing base case, or a script named after a command that it calls.
+
+Every process of the run has ended.
+```
+
+The report goes to standard error. The other examples are as safe to try, since each has a limit:
+
+```sh
+tmp/main examples/loop.sh                           # a launching loop
+tmp/main --record tmp/run.tsv examples/no_waits.py  # missing waits, with every process saved
+tmp/main examples/burst.sh                          # a brief burst, which is left alone
+tmp/main --max-live 20 examples/burst.sh            # the same burst, on a tighter budget
+```
+
+## Options
+Options go before the command, and whatever follows the command is passed to it.
+
+| Option | Default | Meaning |
+|-|-|-|
+| `--max-depth N` | 16 | Generations, counting the command and any ancestors that have exited |
+| `--max-live N` | 100 | Processes alive at once |
+| `--max-uncollected N` | 30 | Finished children that nobody has waited for |
+| `--max-rate N` | 100 | New processes a second |
+| `--burst-factor N` | 2 | A burst may reach N times the first three budgets, |
+| `--burst-time TIME` | 1s | and stay over them for this long |
+| `--burst-births N` | 1000 | How many births a burst may run ahead of `--max-rate` |
+| `--record PATH` | | If the run is stopped, save every recorded process here, as tab-separated values |
+
+| Exit code | Meaning |
+|-|-|
+| The command's own | The run finished by itself |
+| 123 | The run was stopped, and all of it has ended |
+| 124 | The run was stopped, but some of it survived, or may have |
+| 125 | An option was wrong, forkwatch failed, or the record wasn't saved |
+| 126, 127 | The command couldn't be run, or wasn't found |
+
+forkwatch catches mistakes, and isn't a sandbox. A run can kill the watcher, or have another service
+start processes for it. A fast fork bomb can fill the user's process limit before it's frozen.
+
+## What's proved
+- **Budgets.** Given samples in order of time, a breach is reported exactly when a count is over its
+  burst's ceiling, a count has been over budget for longer than a burst may last, or some stretch of
+  births is further ahead of the rate than a burst may be. The watch judges what each scan found,
+  and stops at the first breach. The scan's counting is only tested.
+- **Leaving a run alone.** No member is frozen or killed unless a budget was broken or forkwatch
+  itself was sent a signal.
+- **Tracing.** A process is traced only if the kernel named the watcher as its parent, or named a
+  traced process that still had its pid afterwards. A signal to a single process can only be aimed
+  at a traced one, by both its pid and its start time. Reading `/proc` is only tested, and so is
+  that the command's process group, which is also signaled, holds no strangers.
+- **Order.** Nothing is killed until the freeze has finished or given up, and the tree has been
+  recorded. That the freeze really stops every member is only tested.
+- **Folding.** The branches' counts add up to the recorded tree, in all and for each program and
+  status. Drawing those branches as text is only tested.
+- **Survivors.** Every member that's still known to be alive after the last scan, and every child
+  that this scan couldn't read, is listed as a survivor. Each survivor that's listed has a line with
+  its pid in the printed report, and the exit code is then 124. That the scan finds them all is only
+  tested, and the report says so if that scan was unsettled.
+
+## What else is only tested
+- Scanning, freezing and ending run against a simulated kernel, in which processes fork, exit, thaw
+  and reuse pids between any two calls. Survivors, which refuse a signal, hang or hide, are tested
+  only there.
+- Naming the pattern is a judgment from the tree's shape, and is tested on made-up and real trees.
+- The scripts in test/ run the built program on real runaways: with bystanders, with members that
+  leave their session or fork from a thread, and with a tree of over 2,000 processes.
