@@ -22,11 +22,16 @@ const failure_code: u8 = 125
 // No member gets a signal unless the watch has raised an alarm.
 claim before Kernel.signal(_, _) { last watch.watch returned some(_) }
 claim before Kernel.signal_group(_) { last watch.watch returned some(_) }
+claim never uses ProcessControl except [Kernel.signal]
+claim never uses Exec.signal except [Kernel.signal_group, fresh_start.run_copy]
 
 type Outcome = finished(exit_code: u8) | stopped(Alarm, Halt)
 
 fn supervise(command: Command, budgets: Budgets, signals: sockets.SignalQueue) -> Outcome {
   claim after watch.watch returned some(_) { halt.halt called }
+  claim every halt.halt returned halted {
+    succeeds and result is :stopped(_, kept) and kept == halted
+  }
 
   if fresh_start.is_needed() { return :finished(fresh_start.run_copy(signals)) }
   var system = Linux.start(command)
@@ -71,7 +76,7 @@ fn conclude(options: Options, alarm: Alarm, halted: Halt) -> u8 {
   claim last report.lines(_, _, halted) returned lines
     and last io.print_error(printed) returned _
     and printed == lines.join("\n")
-  claim (result == 124) == not halted.aftermath.is_clean()
+  claim (result == 124) == (halted.aftermath.survivors.size > 0 or not halted.aftermath.is_complete)
 
   is_saved = save_record(options.record?.path(), halted)
   io.print_error(report.lines(options.budgets(), alarm, halted).join("\n"))
