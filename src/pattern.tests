@@ -94,6 +94,43 @@ test "uncollected children are missing waits, unless recursion left one at each 
   expect chain.pattern(littered) == :recursion("run.py", 62)
 }
 
+test "workers that never wait are missing waits, however many they are" {
+  tree = Tree.pool(List.filled(each(1..=8), 21))
+  expect tree.pattern(each(littered, :too_long(:uncollected, 31, 2s))) is some(:missing_waits(_, _))
+}
+
+// A chain of forks, with two finished forks at each level.
+fn littered_chain(levels: Int) -> Tree {
+  var tree = Tree.of("chain.py")
+  tree.add_chain(["chain.py"], levels - 1, is_fork: true)
+  for at in 0..2 * levels {
+    tree.add(:child(at / 2), "chain.py", :uncollected, is_fork: true)
+  }
+
+  tree
+}
+
+test "it takes five levels to blame recursion for uncollected children, who aren't a level" {
+  expect littered_chain(4).pattern(littered) is some(:missing_waits(_, _))
+  expect littered_chain(5).pattern(littered) == :recursion("chain.py", 5)
+}
+
+test "an uncollected process in the middle of a chain is left out, and doesn't cut the chain" {
+  var tree = littered_chain(6)
+  tree.entries[2].status = :uncollected
+  expect tree.pattern(littered) == :recursion("chain.py", 5)
+  tree.entries[4].status = :uncollected
+  expect tree.pattern(littered) is some(:missing_waits(_, _))
+}
+
+test "a parent needs more than half of the uncollected children to outweigh recursion" {
+  var tree = littered_chain(5)
+  for _ in 0..6 { tree.add(:child(4), "date", :uncollected) }
+  expect tree.pattern(littered) == :recursion("chain.py", 5)
+  tree.add(:child(4), "date", :uncollected)
+  expect tree.pattern(littered) is some(:missing_waits(_, _))
+}
+
 test "orphans are a detaching loop, until they're seen to start copies" {
   var tree = Tree.of("bomb.sh", :exited)
   for _ in 0..200 { tree.add(:orphan, "bomb.sh", is_fork: true) }

@@ -19,6 +19,20 @@ fn report(
   lines(budgets, Alarm { reason, at: 1.5s }, Halt { held_still, record, aftermath })
 }
 
+// The paragraph of the report that begins with the pattern.
+fn explanation(tree: Tree, breach: Breach) -> List<Text> {
+  orphans_born = tree.entries.count(entry => entry.origin is :orphan)
+  record = Record { entries: tree.entries, orphans_born }
+  whole = lines(
+    budgets,
+    Alarm { reason: :broke(breach), at: 1.5s },
+    Halt { held_still: true, record, aftermath: Aftermath {} },
+  )
+
+  start = whole.find_where(line => line.starts_with("Pattern: ")) else panic("it has no pattern")
+  whole[start..whole.size - 2]
+}
+
 test "a whole report" {
   expect report(:interrupted(:int)).join("\n") == """
     forkwatch: stopped the run after 1.50s.
@@ -54,6 +68,41 @@ test "each pattern is explained" {
     "  run.sh (pid 100) had 61 finished children that it hadn't waited for.",
   ]
   expect report(:broke(:too_fast)).has("Pattern: unclear")
+}
+
+const littered = Breach.too_high(:uncollected, 5)
+
+test "missing waits name the parent that has the most, and count the other parents" {
+  expect explanation(Tree.pool([15, 20]), littered) == [
+    "Pattern: missing waits",
+    "  pool.py (pid 102) had 20 finished children that it hadn't waited for.",
+    "  1 other parent had 15 more.",
+    "  A finished child stays as a zombie until its parent calls wait, waitpid or join.",
+  ]
+
+  expect explanation(Tree.pool([11, 12, 0, 10]), littered)[2] == "  2 other parents had 21 more."
+  expect explanation(Tree.pool([0, 20]), littered).size == 3
+  expect explanation(Tree.pool([1200, 1200]), littered)[1..3] == [
+    "  pool.py (pid 101) had 1,200 finished children that it hadn't waited for.",
+    "  1 other parent had 1,200 more.",
+  ]
+}
+
+// The watcher can't collect a finished orphan while a debugger holds it.
+test "missing waits count the uncollected children whose parents weren't seen" {
+  var pool = Tree.pool([2, 1]), alone = Tree.of("debug.py")
+  for _ in 0..5 {
+    pool.add(:orphan, "job", :uncollected)
+    alone.add(:orphan, "job", :uncollected)
+  }
+
+  orphans = "  Nobody had waited for 5 finished children with no recorded parent."
+  expect explanation(alone, littered)[..2] == ["Pattern: missing waits", orphans]
+  expect explanation(pool, littered)[1..4] == [
+    "  pool.py (pid 101) had 2 finished children that it hadn't waited for.",
+    "  1 other parent had 1 more.",
+    orphans,
+  ]
 }
 
 test "survivors and doubts are reported, and then nothing says that all have ended" {

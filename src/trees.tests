@@ -32,6 +32,17 @@ pub fn Tree.add(
   :child(@entries.size - 1)
 }
 
+// A script that has forked workers, each with this many finished forks of its own.
+pub fn Tree.pool(jobs: [Int]) -> Tree {
+  var tree = Tree.of("pool.py")
+  workers = jobs.map(_ => tree.add(:child(0), "pool.py", is_fork: true))
+  for at, worker in workers {
+    for _ in 0..jobs[at] { tree.add(worker, "pool.py", :uncollected, is_fork: true) }
+  }
+
+  tree
+}
+
 pub type Program = alpha | beta | gamma
 pub data Birth { parent: u8?, program: Program, status: Status, is_fork: Bool }
 

@@ -62,6 +62,49 @@ report = check("launching loop", "--max-rate", 1, "--burst-births", 20,
                "sh", "-c", "for i in $(seq 1000); do sleep 0.01; done")
 assert "--max-rate" in report, report
 
+
+def pool(jobs, job_seconds=0):
+    return script("pool.py", f"""
+import os, time
+counts = {jobs}
+for jobs in counts:
+    if os.fork() == 0:
+        for _ in range(jobs):
+            if os.fork() == 0:
+                time.sleep({job_seconds})
+                os._exit(0)
+            time.sleep(0.02)
+        time.sleep(30)
+        os._exit(0)
+for _ in counts:
+    os.wait()
+""")
+
+
+# Forked workers that never wait for their jobs.
+check("missing waits", "python3", pool([50] * 3))
+check("missing waits", "python3", pool([30] * 8, job_seconds=0.15))
+report = check("missing waits", "python3", pool([11, 12, 10]))
+assert "\n  2 other parents had 21 more.\n" in report, report
+report = check("missing waits", "python3", pool([15, 20]))
+assert "\n  1 other parent had 15 more.\n" in report, report
+
+# A chain that leaves two finished children at each level is recursion from five levels on.
+chain = script("chain.py", """
+import os, sys, time
+levels = int(sys.argv[1])
+for level in range(1, levels + 1):
+    for _ in range(2):
+        if os.fork() == 0:
+            os._exit(0)
+    if level == levels or os.fork() != 0:
+        break
+time.sleep(30)
+""")
+report = check("missing waits", "--max-uncollected", 6, "python3", chain, 4)
+assert "\n  3 other parents had 6 more.\n" in report, report
+check("recursion", "--max-uncollected", 6, "python3", chain, 5)
+
 # A wide tree is folded into a few lines.
 report = check("launching loop", "--max-live", 2000, "--burst-factor", 1, "--max-rate", 1000000,
                "sh", "-c", "for i in $(seq 2100); do sleep 30 & done; wait")
