@@ -28,6 +28,23 @@ data Suspect { pattern: Pattern, weight: Int }
 
 // Returns none if the record shows no pattern clearly.
 pub fn diagnose(record: Record, breach: Breach) -> Pattern? {
+  require every at, entry in record.entries {
+    if entry.origin is :child(parent) { parent < at }
+  }
+
+  claim if breach.count() == :uncollected and total_uncollected(record.entries) > 0 {
+    if is_spread_by_recursion(record.entries) {
+      result is some(:recursion(_, _) | :relay(_))
+    } else {
+      result is some(:missing_waits(_, _))
+    }
+  }
+
+  // Under any budget, missing waits account for every uncollected child.
+  claim if result is some(:missing_waits(_, counted)) {
+    counted == total_uncollected(record.entries)
+  }
+
   recursion = find_recursion(record.entries, is_too_deep: breach.count() == :depth)
   orphans = find_among_orphans(record, breach, recursion)
   launcher = find_loop(record.entries, breach)
@@ -180,4 +197,31 @@ fn self_starting_orphan(entries: [Entry], has_launcher: Bool) -> Text? {
   })
 
   found.program
+}
+
+spec fn total_uncollected(entries: [Entry]) -> Int {
+  entries.count(entry => entry.status == :uncollected)
+}
+
+spec fn held_by(entries: [Entry], parent: Int) -> Int {
+  entries.count(
+    entry => entry.origin is :child(at) and at == parent and entry.status == :uncollected
+  )
+}
+
+// No parent has over half of the uncollected children, and some program is nested five levels deep.
+spec fn is_spread_by_recursion(entries: [Entry]) -> Bool {
+  (every at in 0..entries.size { 2 * held_by(entries, at) <= total_uncollected(entries) })
+    and any at in 0..entries.size { copies_from(entries, at, entries[at].program) >= 5 }
+}
+
+// How many of this process and its ancestors run the program, leaving out the uncollected ones.
+spec fn copies_from(entries: [Entry], at: Int, program: Text) -> Int {
+  entry = entries.get(at) else return 0
+  own = Int(entry.program == program and entry.status != :uncollected)
+  if entry.origin is :child(parent) and parent < at {
+    own + copies_from(entries, parent, program)
+  } else {
+    own
+  }
 }

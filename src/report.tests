@@ -1,6 +1,6 @@
 import ./budget { Allowance }
 import ./record { Record }
-import ./trees { Tree }
+import ./trees { Birth, Tree }
 
 const budgets = Budgets {
   depth: 3,
@@ -103,6 +103,67 @@ test "missing waits count the uncollected children whose parents weren't seen" {
     "  1 other parent had 1 more.",
     orphans,
   ]
+}
+
+// How many uncollected children each process has.
+fn Tree.held(self) -> List<Int> {
+  List.filled_by(@entries.size, at => {
+    @entries.count(entry => entry.origin == :child(at) and entry.status == :uncollected)
+  })
+}
+
+// The most copies of one program in any line of descent, leaving out the uncollected ones.
+fn Tree.deepest_nesting(self) -> Int {
+  var descents = List<List<Text>>(), deepest = 0
+  for entry in @entries {
+    var descent: List<Text> = if entry.origin is :child(at) { descents[at] } else { [] }
+    if entry.status != :uncollected { descent.push(entry.program) }
+    deepest = max(deepest, descent.count(program => program == entry.program))
+    descents.push(descent)
+  }
+
+  deepest
+}
+
+test "uncollected children are explained by their rule, however they're spread" (
+  births: List<Birth>,
+) {
+  tree = Tree.grown(births, trunk: each(1..=5))
+  total = tree.entries.count(entry => entry.status == :uncollected)
+  if total == 0 { return }
+  heading = explanation(tree, each(littered, :too_long(:uncollected, 3, 2s)))[0]
+  if tree.held().all(held => 2 * held <= total) and tree.deepest_nesting() >= 5 {
+    expect heading == "Pattern: recursion"
+  } else {
+    expect heading == "Pattern: missing waits"
+  }
+}
+
+// The number before "finished" or "more", if the line has one.
+fn children_counted(line: Str) -> Int? {
+  words = line.words().list()
+  at = try words.find_where(word => word is "finished" | "more.")
+  words[at - 1].replace(",", "").to_int()
+}
+
+test "the children that missing waits count add up to the record's" (births: List<Birth>) {
+  tree = Tree.grown(births)
+  text = explanation(tree, each(littered, :too_high(:live, 9), :too_fast))
+  if text[0] != "Pattern: missing waits" { return }
+  expect text.filter_map(line => children_counted(line)).sum()
+    == tree.entries.count(entry => entry.status == :uncollected)
+
+  held = tree.held()
+  parents = held.count(count => count > 0)
+  if parents > 0 and held.find_where(count => count == held.max()) is some(first) {
+    expect text[1].contains("(pid {100 + first}) had {held[first]} finished")
+  }
+
+  if parents > 1 {
+    expect text[2].starts_with("  {parents - 1} other parent")
+  } else {
+    expect not text.any(line => line.contains("other parent"))
+  }
 }
 
 test "survivors and doubts are reported, and then nothing says that all have ended" {

@@ -47,8 +47,10 @@ pub type Program = alpha | beta | gamma
 pub data Birth { parent: u8?, program: Program, status: Status, is_fork: Bool }
 
 // Makes a tree of any shape. A parent is counted back from the youngest, so that chains are common.
-pub fn Tree.grown(births: [Birth]) -> Tree {
+// It grows from a chain of `trunk` copies of one program.
+pub fn Tree.grown(births: [Birth], trunk: Int = 1) -> Tree {
   var tree = Tree.of("alpha")
+  for at in 1..trunk { tree.add(:child(at - 1), "alpha", is_fork: true) }
   for birth in births {
     size = tree.entries.size
     origin: Origin = if birth.parent is some(back) {
