@@ -7,6 +7,9 @@
 - **When is a run over?** A script can start a copy of itself and exit, so the command's exit can't
   be the end. The wrapper watches until the last member is gone, so a command that leaves a server
   behind keeps it waiting.
+- **Whose is an uncollected child with no recorded parent,** such as an orphan that a debugger
+  holds? Here it's no parent's, but it counts toward the total that a parent needs over half of.
+  Missing waits give it a line of its own, and name no parent if no parent has any.
 
 ## Rules that must always hold
 1. Only processes traced to this run are frozen or killed.
@@ -15,6 +18,11 @@
 4. The tree is frozen and recorded before any of it is killed.
 5. The counts in the folded tree add up to the recorded tree.
 6. Any process that survives is named in the report.
+7. A run that's stopped for uncollected children, and has any in its record, is explained as missing
+   waits, however many parents share them. The one exception is recursion: no parent has more than
+   half of them, and some program is nested in itself five or more levels deep without them.
+8. The finished children that an explanation of missing waits counts add up to the uncollected
+   children in the record.
 
 ## Other rules that a user would notice
 - Samples come every 1 ms while the tree is changing, and up to 20 ms apart while it isn't. A process
@@ -22,7 +30,9 @@
 - Births count even if each child is waited for, so a long, fast loop of short commands can break
   the birth rate.
 - An orphan whose parent was never seen gets the lowest generation that it could have.
-- The watcher collects finished orphans itself, and they don't count as uncollected.
+- The watcher collects finished orphans itself, and they don't count as uncollected unless it can't.
+- When the broken budget is uncollected children, the levels given for a recursion leave them out.
+  Their descendants still count, and so do ancestors that have exited.
 - The freeze is done when three scans in a row find no change and nobody running. Freezing and
   ending each give up after 3 seconds without progress, and the report then says so.
 - The pattern is reported as "unclear" if the tree shows none of the three.

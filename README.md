@@ -35,6 +35,24 @@ tmp/main examples/burst.sh                          # a brief burst, which is le
 tmp/main --max-live 20 examples/burst.sh            # the same burst, on a tighter budget
 ```
 
+## Patterns
+A run that's stopped for uncollected children, and has any in its record, is explained as missing
+waits, however many parents share them. It's recursion only if no parent has more than half of them,
+and some program is nested in itself five or more levels deep, leaving them out.
+
+An explanation of missing waits names the parent that has the most, the earliest in the record on a
+tie, and then counts the rest:
+
+```
+Pattern: missing waits
+  python3 pool.py (pid 9534) had 12 finished children that it hadn't waited for.
+  2 other parents had 21 more.
+  A finished child stays as a zombie until its parent calls wait, waitpid or join.
+```
+
+Under the other budgets, the pattern is a judgment from the tree's shape. One limit of that: a few
+forked workers that each fork many *live* jobs look like a young fork bomb, and are called recursion.
+
 ## Options
 Options go before the command, and whatever follows the command is passed to it.
 
@@ -75,6 +93,10 @@ start processes for it. A fast fork bomb can fill the user's process limit befor
   recorded. That the freeze really stops every member is only tested.
 - **Folding.** The branches' counts add up to the recorded tree, in all and for each program and
   status. Drawing those branches as text is only tested.
+- **Missing waits.** A run that's stopped for uncollected children, and has any in its record, gets
+  the pattern that the rule above gives. Under any budget, missing waits pick the parent that has
+  the most, the earliest on a tie, and their counts of finished children add up to the record's
+  uncollected children. The number of other parents, and putting it all into words, are only tested.
 - **Survivors.** Every member that's still known to be alive after the last scan, and every child
   that this scan couldn't read, is listed as a survivor. Each survivor that's listed has a line with
   its pid in the printed report, and the exit code is then 124. That the scan finds them all is only
@@ -84,6 +106,6 @@ start processes for it. A fast fork bomb can fill the user's process limit befor
 - Scanning, freezing and ending run against a simulated kernel, in which processes fork, exit, thaw
   and reuse pids between any two calls. Survivors, which refuse a signal, hang or hide, are tested
   only there.
-- Naming the pattern is a judgment from the tree's shape, and is tested on made-up and real trees.
+- Naming the pattern under the other budgets is tested on made-up and real trees.
 - The scripts in test/ run the built program on real runaways: with bystanders, with members that
   leave their session or fork from a thread, and with a tree of over 2,000 processes.

@@ -1,5 +1,6 @@
 // Works out which pattern caused a run's growth. Each pattern that the record shows is weighed by
-// how many processes it accounts for, and the heaviest is the answer.
+// how many processes it accounts for, and the heaviest is the answer. But when the broken budget is
+// uncollected children, a fixed rule says whether missing waits are to blame.
 import ./budget { Breach }
 import ./record { Entry, Record }
 
@@ -9,7 +10,11 @@ pub type Pattern =
   | relay(program: Text)
   | launching_loop(launcher: Entry, launched: Int)
   | detaching_loop(program: Text, launched: Int)
-  | missing_waits(parent: Entry, uncollected: Int)
+  // `orphans` counts the uncollected children that have no parent in the record
+  | missing_waits(parents: Parents?, orphans: Int)
+
+// The parent that has the most uncollected children, and the others that have any.
+pub data Parents { worst: Entry, held: Int, others: Int, held_by_others: Int }
 
 // An ordinary shell script nests a few forks of itself, for pipelines and $(…), so it takes more of
 // those to show recursion than it takes fresh starts of the program.
@@ -41,19 +46,27 @@ pub fn diagnose(record: Record, breach: Breach) -> Pattern? {
   }
 
   // Under any budget, missing waits account for every uncollected child.
-  claim if result is some(:missing_waits(_, counted)) {
-    counted == total_uncollected(record.entries)
+  claim if result is some(:missing_waits(parents, orphans)) {
+    counted(parents) + orphans == total_uncollected(record.entries)
+      and are_parents_in(record.entries, parents)
   }
 
-  recursion = find_recursion(record.entries, is_too_deep: breach.count() == :depth)
+  is_littered = breach.count() == :uncollected
+  nested = nestings(record.entries, skips_uncollected: is_littered)
+  parents = find_parents(record.entries)
+  parentless =
+    record.entries.count(entry => entry.status == :uncollected and entry.origin is not :child(_))
+  missing_waits = Pattern.missing_waits(parents, parentless)
+  if is_littered and are_waits_to_blame(record.entries, parents, nested) { return missing_waits }
+
+  recursion = find_recursion(record.entries, nested, is_too_deep: breach.count() == :depth)
   orphans = find_among_orphans(record, breach, recursion)
   launcher = find_loop(record.entries, breach)
-  waits = find_missing_waits(record.entries)
+
+  // This weighs a little more than the loop that launched the same children.
+  waits = parents.map(found => Suspect { pattern: missing_waits, weight: 3 * found.held })
   suspects: List<Suspect?> = match breach.count() {
-    some(:depth) => [recursion, orphans]
-    // If no parent holds most of them, they're a side effect of something that made many parents.
-    some(:uncollected) if holds_most(waits, record.entries) => [waits]
-    some(:uncollected) => [waits, recursion, orphans]
+    some(:depth | :uncollected) => [recursion, orphans]
     some(:live) | none => [waits, recursion, orphans, launcher]
   }
 
@@ -63,15 +76,36 @@ pub fn diagnose(record: Record, breach: Breach) -> Pattern? {
 // How many processes in one line of descent run the same program, and how many started it afresh.
 data Nesting { levels: Int = 0, starts: Int = 0 }
 
-fn nestings(entries: [Entry]) -> List<Nesting> {
+fn nestings(entries: [Entry], skips_uncollected: Bool) -> List<Nesting> {
+  require every at, entry in entries {
+    if entry.origin is :child(parent) { parent < at }
+  }
+
+  claim if skips_uncollected {
+    result.size == entries.size and has_levels_of(result, entries)
+  }
+
   var found = List<Nesting>()
-  for entry in entries {
+  for done, entry in entries {
+    invariant found.size == done
+    invariant if skips_uncollected { has_levels_of(found, entries) }
+
     var above = entry.origin
     while above is :child(at) and entries[at].program != entry.program {
+      invariant if above is :child(next) { next < done }
+      invariant copies_from(entries, done, entry.program)
+        == Int(entry.status != :uncollected)
+          + if above is :child(next) { copies_from(entries, next, entry.program) } else { 0 }
+
       above = entries[at].origin
     }
 
     outer = if above is :child(at) { found[at] } else { Nesting {} }
+    if skips_uncollected and entry.status == :uncollected {
+      found.push(outer)
+      continue
+    }
+
     found.push(Nesting {
       levels: outer.levels + 1,
       starts: outer.starts + if entry.is_fork { 0 } else { 1 },
@@ -81,8 +115,13 @@ fn nestings(entries: [Entry]) -> List<Nesting> {
   found
 }
 
-fn find_recursion(entries: [Entry], is_too_deep: Bool) -> Suspect? {
-  nested = nestings(entries)
+fn find_recursion(entries: [Entry], nested: [Nesting], is_too_deep: Bool) -> Suspect? {
+  claim if result is some(suspect) {
+    suspect.pattern is :recursion(_, _)
+  } else {
+    every nesting in nested { nesting.levels < 5 }
+  }
+
   fewest_levels = if is_too_deep or has_breeding_forks(entries) {
     recursive_starts
   } else {
@@ -133,22 +172,48 @@ fn find_loop(entries: [Entry], breach: Breach) -> Suspect? {
   Suspect { pattern: :launching_loop(entries[at], launches[at]), weight: 2 * launches[at] }
 }
 
-// This weighs a little more than the loop that launched the same children.
-fn find_missing_waits(entries: [Entry]) -> Suspect? {
-  uncollected = count_children(entries, child => child.status == :uncollected)
-  at = try uncollected.find_min_by(count => -count)
-  if uncollected[at] == 0 { return none }
-  Suspect { pattern: :missing_waits(entries[at], uncollected[at]), weight: 3 * uncollected[at] }
+// Returns none if no parent has an uncollected child.
+fn find_parents(entries: [Entry]) -> Parents? {
+  claim counted(result)
+    == entries.count(entry => entry.origin is :child(_) and entry.status == :uncollected)
+  claim are_parents_in(entries, result)
+
+  held = count_children(entries, child => child.status == :uncollected)
+  at = try held.find_max_by(count => count)
+  if held[at] == 0 { return none }
+  Parents {
+    worst: entries[at],
+    held: held[at],
+    others: held.count(count => count > 0) - 1,
+    held_by_others: held.sum() - held[at],
+  }
 }
 
-fn holds_most(waits: Suspect?, entries: [Entry]) -> Bool {
-  waits?.pattern is some(:missing_waits(_, held))
-    and 2 * held > entries.count(entry => entry.status == :uncollected)
+// Uncollected children are only a side effect if they're spread over a tree with a deep recursion.
+fn are_waits_to_blame(entries: [Entry], parents: Parents?, nested: [Nesting]) -> Bool {
+  total = entries.count(entry => entry.status == :uncollected)
+  one_holds_most = parents is some(found) and 2 * found.held > total
+  total > 0 and (one_holds_most or nested.all(nesting => nesting.levels < recursive_forks))
 }
 
 fn count_children(entries: [Entry], counts: fn(Entry) -> Bool) -> List<Int> {
+  claim result.size == entries.size
+  claim result.sum() == entries.count(entry => entry.origin is :child(_) and counts(entry))
+  claim every parent, count in result {
+    count == entries.count(entry => entry.origin is :child(at) and at == parent and counts(entry))
+  }
+
   var children = List.filled(entries.size, 0)
-  for entry in entries {
+  for done, entry in entries {
+    invariant children.size == entries.size
+    invariant children.sum()
+      == entries[..done].count(child => child.origin is :child(_) and counts(child))
+    invariant every parent, count in children {
+      count == entries[..done].count(
+        child => child.origin is :child(at) and at == parent and counts(child)
+      )
+    }
+
     if entry.origin is :child(parent) and counts(entry) { children[parent] += 1 }
   }
 
@@ -157,6 +222,11 @@ fn count_children(entries: [Entry], counts: fn(Entry) -> Bool) -> List<Int> {
 
 // Orphans come from a relay or from a loop that detaches what it launches.
 fn find_among_orphans(record: Record, breach: Breach, recursion: Suspect?) -> Suspect? {
+  claim if result is some(suspect) {
+    suspect.pattern is :relay(_)
+      or (suspect.pattern is :detaching_loop(_, _) and breach.count() != :uncollected)
+  }
+
   var orphans = Map<Text, Int>()
   for entry in record.entries {
     if entry.origin is :orphan { orphans.increment(entry.program) }
@@ -209,14 +279,37 @@ spec fn held_by(entries: [Entry], parent: Int) -> Int {
   )
 }
 
+spec fn counted(parents: Parents?) -> Int {
+  if parents is some(found) { found.held + found.held_by_others } else { 0 }
+}
+
+// The parent that's named has the most, and is the earliest that has so many.
+spec fn are_parents_in(entries: [Entry], parents: Parents?) -> Bool {
+  found = parents else return every at in 0..entries.size { held_by(entries, at) == 0 }
+  any at in 0..entries.size {
+    found.worst == entries[at]
+      and found.held == held_by(entries, at)
+      and (every earlier in 0..at { held_by(entries, earlier) < found.held })
+      and (every other in 0..entries.size { held_by(entries, other) <= found.held })
+  }
+}
+
 // No parent has over half of the uncollected children, and some program is nested five levels deep.
 spec fn is_spread_by_recursion(entries: [Entry]) -> Bool {
   (every at in 0..entries.size { 2 * held_by(entries, at) <= total_uncollected(entries) })
     and any at in 0..entries.size { copies_from(entries, at, entries[at].program) >= 5 }
 }
 
+spec fn has_levels_of(nested: [Nesting], entries: [Entry]) -> Bool {
+  nested.size <= entries.size and every at, nesting in nested {
+    nesting.levels == copies_from(entries, at, entries[at].program)
+  }
+}
+
 // How many of this process and its ancestors run the program, leaving out the uncollected ones.
 spec fn copies_from(entries: [Entry], at: Int, program: Text) -> Int {
+  decreases at
+
   entry = entries.get(at) else return 0
   own = Int(entry.program == program and entry.status != :uncollected)
   if entry.origin is :child(parent) and parent < at {

@@ -90,7 +90,7 @@ test "uncollected children are missing waits, unless recursion left one at each 
   }
 
   expect hoard.pattern(each(littered, :too_fast))
-    is some(:missing_waits(Entry { pid: 100, .. }, 61))
+    is some(:missing_waits(some(Parents { worst: Entry { pid: 100, .. }, held: 61, .. }), 0))
   expect chain.pattern(littered) == :recursion("run.py", 62)
 }
 
@@ -169,9 +169,10 @@ test "a pattern only says what the record shows" (births: List<Birth>, breach: B
     some(:recursion(program, levels)) =>
       expect 3 <= levels <= tree.entries.count(entry => entry.program == program)
     some(:launching_loop(launcher, launched)) => expect 3 <= launched <= launcher.launched
-    some(:missing_waits(parent, count)) => expect count == tree.entries.count(
-      entry => entry.origin == :child(parent.pid - 100) and entry.status == :uncollected
+    some(:missing_waits(some(parents), _)) => expect parents.held == tree.entries.count(
+      entry => entry.origin == :child(parents.worst.pid - 100) and entry.status == :uncollected
     )
+    some(:missing_waits(none, orphans)) => expect orphans > 0 and breach.count() == :uncollected
     some(:relay(program) | :detaching_loop(program, _)) =>
       expect tree.entries.any(entry => entry.origin is :orphan and entry.program == program)
     none => {}

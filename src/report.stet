@@ -2,7 +2,7 @@
 import ./budget { Breach, Budgets, Count }
 import ./drawing { printable }
 import ./halt { Aftermath, Halt, Survivor, pid_of }
-import ./pattern { Pattern }
+import ./pattern { Parents, Pattern }
 import ./record { Entry }
 import ./watch { Alarm }
 
@@ -97,17 +97,32 @@ fn explain(found: Pattern?) -> List<Text> {
       "  {launched.with_commas()} processes, such as {printable(program)}, were launched by parents that exited at once.",
       loop_advice,
     ]
-    some(:missing_waits(parent, uncollected)) => [
-      "Pattern: missing waits",
-      "  {name_of(parent)} had {uncollected.with_noun("finished child", "finished children")} that it hadn't waited for.",
-      "  A finished child stays as a zombie until its parent calls wait, waitpid or join.",
-    ]
+    some(:missing_waits(parents, orphans)) => explain_missing_waits(parents, orphans)
     none => [
       "Pattern: unclear",
       "  The tree shows no recursion, launching loop or missing waits. The budget may be too tight.",
     ]
   }
 }
+
+fn explain_missing_waits(parents: Parents?, orphans: Int) -> List<Text> {
+  var lines: List<Text> = ["Pattern: missing waits"]
+  if parents is some(Parents { worst, held, others, held_by_others }) {
+    lines.push("  {name_of(worst)} had {finished_children(held)} that it hadn't waited for.")
+    if others > 0 {
+      lines.push("  {others.with_noun("other parent")} had {held_by_others.with_commas()} more.")
+    }
+  }
+
+  if orphans > 0 {
+    lines.push("  Nobody had waited for {finished_children(orphans)} with no recorded parent.")
+  }
+
+  lines.push("  A finished child stays as a zombie until its parent calls wait, waitpid or join.")
+  lines
+}
+
+fn finished_children(count: Int) -> Text { count.with_noun("finished child", "finished children") }
 
 fn name_of(entry: Entry) -> Text { "{printable(entry.program)} (pid {entry.pid})" }
 

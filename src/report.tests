@@ -63,7 +63,8 @@ test "each pattern is explained" {
   expect explain(:launching_loop(entry, 1200))[..2]
     == ["Pattern: launching loop", "  run.sh (pid 100) was seen to launch 1,200 processes."]
   expect explain(:detaching_loop("sleep", 200))[0] == "Pattern: launching loop"
-  expect explain(:missing_waits(entry, 61))[..2] == [
+  parents = Parents { worst: entry, held: 61, others: 0, held_by_others: 0 }
+  expect explain(:missing_waits(parents, 0))[..2] == [
     "Pattern: missing waits",
     "  run.sh (pid 100) had 61 finished children that it hadn't waited for.",
   ]
