@@ -167,6 +167,20 @@ test "the children that missing waits count add up to the record's" (births: Lis
   }
 }
 
+const start_fewer =
+  "  Check that the loop ends. If it does, start fewer commands in it, or raise --max-rate."
+
+test "a loop that waits for every child isn't told to wait" {
+  var tree = Tree.of("bash -c")
+  tree.add(:child(0), "expr")
+  tree.entries[0].launched = 1200
+  expect explanation(tree, :too_fast) == [
+    "Pattern: launching loop",
+    "  bash -c (pid 100) was seen to launch 1,200 processes.",
+    start_fewer,
+  ]
+}
+
 test "survivors and doubts are reported, and then nothing says that all have ended" {
   survivors: List<Survivor> = [:refused(7, "sudo"), :still_there(8, "cp"), :hidden(9)]
   aftermath = Aftermath { survivors, is_complete: false }

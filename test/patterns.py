@@ -62,6 +62,14 @@ report = check("launching loop", "--max-rate", 1, "--burst-births", 20,
                "sh", "-c", "for i in $(seq 1000); do sleep 0.01; done")
 assert "--max-rate" in report, report
 
+# Only a loop that makes a crowd is told to wait.
+report = check("launching loop", "--max-rate", 1, "--burst-births", 20,
+               "sh", script("steps.sh", "for i in $(seq 200); do sleep 0.03; done\n"))
+assert "ends. If it does, start fewer commands in it, or raise --max-rate.\n" in report, report
+report = check("launching loop", "--max-live", 10,
+               "sh", script("crowd.sh", "for i in $(seq 60); do sleep 30 & done\nwait\n"))
+assert "have it wait for some children before it launches more.\n" in report, report
+
 
 def pool(jobs, job_seconds=0):
     return script("pool.py", f"""
