@@ -1,5 +1,5 @@
 import ./budget { Allowance }
-import ./record { Record }
+import ./record { Origin, Record }
 import ./trees { Birth, Tree }
 
 const budgets = Budgets {
@@ -179,6 +179,23 @@ test "a loop that waits for every child isn't told to wait" {
     "  bash -c (pid 100) was seen to launch 1,200 processes.",
     start_fewer,
   ]
+}
+
+test "the advice for any launching loop fits the budget that it broke" (births: List<Birth>) {
+  var tree = Tree.grown(births)
+
+  // A loop's jobs are its children, or are orphans if it detaches them.
+  origin: Origin = each(:child(0), :orphan)
+  for _ in 0..40 { tree.add(origin, "job") }
+  tree.entries[0].launched += 10
+  breach: Breach = each(:too_fast, :too_high(:live, 9), :too_long(:live, 5, 2s))
+  ["Pattern: launching loop", _, advice] = explanation(tree, breach) else return
+  if breach is :too_fast {
+    expect advice == start_fewer
+  } else {
+    expect advice
+      == "  Check that the loop ends, and have it wait for some children before it launches more."
+  }
 }
 
 test "survivors and doubts are reported, and then nothing says that all have ended" {
