@@ -50,8 +50,12 @@ Pattern: missing waits
   A finished child stays as a zombie until its parent calls wait, waitpid or join.
 ```
 
-Under the other budgets, the pattern is a judgment from the tree's shape. One limit of that: a few
-forked workers that each fork many *live* jobs look like a young fork bomb, and are called recursion.
+A launching loop that broke the birth rate is told to start fewer commands or raise `--max-rate`,
+since it may already wait for every child. Any other is told to wait for some of its children.
+
+Under the budgets for depth, live processes and birth rate, the pattern is a judgment from the
+tree's shape, and that has a limit: a few forked workers that each fork many *live* jobs look like a
+young fork bomb, and are called recursion.
 
 ## Options
 Options go before the command, and whatever follows the command is passed to it.

@@ -21,7 +21,7 @@ pub fn lines(budgets: Budgets, alarm: Alarm, halt: Halt) -> List<Text> {
   lines.append(drawing.draw(halt.record.entries))
   lines.push("")
   if alarm.reason is :broke(breach) {
-    lines.append(explain(pattern.diagnose(halt.record, breach)))
+    lines.append(explain(pattern.diagnose(halt.record, breach), breach))
     lines.push("")
   }
 
@@ -72,10 +72,16 @@ fn describe_breach(budgets: Budgets, breach: Breach) -> Text {
 const recursion_advice =
   "  Look for a missing base case, or a script named after a command that it calls."
 
-const loop_advice =
-  "  Check that the loop ends, and have it wait for some children before it launches more."
+// A loop can break the birth rate even though it waits for every child.
+fn loop_advice(breach: Breach) -> Text {
+  if breach is :too_fast {
+    "  Check that the loop ends. If it does, start fewer commands in it, or raise --max-rate."
+  } else {
+    "  Check that the loop ends, and have it wait for some children before it launches more."
+  }
+}
 
-fn explain(found: Pattern?) -> List<Text> {
+fn explain(found: Pattern?, breach: Breach) -> List<Text> {
   match found {
     some(:recursion(program, levels)) => [
       "Pattern: recursion",
@@ -90,12 +96,12 @@ fn explain(found: Pattern?) -> List<Text> {
     some(:launching_loop(launcher, launched)) => [
       "Pattern: launching loop",
       "  {name_of(launcher)} was seen to launch {launched.with_commas()} processes.",
-      loop_advice,
+      loop_advice(breach),
     ]
     some(:detaching_loop(program, launched)) => [
       "Pattern: launching loop",
       "  {launched.with_commas()} processes, such as {printable(program)}, were launched by parents that exited at once.",
-      loop_advice,
+      loop_advice(breach),
     ]
     some(:missing_waits(parents, orphans)) => explain_missing_waits(parents, orphans)
     none => [

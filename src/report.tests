@@ -57,14 +57,14 @@ test "a breach names its option and its allowance" {
 
 test "each pattern is explained" {
   entry = Tree.of("run.sh").entries[0]
-  expect explain(:recursion("run.sh", 32))[..2]
+  expect explain(:recursion("run.sh", 32), :too_fast)[..2]
     == ["Pattern: recursion", "  run.sh starts itself, and was nested 32 levels deep."]
-  expect explain(:relay("run.sh"))[0] == "Pattern: recursion"
-  expect explain(:launching_loop(entry, 1200))[..2]
+  expect explain(:relay("run.sh"), :too_fast)[0] == "Pattern: recursion"
+  expect explain(:launching_loop(entry, 1200), :too_fast)[..2]
     == ["Pattern: launching loop", "  run.sh (pid 100) was seen to launch 1,200 processes."]
-  expect explain(:detaching_loop("sleep", 200))[0] == "Pattern: launching loop"
+  expect explain(:detaching_loop("sleep", 200), :too_fast)[0] == "Pattern: launching loop"
   parents = Parents { worst: entry, held: 61, others: 0, held_by_others: 0 }
-  expect explain(:missing_waits(parents, 0))[..2] == [
+  expect explain(:missing_waits(parents, 0), :too_fast)[..2] == [
     "Pattern: missing waits",
     "  run.sh (pid 100) had 61 finished children that it hadn't waited for.",
   ]
