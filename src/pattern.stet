@@ -205,9 +205,6 @@ fn count_children(entries: [Entry], counts: fn(Entry) -> Bool) -> List<Int> {
 
   var children = List.filled(entries.size, 0)
   for done, entry in entries {
-    invariant children.size == entries.size
-    invariant children.sum()
-      == entries[..done].count(child => child.origin is :child(_) and counts(child))
     invariant every parent, count in children {
       count == entries[..done].count(
         child => child.origin is :child(at) and at == parent and counts(child)
