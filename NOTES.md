@@ -10,6 +10,8 @@
 - **Whose is an uncollected child with no recorded parent,** such as an orphan that a debugger
   holds? Here it's no parent's, but it counts toward the total that a parent needs over half of.
   Missing waits give it a line of its own, and name no parent if no parent has any.
+- **How can a survivor be named if /proc hides its parent?** It can't be found. Here the hidden
+  ancestor is named as one that couldn't be inspected, or the report says that it may have missed some.
 
 ## Rules that must always hold
 1. Only processes traced to this run are frozen or killed.
@@ -43,6 +45,8 @@
   watcher then dies of that signal. Ctrl-Z is ignored. SIGKILL leaves the run going, unwatched.
 - A child that /proc hides, such as another user's under `hidepid`, isn't traced or counted. It keeps
   the watch going, and is named as a survivor if the run is stopped.
+- A command that hides after it was traced counts as live until it ends. While any traced member
+  can't be read, no scan counts as settled, and a report says so.
 - A script with no `#!` line isn't handed to a shell. It's refused, with exit code 126.
 - A watcher that inherits children, or is process 1, starts a copy of itself to do the watching, so
   that they aren't taken for the run.

@@ -8,6 +8,9 @@ pub const watcher = 2
 pub const command: Pid = 3
 pub const stranger: Pid = 4
 
+// How /proc shows a process. With `hidepid`, it denies a look at another user's, or leaves it out.
+pub type Visibility = shown | denied | left_out
+
 pub data Process {
   id: Id,
   parent: Int,
@@ -17,7 +20,7 @@ pub data Process {
   arguments: List<Text> = [],
   is_fork: Bool = false,
   state: State = :running,
-  is_hidden: Bool = false,
+  visibility: Visibility = :shown,
   has_left_group: Bool = false,
   is_protected: Bool = false,  // Signals are refused, as they are under sudo.
   is_stuck: Bool = false,      // Signals are accepted and have no effect, as on a hung disk.
@@ -25,10 +28,12 @@ pub data Process {
 
 pub type Actor = Int where 3 <= it <= 9
 pub type Event = idle | fork(Actor) | exit(Actor) | wait(Actor) | leave_group(Actor) | thaw(Actor)
+pub type Mishap = nothing | hide(Actor, Visibility) | protect(Actor) | jam(Actor)
 
 pub shared type FakeKernel {
   pub processes: Map<Int, Process> = Map(),
-  pub events: List<Event> = [],  // One of these happens before each call.
+  pub events: List<Event> = [],    // One of these happens before each call,
+  pub mishaps: List<Mishap> = [],  // and one of these.
   pub signaled: List<(Process, Signal)> = [],
   pub delay: Duration = 0s,  // how long each inspection takes
   ticks: Int = 0,
@@ -76,10 +81,18 @@ pub fn FakeKernel.wait(edit self, pid: Int) {
   @processes.retain((_, process) => process.parent != pid or process.state != :zombie)
 }
 
-pub fn FakeKernel.hide(edit self, pid: Int) { @processes[pid].is_hidden = true }
+pub fn FakeKernel.hide(edit self, pid: Int, visibility: Visibility = :denied) {
+  @processes[pid].visibility = visibility
+}
+
 pub fn FakeKernel.protect(edit self, pid: Int) { @processes[pid].is_protected = true }
 pub fn FakeKernel.jam(edit self, pid: Int) { @processes[pid].is_stuck = true }
 pub fn FakeKernel.leave_group(edit self, pid: Int) { @processes[pid].has_left_group = true }
+
+pub fn FakeKernel.schedule(edit self, steps: [(Event, Mishap)]) {
+  @events = steps.map(step => step.0)
+  @mishaps = steps.map(step => step.1)
+}
 
 // The members of the run that are still alive.
 pub fn FakeKernel.living(self) -> List<Process> {
@@ -110,9 +123,26 @@ fn FakeKernel.is_running(self, pid: Int) -> Bool {
   @processes.get(pid) is some(process) and process.state == :running
 }
 
+fn FakeKernel.visibility_of(self, pid: Int) -> Visibility {
+  @processes.get(pid)?.visibility else :left_out
+}
+
 fn FakeKernel.step(edit self) {
-  if @events.is_empty() { return }
-  match @events.remove(0) {
+  if not @mishaps.is_empty() { @suffer(@mishaps.remove(0)) }
+  if not @events.is_empty() { @act(@events.remove(0)) }
+}
+
+fn FakeKernel.suffer(edit self, mishap: Mishap) {
+  match mishap {
+    :nothing => {}
+    :hide(pid, visibility) => if @is_running(pid) { @hide(pid, visibility) }
+    :protect(pid) => if @is_running(pid) { @protect(pid) }
+    :jam(pid) => if @is_running(pid) { @jam(pid) }
+  }
+}
+
+fn FakeKernel.act(edit self, event: Event) {
+  match event {
     :idle => {}
     :fork(pid) => if @is_running(pid) { @fork(pid) }
     :exit(pid) => if @is_running(pid) { @exit(pid) }
@@ -131,7 +161,8 @@ pub FakeKernel is Kernel {
     Sim.delay(@delay.ms())
     @step()
     process = @processes.get(pid) else return :gone
-    if process.is_hidden { return :hidden }
+    if process.visibility == :left_out { return :gone }
+    if process.visibility == :denied { return :hidden }
     :found(Sighting {
       id: process.id,
       parent: process.parent,
@@ -142,6 +173,8 @@ pub FakeKernel is Kernel {
     })
   }
 
+  fn has_command_ended(self) -> Bool { @processes[command].state == :zombie }
+
   fn own_children(edit self) -> Kernel.own_children {
     @step()
     :listed(@children_of(watcher))
@@ -149,7 +182,11 @@ pub FakeKernel is Kernel {
 
   fn children(edit self, parent: Sighting) -> Kernel.children {
     @step()
-    :listed(@children_of(parent.id.pid))
+    match @visibility_of(parent.id.pid) {
+      :shown => :listed(@children_of(parent.id.pid))
+      :denied => :unreadable
+      :left_out => :listed([])
+    }
   }
 
   fn arguments(edit self, pid: Pid) -> Kernel.arguments {
@@ -169,6 +206,7 @@ pub FakeKernel is Kernel {
   fn signal(edit self, member: Traced, signal: Signal) -> Delivery {
     @step()
     if @processes.get(member.id.pid)?.id != member.id { return :gone }
+    if @visibility_of(member.id.pid) != :shown { return :refused }
     @deliver(member.id.pid, signal)
   }
 

@@ -69,6 +69,9 @@ pub fn Family.scan(edit self, on_live: fn(Traced, State) -> Bool) -> Census {
   follow(edit leads, edit pids, edit census, none, own_children())
   while leads.pop() is some(lead) {
     (traced, sighting) = @look(lead, edit census) else continue
+
+    // A member that has hidden may have children, or a successor that's taken for it.
+    if sighting is none { census.is_whole = false }
     status = @members[traced.id].status
     if status == :exited { continue }
     census.depth = max(census.depth, @members[traced.id].generation)
@@ -138,6 +141,8 @@ fn Family.look(edit self, lead: Lead, edit census: Census) -> (Traced, Sighting?
         (traced, seen)
       }
       :hidden => (traced, none)
+      // No later scan would look for the command again, as it would for any other child.
+      :gone if traced.id.pid == @command and not Kernel.has_command_ended() => (traced, none)
       :gone => {
         @mark(traced, :exited, edit census)
         none

@@ -101,6 +101,35 @@ test "a run isn't over while a child is hidden, or a list can't be read" {
   expect census.hidden == [child] and not census.is_over()
 }
 
+test "a command that /proc stops showing is live until it has ended" {
+  var family = Family.new(command)
+  _ = family.scan_all()
+  Kernel.hide(command, :left_out)
+  for _ in 0..2 { expect family.scan_all().live == 1 }
+  Kernel.exit(command)
+  _ = family.scan_all()
+  expect family.scan_all().is_over()
+}
+
+test "a scan isn't whole if a member has hidden, since it may have children" {
+  var family = Family.new(command)
+  _ = family.scan_all()
+  Kernel.hide(command, each(:denied, :left_out))
+  Kernel.fork(command)
+  expect family.scan_all() == Census { depth: 1, live: 1, is_whole: false }
+}
+
+test "a scan isn't whole if a hidden child has the pid of an uncollected one" {
+  pid = Kernel.fork(command)
+  Kernel.exit(pid)
+  var family = Family.new(command)
+  _ = family.scan_all()
+  Kernel.wait(command)
+  expect Kernel.fork(command) == pid
+  Kernel.hide(pid)
+  expect not family.scan_all().is_whole
+}
+
 test "whatever happens during scans, the family is the run" (events: List<Event>) {
   Kernel.events = events
   var family = Family.new(command), is_settled = false

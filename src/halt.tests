@@ -1,4 +1,4 @@
-import ./fake { Event, FakeKernel, command, stranger }
+import ./fake { Event, FakeKernel, Mishap, Process, command, stranger }
 
 with Kernel = FakeKernel.new()
 
@@ -73,6 +73,55 @@ test "every kind of survivor is named" {
   expect aftermath.is_complete and Kernel.living().size == 3
   expect Set.of(aftermath.survivors)
     == Set.of([:refused(protected, "script"), :still_there(stuck, "script"), :hidden(hidden)])
+}
+
+fn named(aftermath: Aftermath) -> List<Pid> {
+  pids = aftermath.survivors.map(survivor => match survivor {
+    :refused(pid, _) | :still_there(pid, _) | :hidden(pid) => pid
+  })
+
+  pids.sorted()
+}
+
+// Whether an ancestor is reported as one that couldn't be inspected.
+fn is_behind_hidden(process: Process, aftermath: Aftermath) -> Bool {
+  parent = Kernel.processes.get(process.parent) else return false
+  aftermath.survivors.has(:hidden(parent.id.pid)) or is_behind_hidden(parent, aftermath)
+}
+
+test "a command that hides and refuses while it's being frozen is named" {
+  var family = Family.new(command)
+  _ = family.scan((_, _) => true)
+  Kernel.protect(command)
+  Kernel.mishaps = [:hide(command, :left_out)]
+  expect halt(edit family).aftermath
+    == Aftermath { survivors: [:refused(command, "script")], is_complete: false }
+}
+
+test "whoever refuses, hangs or hides, and whenever, no survivor goes unreported" (
+  before: List<(Event, Mishap)>,
+  during: List<(Event, Mishap)>,
+) {
+  populate()
+  var family = Family.new(command)
+  _ = family.scan((_, _) => true)
+  Kernel.schedule(before)
+  while not Kernel.events.is_empty() { _ = family.scan((_, _) => true) }
+  Kernel.schedule(during)
+  Kernel.delay = 20ms  // so that it takes few scans to give up
+  aftermath = halt(edit family).aftermath
+  expect Kernel.signaled.all(((process, _)) => process.is_member)
+  unnamed = Kernel.living().filter(process => not named(aftermath).has(process.id.pid))
+  if aftermath.is_complete {
+    expect unnamed.all(process => is_behind_hidden(process, aftermath))
+  }
+
+  // Once nobody moves or hides, there's no doubt left, and only the living are named.
+  Kernel.schedule([])
+  for pid in Kernel.processes.keys() { Kernel.hide(pid, :shown) }
+  settled = halt(edit family).aftermath
+  expect settled.is_complete
+  expect named(settled) == Kernel.living().map(process => process.id.pid).sorted()
 }
 
 test "a run that keeps thawing is killed all the same" {

@@ -25,8 +25,12 @@ pub type Delivery = sent | gone | refused
 pub port Kernel {
   own_pid() -> Int
 
-  // `hidden` means that the process may be there, but the system wouldn't say.
+  // `hidden` means that the process may be there, but the system wouldn't say. Some systems pretend
+  // that another user's process is `gone`.
   inspect(pid: Pid) within forever -> found(Sighting) | gone | hidden
+
+  // This is known even if `inspect` can't see the command, and doesn't collect it.
+  has_command_ended() -> Bool
 
   // A list may miss a child while its siblings are exiting, and by the time it's read, any pid in
   // it may belong to someone else.

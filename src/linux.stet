@@ -127,6 +127,8 @@ pub Linux is Kernel {
     :found(seen)
   }
 
+  fn has_command_ended(self) -> Bool { Exec.has_ended(@command) }
+
   fn own_children(self) -> Kernel.own_children {
     :listed(children_of_threads(@own_pid) else return :unreadable)
   }
