@@ -1,5 +1,7 @@
 // The run's family tree, which each scan brings up to date. It remembers who started whom, since
 // the kernel forgets that when a parent exits.
+part proofs/family
+
 import ./kernel { Id, Kernel, Pid, Sighting, State }
 import ./trace { Trace, Traced }
 
@@ -42,6 +44,7 @@ pub type Family {
   // Whoever hasn't been seen yet descends from a member of this generation or a later one.
   oldest_generation: Int = 1,
 }
+  claim every id, member in @members { member.traced.id == id }
 
 pub fn Family.new(command: Pid) -> Family { Family { command } }
 
@@ -53,11 +56,8 @@ type Lead = known(Traced) | listed(parent: Traced?, pid: Pid)
 // Calls `on_live` for each live member, before it lists that member's children. The scan ends early
 // if that returns false, since a whole scan of an exploding tree takes too long.
 pub fn Family.scan(edit self, on_live: fn(Traced, State) -> Bool) -> Census {
-  var census = Census {}, leads = List<Lead>(), pids = Set<Pid>()
-  for id, member in @members {
-    if member.status != :exited { leads.push(:known(member.traced)) }
-    if member.status != :exited or @is_command(member) { pids.add(id.pid) }
-  }
+  claim result.describes(self)
+  claim Family.walk.calls.size == 1 and last Family.walk returned census and result == census
 
   were_live = @members.filter_map((_, member) => if member.status == :live {
     member.generation
@@ -66,8 +66,56 @@ pub fn Family.scan(edit self, on_live: fn(Traced, State) -> Bool) -> Census {
   })
 
   first_newcomer = @members.size
+  census = @walk(on_live)
+  if census.is_whole and census.hidden.is_empty() {
+    @note_oldest_generation(were_live, first_newcomer)
+  }
+
+  @forget_the_gone()
+  census
+}
+
+// No scan counts too many, and a whole one counts every member.
+spec fn Census.describes(self, family: Family) -> Bool {
+  if @live > family.count(:live) or @uncollected > family.count(:uncollected) { return false }
+  if @depth > 0 and not family.has_generation(@depth) { return false }
+  if not @is_whole { return true }
+  @live == family.count(:live)
+    and @uncollected == family.count(:uncollected)
+    and every _, member in family.members {
+      member.status == :exited or member.generation <= @depth
+    }
+}
+
+pub spec fn Family.count(self, status: Status) -> Int {
+  @members.values().count(member => member.status == status)
+}
+
+// Whether a member of this generation is still there.
+spec fn Family.has_generation(self, generation: Int) -> Bool {
+  any _, member in @members { member.status != :exited and member.generation == generation }
+}
+
+spec fn Family.offspring(self) -> Int {
+  @members.values().count(member => member.traced.id.pid != @command)
+}
+
+// Looks once at each member that was still there, and at each child that's listed on the way.
+fn Family.walk(edit self, on_live: fn(Traced, State) -> Bool) -> Census {
+  claim result.describes(self)
+
+  // Each newcomer but the command is one birth, even if it's about to be forgotten.
+  claim result.births == @offspring() - (old self).offspring()
+
+  var census = Census {}, leads = @known_leads(), pids = @known_pids()
   follow(edit leads, edit pids, edit census, none, own_children())
   while leads.pop() is some(lead) {
+    invariant are_distinct(leads) and @are_open(leads, old self) and @are_noted(leads, pids)
+    invariant census.live + (old self).awaited(leads, :live) == @count(:live)
+    invariant census.uncollected + (old self).awaited(leads, :uncollected) == @count(:uncollected)
+    invariant census.births == @offspring() - (old self).offspring()
+    invariant @is_deepest_so_far(census.depth, leads)
+
     (traced, sighting) = @look(lead, edit census) else continue
 
     // A member that has hidden may have children, or a successor that's taken for it.
@@ -91,12 +139,35 @@ pub fn Family.scan(edit self, on_live: fn(Traced, State) -> Bool) -> Census {
     }
   }
 
-  if census.is_whole and census.hidden.is_empty() {
-    @note_oldest_generation(were_live, first_newcomer)
+  census
+}
+
+fn Family.known_leads(self) -> List<Lead> {
+  claim are_distinct(result) and every lead in result { lead is :known(_) and @can_follow(lead) }
+  claim every id, member in @members { member.status == :exited or is_awaited(result, id) }
+  claim @awaited(result, :live) == @count(:live)
+  claim @awaited(result, :uncollected) == @count(:uncollected)
+
+  var leads = List<Lead>()
+  for _, member in @members {
+    invariant are_distinct(leads)
+    invariant every lead in leads { lead is :known(traced) and not _rest.has(traced.id) }
+
+    if member.status != :exited { leads.push(:known(member.traced)) }
   }
 
-  @forget_the_gone()
-  census
+  leads
+}
+
+fn Family.known_pids(self) -> Set<Pid> {
+  claim every id, member in @members { member.status == :exited or result.has(id.pid) }
+
+  var pids = Set<Pid>()
+  for id, member in @members {
+    if member.status != :exited or @is_command(member) { pids.add(id.pid) }
+  }
+
+  pids
 }
 
 // A whole scan can only miss a process that descends from a member who was live when it began, or
@@ -126,6 +197,14 @@ fn follow(
   parent: Traced?,
   children: List<Pid>?,
 ) {
+  claim (old leads).is_prefix_of(leads)
+  claim every pid in old pids { pids.has(pid) }
+  claim every at in (old leads).size..leads.size {
+    leads[at] is :listed(_, pid) and pids.has(pid) and not (old pids).has(pid)
+  }
+
+  claim if are_distinct(old leads) and are_listed_in(old leads, old pids) { are_distinct(leads) }
+
   if children is none { census.is_whole = false }
   for pid in children else [] {
     if pids.add(pid) { leads.push(:listed(parent, pid)) }
@@ -134,6 +213,12 @@ fn follow(
 
 // Updates or adds the member that a lead points to. A member that has hidden has no sighting.
 fn Family.look(edit self, lead: Lead, edit census: Census) -> (Traced, Sighting?)? {
+  proved require @can_follow(lead)
+  claim (census.live, census.uncollected, census.depth)
+    == old (census.live, census.uncollected, census.depth)
+  claim census.births - old census.births == @offspring() - (old self).offspring()
+  claim @differs_only_at(old self, lead, result?.0.id)
+
   match lead {
     :known(traced) => match traced.inspect() {
       :found(seen) => {
@@ -172,6 +257,8 @@ fn Family.look(edit self, lead: Lead, edit census: Census) -> (Traced, Sighting?
 }
 
 fn trace_child(parent: Traced?, pid: Pid) -> Trace {
+  claim if result is :traced(traced, seen) { traced.id.pid == pid and seen.id == traced.id }
+
   if parent is some(member) { member.child(pid) } else { trace.own_child(pid) }
 }
 
@@ -221,8 +308,17 @@ fn Family.mark(edit self, traced: Traced, status: Status, edit census: Census) {
 // Keeps only the command, the members that are still there and their ancestors, so that memory
 // doesn't grow with the length of the run.
 fn Family.forget_the_gone(edit self) {
+  claim every id, member in old @members { member.status == :exited or @members.get(id) == member }
+  claim every id, member in @members { (old @members).get(id) == member }
+  claim @count(:live) == (old self).count(:live)
+  claim @count(:uncollected) == (old self).count(:uncollected)
+
   var kept = Set<Id>()
   for position in reverse 0..@members.size {
+    invariant every done in position..@members.size {
+      @members.value_at(done).status == :exited or kept.has(@members.key_at(done))
+    }
+
     member = @members.value_at(position)
     if member.status != :exited or @is_command(member) or kept.has(member.traced.id) {
       kept.add(member.traced.id)

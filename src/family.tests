@@ -153,4 +153,7 @@ test "whatever happens during scans, the family is the run" (events: List<Event>
     process => process.is_member and (process.id.pid != command or process.state != :zombie)
   )
   expect Set.of(present) == Set.of(real.map(process => process.id))
+  last = family.scan_all()
+  expect last.live == Kernel.living().size
+  expect last.uncollected == real.count(process => process.state == :zombie)
 }

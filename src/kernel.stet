@@ -28,6 +28,7 @@ pub port Kernel {
   // `hidden` means that the process may be there, but the system wouldn't say. Some systems pretend
   // that another user's process is `gone`.
   inspect(pid: Pid) within forever -> found(Sighting) | gone | hidden
+    claim if result is :found(seen) { seen.id.pid == pid }
 
   // This is known even if `inspect` can't see the command, and doesn't collect it.
   has_command_ended() -> Bool

@@ -119,6 +119,7 @@ pub Linux is Kernel {
     }
 
     var seen = procfs.parse_stat(line) else return :hidden
+    if seen.id.pid != pid { return :hidden }
     if seen.has_threads and seen.state != :running {
       threads = threads_of(pid) else return :hidden
       seen.state = procfs.state_of_threads(threads.map(thread => state_of_thread(pid, thread)))
