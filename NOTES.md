@@ -36,7 +36,9 @@
 - When the broken budget is uncollected children, the levels given for a recursion leave them out.
   Their descendants still count, and so do ancestors that have exited.
 - The freeze is done when three scans in a row find no change and nobody running. Freezing and
-  ending each give up after 3 seconds without progress, and the report then says so.
+  ending each give up after 3 seconds without progress, and the report then says so. The freeze
+  gives up after just three scans if all who still run have refused the stop. A member that's
+  blocked in the kernel doesn't count as running.
 - The pattern is reported as "unclear" if the tree shows none of the three.
 - The command runs in a session of its own, at 10 more niceness. It can read a terminal on its
   standard input, but can't open /dev/tty, as a password prompt would.

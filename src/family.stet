@@ -22,6 +22,7 @@ pub data Member {
 pub data Census {
   depth: Size = 0,
   live: Size = 0,
+  running: Size = 0,  // the live members that weren't seen to be stopped or blocked
   uncollected: Size = 0,
   births: Size = 0,
   hidden: List<Pid> = [],  // children of the run that couldn't be read, and so weren't traced
@@ -33,6 +34,8 @@ pub data Census {
 // Any other scan may have missed someone, as when a parent exits and its child moves to the watcher
 // after the watcher's list was read.
 pub fn Census.is_quiet(self) -> Bool { @is_whole and not @saw_change }
+
+pub fn Census.is_still(self) -> Bool { @is_quiet() and @running == 0 }
 
 pub fn Census.is_over(self) -> Bool { @is_quiet() and @live == 0 and @hidden.is_empty() }
 
@@ -57,6 +60,7 @@ type Lead = known(Traced) | listed(parent: Traced?, pid: Pid)
 // if that returns false, since a whole scan of an exploding tree takes too long.
 pub fn Family.scan(edit self, on_live: fn(Traced, State) -> Bool) -> Census {
   claim result.describes(self)
+  claim if result.is_whole and result.running == 0 { @were_all_seen_still() }
   claim Family.walk.calls.size == 1 and last Family.walk returned census and result == census
 
   were_live = @members.filter_map((_, member) => if member.status == :live {
@@ -96,6 +100,14 @@ spec fn Family.has_generation(self, generation: Int) -> Bool {
   any _, member in @members { member.status != :exited and member.generation == generation }
 }
 
+pub spec fn Family.were_all_seen_still(self) -> Bool {
+  every id, member in @members { member.status != :live or was_seen_still(id) }
+}
+
+spec fn was_seen_still(id: Id) -> Bool {
+  any Kernel.inspect returned :found(seen) { seen.id == id and seen.state is :stopped | :blocked }
+}
+
 spec fn Family.offspring(self) -> Int {
   @members.values().count(member => member.traced.id.pid != @command)
 }
@@ -103,6 +115,7 @@ spec fn Family.offspring(self) -> Int {
 // Looks once at each member that was still there, and at each child that's listed on the way.
 fn Family.walk(edit self, on_live: fn(Traced, State) -> Bool) -> Census {
   claim result.describes(self)
+  claim if result.is_whole and result.running == 0 { @were_all_seen_still() }
 
   // Each newcomer but the command is one birth, even if it's about to be forgotten.
   claim result.births == @offspring() - (old self).offspring()
@@ -115,6 +128,9 @@ fn Family.walk(edit self, on_live: fn(Traced, State) -> Bool) -> Census {
     invariant census.uncollected + (old self).awaited(leads, :uncollected) == @count(:uncollected)
     invariant census.births == @offspring() - (old self).offspring()
     invariant @is_deepest_so_far(census.depth, leads)
+    invariant census.running > 0 or every id: Id {
+      @status_of(id) != :live or is_awaited(leads, id) or was_seen_still(id)
+    }
 
     (traced, sighting) = @look(lead, edit census) else continue
 
@@ -129,7 +145,9 @@ fn Family.walk(edit self, on_live: fn(Traced, State) -> Bool) -> Census {
     }
 
     census.live += 1
-    if not on_live(traced, sighting?.state else :running) {
+    state = sighting?.state else :running
+    if state == :running { census.running += 1 }
+    if not on_live(traced, state) {
       census.is_whole = false
       break
     }
@@ -218,6 +236,9 @@ fn Family.look(edit self, lead: Lead, edit census: Census) -> (Traced, Sighting?
     == old (census.live, census.uncollected, census.depth)
   claim census.births - old census.births == @offspring() - (old self).offspring()
   claim @differs_only_at(old self, lead, result?.0.id)
+  claim if result is some((traced, some(seen))) and @status_of(traced.id) == :live {
+    seen.state == :running or was_seen_still(traced.id)
+  }
 
   match lead {
     :known(traced) => match traced.inspect() {

@@ -10,8 +10,8 @@ test "a scan counts the run, and nobody else" {
   Kernel.fork(stranger)
   var family = Family.new(command)
   expect family.scan_all()
-    == Census { depth: 3, live: 2, uncollected: 1, births: 2, saw_change: true }
-  expect family.scan_all() == Census { depth: 3, live: 2, uncollected: 1 }
+    == Census { depth: 3, live: 2, running: 2, uncollected: 1, births: 2, saw_change: true }
+  expect family.scan_all() == Census { depth: 3, live: 2, running: 2, uncollected: 1 }
 }
 
 test "generations are still counted after the ancestors have exited" {
@@ -24,7 +24,7 @@ test "generations are still counted after the ancestors have exited" {
   }
 
   _ = family.scan_all()
-  expect family.scan_all() == Census { depth: 6, live: 1 }
+  expect family.scan_all() == Census { depth: 6, live: 1, running: 1 }
   expect family.members.size == 6
   Kernel.exit(pid)
   _ = family.scan_all()
@@ -63,7 +63,7 @@ test "an orphan that reuses a member's pid is given its own generation" {
   expect Kernel.fork(command) == pid
   Kernel.exit(command)
   expect not family.scan_all().is_whole
-  expect family.scan_all() == Census { depth: 2, live: 2, births: 1, saw_change: true }
+  expect family.scan_all() == Census { depth: 2, live: 2, running: 2, births: 1, saw_change: true }
 }
 
 test "a finished orphan is collected, and counts as a birth only" {
@@ -73,7 +73,7 @@ test "a finished orphan is collected, and counts as a birth only" {
   Kernel.wait(command)
   Kernel.exit(orphan)
   var family = Family.new(command)
-  expect family.scan_all() == Census { depth: 1, live: 1, births: 1, saw_change: true }
+  expect family.scan_all() == Census { depth: 1, live: 1, running: 1, births: 1, saw_change: true }
   expect not Kernel.processes.has(orphan)
 }
 
@@ -116,7 +116,7 @@ test "a scan isn't whole if a member has hidden, since it may have children" {
   _ = family.scan_all()
   Kernel.hide(command, each(:denied, :left_out))
   Kernel.fork(command)
-  expect family.scan_all() == Census { depth: 1, live: 1, is_whole: false }
+  expect family.scan_all() == Census { depth: 1, live: 1, running: 1, is_whole: false }
 }
 
 test "a scan isn't whole if a hidden child has the pid of an uncollected one" {

@@ -55,17 +55,16 @@ fn signal_known(family: Family, signal: Signal) {
 // false if it gives up on that. A stopped process keeps its place and its pid, whereas
 // killing one only makes room for the others to grow.
 pub fn freeze(edit family: Family) -> Bool {
-  claim if result {
-    Family.scan.calls.size >= 3
-      and last Family.scan returned census
-      and census.is_whole
-      and not census.saw_change
-  }
+  claim result == ends_with_still_scans(3)
+  claim if result { family.were_all_seen_still() }
 
   Kernel.signal_group(:stop)
   signal_known(family, :stop)
-  var patience = Patience.new(), still_scans = 0
+  var patience = Patience.new(), settled_scans = 0, still_scans = 0
   loop {
+    invariant 0 <= still_scans < 3
+    invariant ends_with_still_scans(still_scans) and not ends_with_still_scans(still_scans + 1)
+
     Kernel.signal_group(:stop)
     var moving = 0
     census = family.scan((member, state) => {
@@ -77,10 +76,26 @@ pub fn freeze(edit family: Family) -> Bool {
       true
     })
 
-    still_scans = if census.is_quiet() and moving == 0 { still_scans + 1 } else { 0 }
+    still_scans = if census.is_still() { still_scans + 1 } else { 0 }
     if still_scans == still_scans_needed { return true }
-    if still_scans == 0 and patience.has_run_out(moving) { return false }
+
+    // It's no use waiting if those who still run are those who refuse.
+    settled_scans = if census.is_quiet() and moving == 0 { settled_scans + 1 } else { 0 }
+    if settled_scans == still_scans_needed { return false }
+    if settled_scans == 0 and patience.has_run_out(moving) { return false }
     if census.births == 0 { _ = tasks.sleep(pause) }
+  }
+}
+
+// Whether each of the latest scans read every list, and found no change and nobody running.
+spec fn ends_with_still_scans(count: Int) -> Bool {
+  scans = Family.scan.calls
+  count <= scans.size and every at in 0..scans.size {
+    at < scans.size - count
+      or (scans[at].result is some(census)
+        and census.is_whole
+        and not census.saw_change
+        and census.running == 0)
   }
 }
 

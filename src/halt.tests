@@ -124,6 +124,14 @@ test "whoever refuses, hangs or hides, and whenever, no survivor goes unreported
   expect named(settled) == Kernel.living().map(process => process.id.pid).sorted()
 }
 
+test "a member that refuses to stop isn't waited for, and the tree isn't said to have held still" {
+  Kernel.protect(Kernel.fork(command))
+  var family = Family.new(command)
+  started = Clock.monotonic()
+  expect not freeze(edit family)
+  expect Clock.monotonic() - started < 1s
+}
+
 test "a run that keeps thawing is killed all the same" {
   Kernel.events = List.filled(10_000, Event.thaw(command))
   var family = Family.new(command)
