@@ -61,6 +61,7 @@ type Lead = known(Traced) | listed(parent: Traced?, pid: Pid)
 pub fn Family.scan(edit self, on_live: fn(Traced, State) -> Bool) -> Census {
   claim result.describes(self)
   claim if result.is_whole and result.running == 0 { @were_all_seen_still() }
+  claim note_visit(goes_on: false) called or @were_all_visited()
   claim Family.walk.calls.size == 1 and last Family.walk returned census and result == census
 
   were_live = @members.filter_map((_, member) => if member.status == :live {
@@ -104,8 +105,18 @@ pub spec fn Family.were_all_seen_still(self) -> Bool {
   every id, member in @members { member.status != :live or was_seen_still(id) }
 }
 
-spec fn was_seen_still(id: Id) -> Bool {
-  any Kernel.inspect returned :found(seen) { seen.id == id and seen.state is :stopped | :blocked }
+spec fn was_seen_still(id: Id) -> Bool { was_seen_as(id, :stopped) or was_seen_as(id, :blocked) }
+
+spec fn was_seen_as(id: Id, state: State) -> Bool {
+  any Kernel.inspect returned :found(seen) { seen.id == id and seen.state == state }
+}
+
+pub spec fn Family.were_all_visited(self) -> Bool {
+  every id, member in @members { member.status != :live or was_visited(id) }
+}
+
+pub spec fn was_visited(id: Id) -> Bool {
+  any note_visit(member, _, _) returned _ { member.id == id }
 }
 
 spec fn Family.offspring(self) -> Int {
@@ -116,6 +127,8 @@ spec fn Family.offspring(self) -> Int {
 fn Family.walk(edit self, on_live: fn(Traced, State) -> Bool) -> Census {
   claim result.describes(self)
   claim if result.is_whole and result.running == 0 { @were_all_seen_still() }
+  claim note_visit(goes_on: false) called or @were_all_visited()
+  claim before note_visit(member, state, _) { state == :running or was_seen_as(member.id, state) }
 
   // Each newcomer but the command is one birth, even if it's about to be forgotten.
   claim result.births == @offspring() - (old self).offspring()
@@ -128,6 +141,10 @@ fn Family.walk(edit self, on_live: fn(Traced, State) -> Bool) -> Census {
     invariant census.uncollected + (old self).awaited(leads, :uncollected) == @count(:uncollected)
     invariant census.births == @offspring() - (old self).offspring()
     invariant @is_deepest_so_far(census.depth, leads)
+    invariant every id: Id {
+      @status_of(id) != :live or is_awaited(leads, id) or was_visited(id)
+    }
+
     invariant census.running > 0 or every id: Id {
       @status_of(id) != :live or is_awaited(leads, id) or was_seen_still(id)
     }
@@ -147,7 +164,7 @@ fn Family.walk(edit self, on_live: fn(Traced, State) -> Bool) -> Census {
     census.live += 1
     state = sighting?.state else :running
     if state == :running { census.running += 1 }
-    if not on_live(traced, state) {
+    if not note_visit(traced, state, goes_on: on_live(traced, state)) {
       census.is_whole = false
       break
     }
@@ -159,6 +176,9 @@ fn Family.walk(edit self, on_live: fn(Traced, State) -> Bool) -> Census {
 
   census
 }
+
+// Claims can't name the calls of `on_live`, so they name this call, which follows each.
+pub fn note_visit(_member: Traced, _state: State, goes_on: Bool) -> Bool { goes_on }
 
 fn Family.known_leads(self) -> List<Lead> {
   claim are_distinct(result) and every lead in result { lead is :known(_) and @can_follow(lead) }
@@ -237,7 +257,7 @@ fn Family.look(edit self, lead: Lead, edit census: Census) -> (Traced, Sighting?
   claim census.births - old census.births == @offspring() - (old self).offspring()
   claim @differs_only_at(old self, lead, result?.0.id)
   claim if result is some((traced, some(seen))) and @status_of(traced.id) == :live {
-    seen.state == :running or was_seen_still(traced.id)
+    seen.state != :zombie and was_seen_as(traced.id, seen.state)
   }
 
   match lead {

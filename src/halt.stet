@@ -1,6 +1,6 @@
 // Freezes a run and ends it. Nothing else sends a signal to a member.
 import tasks
-import ./family { Family }
+import ./family { Census, Family, note_visit, was_visited }
 import ./kernel { Id, Kernel, Pid, Signal }
 import ./record { Record }
 
@@ -42,10 +42,24 @@ pub fn halt(edit family: Family) -> Halt {
   Halt { held_still, record, aftermath: end(edit family) }
 }
 
+spec fn was_sent(id: Id, signal: Signal) -> Bool {
+  any Kernel.signal(member, sent) returned _ { member.id == id and sent == signal }
+}
+
+spec fn were_all_sent(family: Family, signal: Signal) -> Bool {
+  every id, member in family.members { member.status != :live or was_sent(id, signal) }
+}
+
 // This is much quicker than a scan, and the scans that follow deal with any refusal. Children go
 // first, since the kernel may wake stopped children when their parent dies.
 fn signal_known(family: Family, signal: Signal) {
+  claim were_all_sent(family, signal)
+
   for position in reverse 0..family.members.size {
+    invariant every done in position..family.members.size {
+      family.members.value_at(done).status != :live or was_sent(family.members.key_at(done), signal)
+    }
+
     member = family.members.value_at(position)
     if member.status == :live { _ = Kernel.signal(member.traced, signal) }
   }
@@ -57,6 +71,7 @@ fn signal_known(family: Family, signal: Signal) {
 pub fn freeze(edit family: Family) -> Bool {
   claim result == ends_with_still_scans(3)
   claim if result { family.were_all_seen_still() }
+  claim were_all_sent(old family, :stop) and were_all_told_to_stop(family)
 
   Kernel.signal_group(:stop)
   signal_known(family, :stop)
@@ -66,16 +81,7 @@ pub fn freeze(edit family: Family) -> Bool {
     invariant ends_with_still_scans(still_scans) and not ends_with_still_scans(still_scans + 1)
 
     Kernel.signal_group(:stop)
-    var moving = 0
-    census = family.scan((member, state) => {
-      // A blocked member stops before it runs again, and one that refuses never will.
-      if state != :stopped and Kernel.signal(member, :stop) != :refused and state == :running {
-        moving += 1
-      }
-
-      true
-    })
-
+    (census, moving) = scan_and_stop(edit family)
     still_scans = if census.is_still() { still_scans + 1 } else { 0 }
     if still_scans == still_scans_needed { return true }
 
@@ -85,6 +91,44 @@ pub fn freeze(edit family: Family) -> Bool {
     if settled_scans == 0 and patience.has_run_out(moving) { return false }
     if census.births == 0 { _ = tasks.sleep(pause) }
   }
+}
+
+// Also returns how many were running, and have yet to act on the stop.
+fn scan_and_stop(edit family: Family) -> (Census, Int) {
+  claim before note_visit(member, state, goes_on) {
+    goes_on and (state == :stopped or was_sent(member.id, :stop))
+  }
+
+  claim were_all_told_to_stop(family)
+
+  var moving = 0
+  census = family.scan((member, state) => {
+    // A blocked member stops before it runs again, and one that refuses never will.
+    if state != :stopped and Kernel.signal(member, :stop) != :refused and state == :running {
+      moving += 1
+    }
+
+    true
+  })
+
+  prove note_visit(goes_on: false) never called
+  prove family.were_all_visited()
+  prove every id: Id {
+    not was_visited(id) or was_sent(id, :stop) or was_found_stopped(id)
+  }
+
+  (census, moving)
+}
+
+// A newcomer needs no stop of its own if it's found stopped, as by the signal to its group.
+spec fn were_all_told_to_stop(family: Family) -> Bool {
+  every id, member in family.members {
+    member.status != :live or was_sent(id, :stop) or was_found_stopped(id)
+  }
+}
+
+spec fn was_found_stopped(id: Id) -> Bool {
+  any note_visit(member, state, _) returned _ { member.id == id and state == :stopped }
 }
 
 // Whether each of the latest scans read every list, and found no change and nobody running.
@@ -121,6 +165,7 @@ pub fn Aftermath.is_clean(self) -> Bool { @survivors.is_empty() and @is_complete
 
 // Kills every member, until none is left or their number has stopped falling.
 fn end(edit family: Family) -> Aftermath {
+  claim were_all_sent(old family, :kill) and were_all_sent(family, :kill)
   claim every id, member in family.members {
     if member.status == :live { is_named(result.survivors, id.pid) }
   }
@@ -133,12 +178,7 @@ fn end(edit family: Family) -> Aftermath {
   var patience = Patience.new()
   loop {
     Kernel.signal_group(:kill)
-    var refusers = Set<Id>()
-    census = family.scan((member, _) => {
-      if Kernel.signal(member, :kill) == :refused { refusers.add(member.id) }
-      true
-    })
-
+    (census, refusers) = scan_and_kill(edit family)
     if census.is_over() or patience.has_run_out(census.live) {
       return Aftermath {
         survivors: survivors(family, refusers, census.hidden),
@@ -148,6 +188,23 @@ fn end(edit family: Family) -> Aftermath {
 
     if census.births == 0 { _ = tasks.sleep(pause) }
   }
+}
+
+// Also returns those who refused.
+fn scan_and_kill(edit family: Family) -> (Census, Set<Id>) {
+  claim before note_visit(member, _, goes_on) { goes_on and was_sent(member.id, :kill) }
+  claim were_all_sent(family, :kill)
+
+  var refusers = Set<Id>()
+  census = family.scan((member, _) => {
+    if Kernel.signal(member, :kill) == :refused { refusers.add(member.id) }
+    true
+  })
+
+  prove note_visit(goes_on: false) never called
+  prove family.were_all_visited()
+  prove every id: Id { not was_visited(id) or was_sent(id, :kill) }
+  (census, refusers)
 }
 
 fn survivors(family: Family, refusers: Set<Id>, hidden: [Pid]) -> List<Survivor> {

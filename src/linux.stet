@@ -110,6 +110,8 @@ table kind_of(signal: Signal) -> unix.SignalKind {
   :kill => :kill
 }
 
+claim kind_of(:stop) == :stop and kind_of(:kill) == :kill
+
 pub Linux is Kernel {
   fn own_pid(self) -> Int { @own_pid }
 
@@ -162,6 +164,9 @@ pub Linux is Kernel {
     claim before ProcessControl.signal_exact(pid, start_time, kind) {
       pid == member.id.pid and start_time == member.id.start_time and kind == kind_of(signal)
     }
+
+    claim last ProcessControl.signal_exact returned answer
+      and (result == :sent) == (answer is :done)
 
     match ProcessControl.signal_exact(member.id.pid, member.id.start_time, kind_of(signal)) {
       :done => :sent
