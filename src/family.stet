@@ -48,6 +48,16 @@ pub type Family {
   oldest_generation: Int = 1,
 }
   claim every id, member in @members { member.traced.id == id }
+  // Each member's parent is kept too. Otherwise recording would panic, and leave the run frozen.
+  claim every id, member in @members {
+    if member.parent is some(parent) { is_before(@members, parent, id) }
+  }
+
+spec fn is_before(members: Map<Id, Member>, first: Id, second: Id) -> Bool {
+  members.position(first) is some(earlier)
+    and members.position(second) is some(later)
+    and earlier < later
+}
 
 pub fn Family.new(command: Pid) -> Family { Family { command } }
 
@@ -358,6 +368,12 @@ fn Family.forget_the_gone(edit self) {
   for position in reverse 0..@members.size {
     invariant every done in position..@members.size {
       @members.value_at(done).status == :exited or kept.has(@members.key_at(done))
+    }
+
+    invariant every done in position..@members.size {
+      if kept.has(@members.key_at(done)) and @members.value_at(done).parent is some(parent) {
+        kept.has(parent)
+      }
     }
 
     member = @members.value_at(position)

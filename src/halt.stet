@@ -33,6 +33,9 @@ pub fn halt(edit family: Family) -> Halt {
     if signal == :kill { Record.of returned _ }
   }
 
+  // The record is of the family as the freeze left it.
+  claim every freeze(frozen) returned _ { result.record.is_of(frozen) }
+
   claim last freeze returned held_still and result.held_still == held_still
   claim last Record.of returned record and result.record == record
   claim last end returned aftermath and result.aftermath == aftermath

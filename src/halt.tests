@@ -41,6 +41,19 @@ test "a frozen family has every member, and each is stopped" (events: List<Event
     .all(process => process.state == :stopped and family.members.has(process.id))
 }
 
+test "the record has each process that was in the run when it froze" (events: List<Event>) {
+  populate()
+  Kernel.events = events.filter(event => event is not :thaw(_))
+  var family = Family.new(command)
+  expect freeze(edit family)
+  entries = Record.of(family).entries
+  expect entries.filter(entry => entry.status == :live).map(entry => entry.pid).sorted()
+    == Kernel.living().map(process => process.id.pid).sorted()
+  expect entries.count(entry => entry.status == :uncollected) == Kernel.processes.count(
+    (pid, process) => process.is_member and process.state == :zombie and pid != command
+  )
+}
+
 test "a stranger who gets a member's pid just before the kill is spared" {
   pid = Kernel.fork(command)
   var family = Family.new(command)

@@ -21,6 +21,8 @@ pub data Record {
 }
 
 pub fn Record.of(family: Family) -> Record {
+  claim result.is_of(family)
+
   var entries = List<Entry>()
   for _, member in family.members {
     entries.push(Entry {
@@ -38,12 +40,33 @@ pub fn Record.of(family: Family) -> Record {
   Record { entries, orphans_born: family.orphans_born }
 }
 
+// It has an entry for each member, in order, and no others.
+pub spec fn Record.is_of(self, family: Family) -> Bool {
+  @entries.size == family.members.size
+    and every at, entry in @entries { entry.stands_for(family.members.value_at(at), family) }
+}
+
+spec fn Entry.stands_for(self, member: Member, family: Family) -> Bool {
+  has_its_origin = match @origin {
+    :command => member.parent is none and @pid == family.command
+    :orphan => member.parent is none and @pid != family.command
+    :child(at) => member.parent is some(parent) and family.members.position(parent) == at
+  }
+
+  has_its_origin
+    and (@pid, @status, @generation) == (member.traced.id.pid, member.status, member.generation)
+    and (@is_fork, @launched) == (member.is_fork, member.launched)
+    and @program.starts_with(member.name)
+}
+
 fn origin_of(family: Family, member: Member) -> Origin {
   parent = member.parent else return if family.is_command(member) { :command } else { :orphan }
   :child(family.members.position(parent) else panic("a family keeps its members' ancestors"))
 }
 
 fn program_of(member: Member) -> Text {
+  claim result.starts_with(member.name)
+
   option = inline_code_option(member.name) else return member.name
   if member.traced.inspect() is :found(seen)
       and seen.state == :stopped
@@ -85,13 +108,19 @@ fn script_of(arguments: [Text], inline_code_option: u8) -> Text? {
 // A process that has finished has no arguments left to read. But a fork runs the same script as its
 // parent, so either one can tell us about the other.
 fn share_scripts(edit entries: [Entry]) {
+  claim only_gained_scripts(old entries, entries)
+
   for at in reverse 0..entries.size {
+    invariant only_gained_scripts(old entries, entries)
+
     if entries[at].is_fork and entries[at].origin is :child(parent) {
       share_script(edit entries, at, parent)
     }
   }
 
   for at in 0..entries.size {
+    invariant only_gained_scripts(old entries, entries)
+
     if entries[at].is_fork and entries[at].origin is :child(parent) {
       share_script(edit entries, parent, at)
     }
@@ -99,7 +128,16 @@ fn share_scripts(edit entries: [Entry]) {
 }
 
 fn share_script(edit entries: [Entry], from: Size, to: Size) {
+  claim only_gained_scripts(old entries, entries)
+
   if entries[from].program.starts_with("{entries[to].program} ") {
     entries[to].program = entries[from].program
+  }
+}
+
+spec fn only_gained_scripts(were: [Entry], entries: [Entry]) -> Bool {
+  entries.size == were.size and every at, entry in entries {
+    entry == Entry { ..were[at], program: entry.program }
+      and entry.program.starts_with(were[at].program)
   }
 }
