@@ -1,47 +1,85 @@
 // Draws a folded tree, with a column of counts that adds up to the total below it.
+part proofs/drawing
+
 import printf
-import ./fold { Branch, Tally }
+import ./fold { Branch, Tally, is_tree }
 import ./record { Entry, Origin }
 
-pub fn draw(entries: [Entry]) -> List<Text> {
-  branches = fold.fold(entries)
-  var below = Map<Origin, List<Size>>()
-  for at, branch in branches { below.get_or_insert(branch.origin, []).push(at) }
+// `at` is the branch's position, and `lead` draws the lines that join it to the tree.
+type Row = branch(at: Size, lead: Text) | unseen_parents
 
+pub fn draw(entries: [Entry]) -> List<Text> {
+  // Each row has a line that begins with its count, and those add up to the total on the last line.
+  claim last fold.fold(entries) returned branches
+    and last lay_out(branches) returned rows
+    and result.size == rows.size + 2
+    and (every position, row in rows { shows(result[position], row, branches) })
+    and rows.sum(row => count_in(row, branches)) == entries.size
+    and begins_with_word(result[rows.size + 1], decimal_with_commas(entries.size))
+
+  whole = Tally.of(entries)
+  total = whole.total().with_commas()
+
+  branches = fold.fold(entries)
+  var lines = List<Text>()
+  for row in lay_out(branches) { lines.push(draw_row(row, branches, total.size)) }
+  lines.push(line_of("─".repeat(total.size), "", total.size))
+  lines.push(line_of(total, "recorded: {describe_tally(whole)}", total.size))
+  lines
+}
+
+fn draw_row(row: Row, branches: [Branch], width: Size) -> Text {
+  claim shows(result, row, branches)
+
+  match row {
+    :branch(at, lead) =>
+      line_of(branches[at].tally.total().with_commas(), "{lead}{describe(branches[at])}", width)
+    :unseen_parents => line_of("", "(parents that exited before they were seen)", width)
+  }
+}
+
+fn line_of(count: Str, text: Str, width: Size) -> Text {
+  claim if is_number(count) { begins_with_word(result, count) }
+
+  line = copy "  {count.pad_start(width)}  {text}".trim_end()
+  spec start = 2 + count.pad_start(width).size - count.size
+  prove if is_number(count) { has_word_at(line, count, start) }
+  line
+}
+
+// Puts the branches in the order in which they're drawn.
+fn lay_out(branches: [Branch]) -> List<Row> {
+  proved require is_tree(branches)
+  claim every at in 0..branches.size { times_drawn(result, at) == 1 }
+  claim result.sum(row => count_in(row, branches)) == branches.sum(branch => branch.tally.total())
+
+  below = group_by_origin(branches)
   var rows = List<Row>()
-  for at in below.get(:command) else [] { add_branch(edit rows, branches, below, at, "", "") }
-  if below.has(:orphan) {
-    rows.push(Row { count: "", text: "(parents that exited before they were seen)" })
-    add_children(edit rows, branches, below, :orphan, "")
+  add_children(edit rows, branches, below, :command, "")
+  if below.has(:orphan) { rows.push(:unseen_parents) }
+  add_children(edit rows, branches, below, :orphan, "")
+  prove every at in 0..branches.size { times_drawn(rows, at) == 1 } by {
+    has_one_root(branches, at)
   }
 
-  var whole = Tally {}
-  for entry in entries { whole.add(entry.status) }
-  total = whole.total().with_commas()
-  rows.push(Row { count: "─".repeat(total.size), text: "" })
-  rows.push(Row { count: total, text: "recorded: {describe_tally(whole)}" })
-  rows.map(row => copy "  {row.count.pad_start(total.size)}  {row.text}".trim_end())
+  proof adds_up(rows, branches)
+  rows
 }
 
-data Row { count: Text, text: Text }
+fn group_by_origin(branches: [Branch]) -> Map<Origin, List<Size>> {
+  claim is_grouped(result, branches)
 
-// `lead` goes before this branch's own row, and `indent` before the rows below it.
-fn add_branch(
-  edit rows: List<Row>,
-  branches: [Branch],
-  below: Map<Origin, List<Size>>,
-  at: Size,
-  lead: Str,
-  indent: Str,
-) {
-  rows.push(Row {
-    count: branches[at].tally.total().with_commas(),
-    text: "{lead}{describe(branches[at])}",
-  })
+  var below = Map<Origin, List<Size>>()
+  for at, branch in branches {
+    invariant is_grouped(below, branches[..at])
 
-  add_children(edit rows, branches, below, :child(at), indent)
+    below.get_or_insert(branch.origin, []).push(at)
+  }
+
+  below
 }
 
+// Adds a row for each branch below `origin`, however far down.
 fn add_children(
   edit rows: List<Row>,
   branches: [Branch],
@@ -49,14 +87,36 @@ fn add_children(
   origin: Origin,
   indent: Str,
 ) {
-  children = below.get(origin) else return
-  for position, at in children {
-    if position == children.size - 1 {
-      add_branch(edit rows, branches, below, at, "{indent}└─ ", "{indent}   ")
-    } else {
-      add_branch(edit rows, branches, below, at, "{indent}├─ ", "{indent}│  ")
-    }
+  proved require is_tree(branches) and is_grouped(below, branches)
+  claim every at in 0..branches.size {
+    times_drawn(rows, at)
+      == times_drawn(old rows, at) + Int(way_down(branches, origin, at) is not none)
   }
+
+  children = below.get(origin) else []
+  prove every at in 0..branches.size { is_under_one_of(children, branches, origin, at) } by {
+    has_one_way_down(below, branches, origin, at)
+  }
+
+  for position, child in children {
+    invariant every at in 0..branches.size {
+      times_drawn(rows, at)
+        == times_drawn(old rows, at)
+          + children[..position].count(done => way_down(branches, origin, at) == Int(done))
+    }
+
+    (joint, stem) = lines_to(origin, is_last: position == children.size - 1)
+    rows.push(:branch(child, "{indent}{joint}"))
+    add_children(edit rows, branches, below, :child(child), "{indent}{stem}")
+    proof goes_through(branches, origin, child)
+  }
+}
+
+// What goes before a child's own row, and before the rows below it.
+table lines_to(origin: Origin, is_last: Bool) -> (Str, Str) {
+  :command | _     => ("", "")
+  _        | true  => ("└─ ", "   ")
+  _        | false => ("├─ ", "│  ")
 }
 
 fn describe(branch: Branch) -> Text {
@@ -83,3 +143,30 @@ fn describe_tally(tally: Tally) -> Text {
 
 // A process chooses its own name, and mustn't be able to add a line or a terminal's escape with it.
 pub fn printable(name: Str) -> Text { printf.replace_control_chars(name) }
+
+spec fn times_drawn(rows: [Row], branch: Int) -> Int {
+  rows.count(row => row is :branch(at, _) and at == branch)
+}
+
+spec fn count_in(row: Row, branches: [Branch]) -> Int {
+  if row is :branch(at, _) and at < branches.size { branches[at].tally.total() } else { 0 }
+}
+
+spec fn shows(line: [u8], row: Row, branches: [Branch]) -> Bool {
+  row is :unseen_parents or begins_with_word(line, decimal_with_commas(count_in(row, branches)))
+}
+
+spec fn is_number(word: [u8]) -> Bool {
+  word.size > 0 and every byte in word { byte is '0'..='9' | ',' }
+}
+
+// Only spaces come before the word, and a space or the end of the line follows it.
+spec fn begins_with_word(line: [u8], word: [u8]) -> Bool {
+  any start in 0..line.size { has_word_at(line, word, start) }
+}
+
+spec fn has_word_at(line: [u8], word: [u8], start: Int) -> Bool {
+  (every at in 0..start { line.get(at) == ' ' })
+    and appears_at(line, word, start)
+    and line.get(start + word.size) is none | some(' ')
+}

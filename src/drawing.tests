@@ -1,3 +1,4 @@
+import ./family { Status }
 import ./trees { Birth, Tree }
 
 test "siblings fold together, and so do their children" {
@@ -54,4 +55,29 @@ test "the printed counts add up, in all and for each program" (births: List<Birt
 fn count_on(row: Text) -> Int {
   if row.contains("(parents that") { return 0 }
   row.words().first()?.replace(",", "").to_int() else panic("a row begins with its count")
+}
+
+test "the printed statuses add up, in the rows and in the total" (births: List<Birth>) {
+  entries = Tree.grown(births).entries
+  lines = draw(entries)
+  for status in Status.all {
+    recorded = entries.count(entry => entry.status == status)
+    expect lines[..lines.size - 2].sum(row => part_on(row, status)) == recorded
+    expect part_in(lines[lines.size - 1], status) == recorded
+  }
+}
+
+// A row's processes are live, unless it ends with "(exited)", "(2 live, 1 exited)" or the like.
+fn part_on(row: Text, status: Status) -> Int {
+  if row.contains("(parents that") { return 0 }
+  note = row.cut('(').1?.trim_suffix(")") else "live"
+  if note == status.name { count_on(row) } else { part_in(note, status) }
+}
+
+// The number before the status's name, or 0 if it isn't named.
+fn part_in(tally: Str, status: Status) -> Int {
+  plain = tally.replace(",", "")
+  words = plain.words().list()
+  at = words.find_where(word => word == status.name) else return 0
+  words[at - 1].to_int() else panic("a status follows its count")
 }

@@ -19,6 +19,17 @@ pub fn Tally.add(edit self, status: Status) {
   }
 }
 
+pub fn Tally.of(entries: [Entry]) -> Tally {
+  claim result.total() == entries.size
+  claim every status: Status {
+    part(result, status) == entries.count(entry => entry.status == status)
+  }
+
+  var tally = Tally {}
+  for entry in entries { tally.add(entry.status) }
+  tally
+}
+
 pub data Branch {
   origin: Origin,  // A `child` has the position of the branch above it, which is an earlier one.
   program: Text,
@@ -37,8 +48,11 @@ pub fn fold(entries: [Entry]) -> List<Branch> {
     counted(result, program, status) == recorded(entries, program, status)
   }
 
+  claim is_tree(result)
+
   var branches = List<Branch>(), branch_of = List<Size>(), known = Map<(Origin, Text), Size>()
   for done, entry in entries {
+    invariant is_tree(branches) and every at in branch_of { at < branches.size }
     invariant every key, at in known { at < branches.size and branches[at].program == key.1 }
     invariant every program: Text, status: Status {
       counted(branches, program, status) == recorded(entries[..done], program, status)
@@ -92,6 +106,12 @@ fn enclosing_branch(branches: [Branch], origin: Origin, program: Str) -> Size? {
   }
 
   none
+}
+
+pub spec fn is_tree(branches: [Branch]) -> Bool {
+  every at, branch in branches {
+    if branch.origin is :child(above) { above < at }
+  }
 }
 
 spec fn recorded(entries: [Entry], program: Text, status: Status) -> Int {
