@@ -89,6 +89,9 @@ fn conclude(options: Options, alarm: Alarm, halted: Halt) -> u8 {
 // This comes after the run has been ended, so that a slow disk can't leave it frozen, and before
 // the report, since writing to a closed pipe ends the watcher.
 fn save_record(file: Path?, halted: Halt) -> Bool {
+  claim before io.save(_, contents, _) { contents == report.unfolded(halted.record.entries) }
+  claim if result and file is not none { io.save returned _ }
+
   path = file else return true
   io.save(path, report.unfolded(halted.record.entries)) catch e {
     Log.line("forkwatch: the record wasn't saved: {e}")

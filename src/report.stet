@@ -6,8 +6,21 @@ import ./pattern { Parents, Pattern }
 import ./record { Entry }
 import ./watch { Alarm }
 
+const never_still = "The tree never held still, so this record may be incomplete."
+const all_ended = "Every process of the run has ended."
+const unsettled = "The last scan was unsettled, so there may be survivors that it didn't see."
+
 pub fn lines(budgets: Budgets, alarm: Alarm, halt: Halt) -> List<Text> {
   claim every survivor in halt.aftermath.survivors { result.has(survivor_line(survivor)) }
+
+  // The whole drawing of the record comes after the heading.
+  claim last drawing.draw(halt.record.entries) returned drawn and drawn.is_prefix_of(result[3..])
+
+  // No doubt is left out, and the last line says that all have ended only if they have.
+  claim halt.held_still or result.has(never_still)
+  claim halt.aftermath.is_complete or result.has(unsettled)
+  claim (result.last() == all_ended)
+    == (halt.aftermath.survivors.is_empty() and halt.aftermath.is_complete)
 
   var lines = List<Text>()
   lines.push("forkwatch: stopped the run after {seconds(alarm.at)}.")
@@ -25,9 +38,7 @@ pub fn lines(budgets: Budgets, alarm: Alarm, halt: Halt) -> List<Text> {
     lines.push("")
   }
 
-  if not halt.held_still {
-    lines.push("The tree never held still, so this record may be incomplete.")
-  }
+  if not halt.held_still { lines.push(never_still) }
 
   lines.append(aftermath_lines(halt.aftermath))
   lines
@@ -35,20 +46,25 @@ pub fn lines(budgets: Budgets, alarm: Alarm, halt: Halt) -> List<Text> {
 
 // The whole record, unfolded, as tab-separated values.
 pub fn unfolded(entries: [Entry]) -> Text {
-  var text = "pid\tparent\tgeneration\tstatus\tprogram\n"
-  for entry in entries {
-    parent = match entry.origin {
-      :command => "none"
-      :orphan => "unseen"
-      :child(at) => "{entries[at].pid}"
-    }
+  claim result == columns + entries.flat_map(entry => unfolded_line(entry, entries).bytes)
 
-    text.add(
-      "{entry.pid}\t{parent}\t{entry.generation}\t{entry.status.name}\t{printable(entry.program)}\n"
-    )
+  var text = copy columns
+  for entry in entries { text.add(unfolded_line(entry, entries)) }
+  text
+}
+
+const columns = "pid\tparent\tgeneration\tstatus\tprogram\n"
+
+fn unfolded_line(entry: Entry, entries: [Entry]) -> Text {
+  claim result.starts_with("{entry.pid}\t") and result.ends_with("\n")
+
+  parent = match entry.origin {
+    :command => "none"
+    :orphan => "unseen"
+    :child(at) => "{entries[at].pid}"
   }
 
-  text
+  "{entry.pid}\t{parent}\t{entry.generation}\t{entry.status.name}\t{printable(entry.program)}\n"
 }
 
 fn seconds(time: Duration) -> Text { "{time.float_seconds().to_fixed(2)}s" }
@@ -133,12 +149,10 @@ fn finished_children(count: Int) -> Text { count.with_noun("finished child", "fi
 fn name_of(entry: Entry) -> Text { "{printable(entry.program)} (pid {entry.pid})" }
 
 fn aftermath_lines(aftermath: Aftermath) -> List<Text> {
-  if aftermath.is_clean() { return ["Every process of the run has ended."] }
+  if aftermath.is_clean() { return [all_ended] }
   var lines = List<Text>()
   for survivor in aftermath.survivors { lines.push(survivor_line(survivor)) }
-  if not aftermath.is_complete {
-    lines.push("The last scan was unsettled, so there may be survivors that it didn't see.")
-  }
+  if not aftermath.is_complete { lines.push(unsettled) }
 
   lines
 }
