@@ -44,7 +44,8 @@
   standard input, but can't open /dev/tty, as a password prompt would.
 - Ctrl-C, or SIGTERM, SIGHUP, SIGQUIT, SIGUSR1, SIGUSR2 or SIGALRM to the watcher, ends the run as a
   breach would, with no pattern in the report. If nothing survived and any record was saved, the
-  watcher then dies of that signal. Ctrl-Z is ignored. SIGKILL leaves the run going, unwatched.
+  watcher then dies of that signal. Ctrl-Z is ignored. SIGKILL takes the command with the watcher,
+  and leaves the rest of the run going, unwatched.
 - A child that /proc hides, such as another user's under `hidepid`, isn't traced or counted. It keeps
   the watch going, and is named as a survivor if the run is stopped.
 - A command that hides after it was traced counts as live until it ends. While any traced member

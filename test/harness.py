@@ -5,7 +5,7 @@ from pathlib import Path
 
 PROGRAM = os.environ["PROGRAM"]
 EXAMPLES = Path(__file__).resolve().parent.parent / "examples"
-STOPPED, FAILED = 123, 125
+STOPPED, SURVIVED, FAILED = 123, 124, 125
 
 
 def start(*arguments, prefix=()):

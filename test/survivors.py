@@ -1,0 +1,121 @@
+#!/usr/bin/env python3
+"""Real processes that outlive the kill are named, and the watcher doesn't wait for them."""
+import os
+import re
+import signal
+import subprocess
+import sys
+from contextlib import contextmanager, suppress
+from pathlib import Path
+
+import restricted
+from harness import PROGRAM, SURVIVED, script, state_of
+
+# The command, a child, and a child and grandchild in a session of their own each print their pid.
+FAMILY = script("family.py", """
+import ctypes, os, time
+ctypes.CDLL(None).prctl(1, 0)  # Don't die with the watcher. Running sudo has this effect too.
+def announce():
+    os.write(1, b"%d\\n" % os.getpid())
+announce()
+if os.fork() == 0:
+    announce()
+elif os.fork() == 0:
+    os.setsid()
+    os.fork()
+    announce()
+time.sleep(60)
+""")
+
+
+class Unsupported(Exception):
+    pass
+
+
+@contextmanager
+def watched_family(restriction=None):
+    """Yields the watcher and the members' pids, the command's first. It ends them afterwards."""
+    prefix = [sys.executable, restricted.__file__, restriction] if restriction else []
+    if subprocess.run([*prefix, "true"]).returncode == restricted.UNSUPPORTED:
+        raise Unsupported(restriction)
+    with open("report.txt", "w") as report:  # The survivors would hold a pipe open.
+        watcher = subprocess.Popen(
+            [*prefix, PROGRAM, "--record", "record.tsv", sys.executable, FAMILY],
+            stdout=subprocess.PIPE, stderr=report,
+        )
+    pids = [int(watcher.stdout.readline()) for _ in range(4)]
+    handles = [os.pidfd_open(pid) for pid in pids]
+    try:
+        yield watcher, pids
+    finally:
+        watcher.kill()
+        for handle in handles:
+            with suppress(ProcessLookupError):
+                signal.pidfd_send_signal(handle, signal.SIGKILL)
+
+
+def stop(watcher):
+    """Has the watcher stop its run. Returns the report, and what it says of each survivor."""
+    watcher.terminate()
+    code = watcher.wait(timeout=30)
+    report = Path("report.txt").read_text()
+    assert code == SURVIVED and "Every process of the run has ended" not in report, (code, report)
+    named = re.findall(r"^SURVIVED: pid (\d+), .*which (.*)$", report, re.M)
+    return report, {int(pid): why for pid, why in named}
+
+
+def members_that_refuse_signals_run_on():
+    with watched_family("refused-signals") as (watcher, pids):
+        report, named = stop(watcher)
+        assert named == dict.fromkeys(pids, "this user couldn't signal"), report
+        assert "never held still" in report, report
+        assert all(state_of(pid) == "S" for pid in pids)
+
+
+def members_whose_kills_are_lost_were_frozen_and_recorded():
+    with watched_family("lost-kills") as (watcher, pids):
+        report, named = stop(watcher)
+        assert named == dict.fromkeys(pids, "was killed but hasn't exited"), report
+        assert "never held still" not in report, report
+        assert all(state_of(pid) == "T" for pid in pids)
+        rows = Path("record.tsv").read_text().splitlines()[1:]
+        assert sorted(int(row.split()[0]) for row in rows) == sorted(pids), rows
+
+
+def only_the_member_that_a_debugger_holds_is_named():
+    seize, detach, stop_at_exit = 0x4206, 17, 0x40
+    with watched_family() as (watcher, (command, *others)):
+        try:
+            restricted.call(restricted.libc.ptrace, seize, command, 0, stop_at_exit)
+        except OSError:
+            raise Unsupported("ptrace")
+        report, named = stop(watcher)
+        assert named == {command: "was killed but hasn't exited"}, report
+        assert state_of(command) == "t"
+        for pid in others:
+            with suppress(FileNotFoundError, ProcessLookupError):
+                assert state_of(pid) == "Z"
+        restricted.call(restricted.libc.ptrace, detach, command, 0, 0)
+
+
+def a_hidden_member_outside_the_group_is_named():
+    with watched_family("hidden-processes") as (watcher, (_, *others)):
+        [leader] = [pid for pid in others if os.getsid(pid) == pid]
+        report, named = stop(watcher)
+        assert named.get(leader) == "couldn't be inspected, and so wasn't signaled by itself", report
+        assert state_of(leader) == "S"
+
+
+unsupported = []
+for case in [
+    members_that_refuse_signals_run_on,
+    members_whose_kills_are_lost_were_frozen_and_recorded,
+    only_the_member_that_a_debugger_holds_is_named,
+    a_hidden_member_outside_the_group_is_named,
+]:
+    try:
+        case()
+    except Unsupported as what:
+        unsupported.append(str(what))
+if unsupported:
+    Path(os.environ["SKIP_FILE"]).write_text(f"this kernel can't test {', '.join(unsupported)}")
