@@ -25,6 +25,11 @@ pub table CantRun | exit_code: u8 | message: Str {
 
 // Call this only in a process that has no children (see fresh_start.stet).
 pub fn Linux.start(command: Command) -> Linux {
+  // Orphans stay below the watcher, and no stranger can join the group that's signaled.
+  claim before exec.start(_, options) {
+    options.group is :new_session and Exec.adopt_orphans returned :done
+  }
+
   if Exec.adopt_orphans() is :failed(cause) { fail error.other("can't adopt orphans: {cause}") }
   :ok(niceness) = Process.priority() else fail error.other("can't read this process's priority")
   options = exec.Start {
@@ -176,5 +181,9 @@ pub Linux is Kernel {
   }
 
   // This is only a head start. Each member is signaled by itself too, which shows any refusal.
-  fn signal_group(self, signal: Signal) { _ = Exec.signal(@command, kind_of(signal), group: true) }
+  fn signal_group(self, signal: Signal) {
+    claim before Exec.signal(_, kind, group) { kind == kind_of(signal) and group }
+
+    _ = Exec.signal(@command, kind_of(signal), group: true)
+  }
 }

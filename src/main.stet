@@ -22,12 +22,17 @@ const failure_code: u8 = 125
 // No member gets a signal unless the watch has raised an alarm.
 claim before Kernel.signal(_, _) { last watch.watch returned some(_) }
 claim before Kernel.signal_group(_) { last watch.watch returned some(_) }
+
+// Until it's collected, the command keeps its pid, so no stranger's group can have that number.
+claim before Kernel.signal_group(_) { Linux.exit_code never called }
+
 claim never uses ProcessControl except [Kernel.signal]
 claim never uses Exec.signal except [Kernel.signal_group, fresh_start.run_copy]
 
 type Outcome = finished(exit_code: u8) | stopped(Alarm, Halt)
 
 fn supervise(command: Command, budgets: Budgets, signals: sockets.SignalQueue) -> Outcome {
+  claim before watch.watch(_, given, _) { given == budgets }
   claim after watch.watch returned some(_) { halt.halt called }
   claim every halt.halt returned halted {
     succeeds and result is :stopped(_, kept) and kept == halted

@@ -16,6 +16,11 @@ pub fn lines(budgets: Budgets, alarm: Alarm, halt: Halt) -> List<Text> {
   // The whole drawing of the record comes after the heading.
   claim last drawing.draw(halt.record.entries) returned drawn and drawn.is_prefix_of(result[3..])
 
+  // A breach gets the heading of the pattern that was found in this record, for this breach.
+  claim if alarm.reason is :broke(breach) {
+    last pattern.diagnose(halt.record, breach) returned found and result.has(heading_of(found))
+  }
+
   // No doubt is left out, and the last line says that all have ended only if they have.
   claim halt.held_still or result.has(never_still)
   claim halt.aftermath.is_complete or result.has(unsettled)
@@ -94,6 +99,15 @@ fn loop_advice(breach: Breach) -> Text {
     "  Check that the loop ends. If it does, start fewer commands in it, or raise --max-rate."
   } else {
     "  Check that the loop ends, and have it wait for some children before it launches more."
+  }
+}
+
+spec fn heading_of(found: Pattern?) -> Text {
+  match found {
+    some(:recursion(_, _) | :relay(_)) => "Pattern: recursion"
+    some(:launching_loop(_, _) | :detaching_loop(_, _)) => "Pattern: launching loop"
+    some(:missing_waits(_, _)) => "Pattern: missing waits"
+    none => "Pattern: unclear"
   }
 }
 
