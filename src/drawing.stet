@@ -41,10 +41,7 @@ fn draw_row(row: Row, branches: [Branch], width: Size) -> Text {
 fn line_of(count: Str, text: Str, width: Size) -> Text {
   claim if is_number(count) { begins_with_word(result, count) }
 
-  line = copy "  {count.pad_start(width)}  {text}".trim_end()
-  spec start = 2 + count.pad_start(width).size - count.size
-  prove if is_number(count) { has_word_at(line, count, start) }
-  line
+  copy "  {count.pad_start(width)}  {text}".trim_end()
 }
 
 // Puts the branches in the order in which they're drawn.

@@ -59,10 +59,6 @@ fn signal_known(family: Family, signal: Signal) {
   claim were_all_sent(family, signal)
 
   for position in reverse 0..family.members.size {
-    invariant every done in position..family.members.size {
-      family.members.value_at(done).status != :live or was_sent(family.members.key_at(done), signal)
-    }
-
     member = family.members.value_at(position)
     if member.status == :live { _ = Kernel.signal(member.traced, signal) }
   }

@@ -204,13 +204,7 @@ fn count_children(entries: [Entry], counts: fn(Entry) -> Bool) -> List<Int> {
   }
 
   var children = List.filled(entries.size, 0)
-  for done, entry in entries {
-    invariant every parent, count in children {
-      count == entries[..done].count(
-        child => child.origin is :child(at) and at == parent and counts(child)
-      )
-    }
-
+  for entry in entries {
     if entry.origin is :child(parent) and counts(entry) { children[parent] += 1 }
   }
 

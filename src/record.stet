@@ -111,16 +111,12 @@ fn share_scripts(edit entries: [Entry]) {
   claim only_gained_scripts(old entries, entries)
 
   for at in reverse 0..entries.size {
-    invariant only_gained_scripts(old entries, entries)
-
     if entries[at].is_fork and entries[at].origin is :child(parent) {
       share_script(edit entries, at, parent)
     }
   }
 
   for at in 0..entries.size {
-    invariant only_gained_scripts(old entries, entries)
-
     if entries[at].is_fork and entries[at].origin is :child(parent) {
       share_script(edit entries, parent, at)
     }

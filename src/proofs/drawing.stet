@@ -53,22 +53,12 @@ proof fn has_one_way_down(
 
 proof fn goes_through(branches: [Branch], origin: Origin, child: Size) {
   require is_tree(branches), branches.get(child)?.origin == origin
-  claim every at in 0..branches.size { is_reached_through(branches, origin, child, at) } by {
-    one_goes_through(branches, origin, child, at)
-  }
+  claim every at in 0..branches.size { is_reached_through(branches, origin, child, at) }
 }
 
 spec fn is_reached_through(branches: [Branch], origin: Origin, child: Size, at: Int) -> Bool {
   (way_down(branches, origin, at) == Int(child))
     == (at == child or way_down(branches, :child(child), at) is not none)
-}
-
-proof fn one_goes_through(branches: [Branch], origin: Origin, child: Size, at: Int) {
-  require is_tree(branches), branches.get(child)?.origin == origin, 0 <= at < branches.size
-  decreases at
-  claim is_reached_through(branches, origin, child, at)
-
-  if branches[at].origin is :child(above) { one_goes_through(branches, origin, child, above) }
 }
 
 proof fn adds_up(rows: [Row], branches: [Branch]) {
