@@ -173,6 +173,9 @@ fn end(edit family: Family) -> Aftermath {
     and result.is_complete == (census.is_whole and not census.saw_change)
     and every pid in census.hidden { is_named(result.survivors, pid) }
 
+  // It leaves a survivor or a doubt only after waiting in vain.
+  claim result.is_clean() or last Patience.has_run_out returned true
+
   signal_known(family, :kill)
   var patience = Patience.new()
   loop {

@@ -44,7 +44,6 @@ pub fn lines(budgets: Budgets, alarm: Alarm, halt: Halt) -> List<Text> {
   }
 
   if not halt.held_still { lines.push(never_still) }
-
   lines.append(aftermath_lines(halt.aftermath))
   lines
 }

@@ -41,6 +41,9 @@ pub fn watch(edit family: Family, budgets: Budgets, signals: sockets.SignalQueue
     none => last Family.scan returned census and census.is_over()
   }
 
+  // Nobody who's known to be alive is left unwatched.
+  claim if result is none { family.count(:live) == 0 }
+
   // The meter is given what the latest scan found.
   claim before Meter.judge(_, sample) {
     last Family.scan returned census
