@@ -10,8 +10,9 @@
 - **Whose is an uncollected child with no recorded parent,** such as an orphan that a debugger
   holds? Here it's no parent's, but it counts toward the total that a parent needs over half of.
   Missing waits give it a line of its own, and name no parent if no parent has any.
-- **How can a survivor be named if /proc hides its parent?** It can't be found. Here the hidden
-  ancestor is named as one that couldn't be inspected, or the report says that it may have missed some.
+- **How can a survivor be named if /proc hides it?** A hidden process's descendants can't be found,
+  and under `hidepid=2` a surviving parent's hidden child looks like one that has just left. Here
+  the report names the ancestor that couldn't be inspected, or says that it may have missed some.
 
 ## Rules that must always hold
 1. Only processes traced to this run are frozen or killed.
@@ -47,7 +48,8 @@
   watcher then dies of that signal. Ctrl-Z is ignored. SIGKILL takes the command with the watcher,
   and leaves the rest of the run going, unwatched.
 - A child that /proc hides, such as another user's under `hidepid`, isn't traced or counted. It keeps
-  the watch going, and is named as a survivor if the run is stopped.
+  the watch going, and is named as a survivor if the run is stopped. If it's the command or an
+  orphan, that holds even after it has finished, since the watcher can't see that it has.
 - A command that hides after it was traced counts as live until it ends. While any traced member
   can't be read, no scan counts as settled, and a report says so.
 - A script with no `#!` line isn't handed to a shell. It's refused, with exit code 126.

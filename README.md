@@ -83,33 +83,58 @@ forkwatch catches mistakes, and isn't a sandbox. A run can kill the watcher, or 
 start processes for it. A fast fork bomb can fill the user's process limit before it's frozen.
 
 ## What's proved
+A *member* is a process that forkwatch has traced to the run. The proofs begin with the kernel's
+answers and end with what's asked of it. They don't show that forkwatch finishes, or never crashes.
+
+- **Tracing.** A process is traced only if the kernel named the watcher as its parent, or named a
+  traced process that still had its pid afterwards. A signal to a single process can only be aimed
+  at a traced one, by both its pid and its start time. The command's process group is also signaled.
+  The command starts in a session of its own, and its exit code isn't collected before any such
+  signal. Reading `/proc` is only tested, and so is that the group holds no strangers.
+- **Counting.** No scan counts more live or uncollected members than there are, or a generation that
+  none of them has. A scan that read everything counts exactly. Each new member but the command is
+  one birth. That scans find every process of the run, and give each the right status and
+  generation, is only tested.
 - **Budgets.** Given samples in order of time, a breach is reported exactly when a count is over its
   burst's ceiling, a count has been over budget for longer than a burst may last, or some stretch of
   births is further ahead of the rate than a burst may be. The watch judges what each scan found,
-  and stops at the first breach. The scan's counting is only tested.
+  stops at the first breach, and never calls the run over while a member is known to be alive.
+  Reading the options is only tested, and so is that a scan is cut short only above the ceiling.
 - **Leaving a run alone.** No member is frozen or killed unless a budget was broken or forkwatch
   itself was sent a signal.
-- **Tracing.** A process is traced only if the kernel named the watcher as its parent, or named a
-  traced process that still had its pid afterwards. A signal to a single process can only be aimed
-  at a traced one, by both its pid and its start time. Reading `/proc` is only tested, and so is
-  that the command's process group, which is also signaled, holds no strangers.
-- **Order.** Nothing is killed until the freeze has finished or given up, and the tree has been
-  recorded. That the freeze really stops every member is only tested.
-- **Folding.** The branches' counts add up to the recorded tree, in all and for each program and
-  status. Drawing those branches as text is only tested.
+- **Freezing.** Each member that's live when the freeze begins or ends is sent the stop, except for
+  a newcomer that's found already stopped. The freeze succeeds exactly when its last three scans
+  each read everything, noted no change, and saw every live member stopped or blocked in the kernel.
+  Otherwise the report says that the tree never held still. That a scan notes every change is only
+  tested, and so is how long the freeze keeps trying.
+- **Ending.** Nothing is killed until the freeze has finished or given up, and the tree has been
+  recorded. Each member that's live then, or after the last scan, is sent the kill.
+- **Recording.** The record has one entry for each member as the freeze left it, with its pid,
+  parent, generation, status and name. `--record` writes a line for each entry, which begins with
+  its pid. The other columns, and the script that follows an interpreter's name, are only tested.
+- **Folding and drawing.** The branches' counts add up to the record, in all and for each program
+  and status. The printed report has exactly one row for each branch, which begins with its count,
+  and those counts add up to the printed total, which is the record's. The names, notes and joining
+  lines that follow the counts are only tested.
 - **Missing waits.** A run that's stopped for uncollected children, and has any in its record, gets
-  the pattern that the rule above gives. Under any budget, missing waits pick the parent that has
-  the most, the earliest on a tie, and their counts of finished children add up to the record's
-  uncollected children. The number of other parents, and putting it all into words, are only tested.
+  the pattern that the rule above gives, and the report has that pattern's heading. Under any
+  budget, missing waits pick the parent that has the most, the earliest on a tie, and their counts
+  of finished children add up to the record's uncollected children. The number of other parents,
+  and the words below the heading, are only tested.
 - **Survivors.** Every member that's still known to be alive after the last scan, and every child
-  that this scan couldn't read, is listed as a survivor. Each survivor that's listed has a line with
-  its pid in the printed report, and the exit code is then 124. That the scan finds them all is only
-  tested, and the report says so if that scan was unsettled.
+  that this scan found hidden, is listed as a survivor. Each survivor that's listed has a line with
+  its pid in the printed report, and the exit code is then 124. The report says so if that scan was
+  unsettled, and closes with "Every process of the run has ended" exactly when it was settled and
+  nobody is listed. That the scan finds them all is only tested, and it can't see below a process
+  that `/proc` hides.
 
 ## What else is only tested
-- Scanning, freezing and ending run against a simulated kernel, in which processes fork, exit, thaw
-  and reuse pids between any two calls. Survivors, which refuse a signal, hang or hide, are tested
-  only there.
+- Scanning, freezing and ending run against a simulated kernel, in which processes fork, exit, thaw,
+  reuse pids, refuse signals, hang and hide between any two calls. A member that hides after it was
+  traced is tested only there.
 - Naming the pattern under the other budgets is tested on made-up and real trees.
 - The scripts in test/ run the built program on real runaways: with bystanders, with members that
   leave their session or fork from a thread, and with a tree of over 2,000 processes.
+- test/survivors.py leaves real survivors, by having the kernel refuse the watcher's signals, lose
+  its kills, hold a member for a debugger, or deny it `/proc`. With the kills lost, it also sees that
+  every member really was frozen. It needs seccomp, ptrace and Landlock, and says if it lacked one.
