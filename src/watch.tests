@@ -1,6 +1,6 @@
 import tasks
 import ./budget { Allowance }
-import ./fake { FakeKernel, command, stranger }
+import ./fake { Event, FakeKernel, command, stranger }
 import ./kernel { Kernel }
 
 with Kernel = FakeKernel.new(), Signals = sockets.FakeSignals.new()
@@ -26,6 +26,10 @@ fn watch_while(script: concurrent fn()) -> Alarm? {
 
 fn sleep(time: Duration) { _ = tasks.sleep(time) }
 
+fn finish_run() {
+  for process in Kernel.living() { Kernel.exit(process.id.pid) }
+}
+
 test "a brief burst is left alone, however many strangers there are" {
   alarm = watch_while(() => {
     for _ in 0..100 { Kernel.fork(stranger) }
@@ -48,6 +52,17 @@ test "the same burst raises the alarm if it lasts" {
 test "a flood raises the alarm without being counted in full" {
   alarm = watch_while(() => for _ in 0..100 { Kernel.fork(command) })
   expect alarm?.reason == :broke(:too_high(:live, 9))
+}
+
+test "a pool at its ceiling is left alone when a job is replaced during a scan" {
+  for _ in 0..7 { Kernel.fork(command) }
+  Kernel.events = List.filled(each(0..60), Event.idle) + [:exit(5), :fork(command)]
+  alarm = watch_while(() => {
+    sleep(500ms)
+    finish_run()
+  })
+
+  expect alarm is none
 }
 
 test "a run that breeds quickly and stays small raises the alarm" {

@@ -25,6 +25,10 @@ assert "--burst-time" in run(FAILED, "--burst-time=-1s", "true")[1]
 assert run(0, "--burst-time", "20s", EXAMPLES / "burst.sh") == ("all done\n", "")
 run(STOPPED, "--max-live", "10", "--burst-factor", "1", EXAMPLES / "burst.sh")
 
+# A pool that never has more than its budget is left alone, however fast its jobs are replaced.
+assert run(0, "--max-live", 21, "--burst-factor", 1, "--max-rate", 1000000,
+           "xargs", "-n1", "-P20", "sleep", input="0.01\n" * 2000) == ("", "")
+
 # A process with the same name, user and parent is no part of the run.
 bystander = subprocess.Popen(["sleep", "30"])
 try:
