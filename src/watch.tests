@@ -14,11 +14,11 @@ const small = Budgets {
 }
 
 // Watches while `script` plays the command.
-fn watch_while(script: concurrent fn()) -> Alarm? {
+fn watch_while(script: concurrent fn(), budgets: Budgets = small) -> Alarm? {
   var family = Family.new(command)
   (alarm, _) = sockets.receive_signals(
     caught_signals,
-    signals => tasks.all(() => watch(edit family, small, signals), script),
+    signals => tasks.all(() => watch(edit family, budgets, signals), script),
   )
   expect Kernel.signaled.is_empty()
   alarm
@@ -61,6 +61,33 @@ test "a pool at its ceiling is left alone when a job is replaced during a scan" 
     sleep(500ms)
     finish_run()
   })
+
+  expect alarm is none
+}
+
+type Worker = Int where 5 <= it <= 7
+type Millis = Int where 0 <= it <= 30
+data Job { worker: Worker, runs: Millis, lies_uncollected: Millis }
+
+test "no run is blamed for a count that it never had at one moment" (jobs: List<Job>) {
+  for _ in 0..3 { Kernel.fork(command) }
+  Kernel.delay = 2ms
+  allowance = Allowance { factor: each(1, 2), time: 0s, births: 1000 }
+
+  // There's only ever one job, which is as much as these budgets allow.
+  budgets = Budgets { ..small, live: 5, uncollected: 1, allowance }
+  alarm = watch_while(() => {
+    for job in jobs {
+      pid = Kernel.fork(job.worker)
+      sleep(1ms * job.runs)
+      Kernel.exit(pid)
+      sleep(1ms * job.lies_uncollected)
+      Kernel.wait(job.worker)
+      Kernel.fork(stranger)  // so that the next job gets another pid
+    }
+
+    finish_run()
+  }, budgets)
 
   expect alarm is none
 }
