@@ -30,6 +30,8 @@
 ## Other rules that a user would notice
 - Samples come every 1 ms while the tree is changing, and up to 20 ms apart while it isn't. A process
   that lives and dies between two samples isn't counted.
+- A count of live or uncollected members that's over budget is checked by a second look, and only
+  those that haven't changed are held against the run.
 - Births count even if each child is waited for, so a long, fast loop of short commands can break
   the birth rate.
 - An orphan whose parent was never seen gets the lowest generation that it could have.

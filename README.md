@@ -91,15 +91,17 @@ answers and end with what's asked of it. They don't show that forkwatch finishes
   at a traced one, by both its pid and its start time. The command's process group is also signaled.
   The command starts in a session of its own, and its exit code isn't collected before any such
   signal. Reading `/proc` is only tested, and so is that the group holds no strangers.
-- **Counting.** No scan counts more live or uncollected members than there are, or a generation that
-  none of them has. A scan that read everything counts exactly. Each new member but the command is
-  one birth. That scans find every process of the run, and give each the right status and
-  generation, is only tested.
+- **Counting.** No scan counts more members as live or uncollected than were last seen to be so, or
+  a generation that none of them has. A scan that read everything counts just those. Each new member
+  but the command is one birth. That scans find every process of the run, and give each the right
+  status and generation, is only tested.
 - **Budgets.** Given samples in order of time, a breach is reported exactly when a count is over its
   burst's ceiling, a count has been over budget for longer than a burst may last, or some stretch of
   births is further ahead of the rate than a burst may be. The watch judges what each scan found,
-  stops at the first breach, and never calls the run over while a member is known to be alive.
-  Reading the options is only tested, and so is that a scan is cut short only above the ceiling.
+  after recounting any live or uncollected members that seem to be over budget. It stops at the
+  first breach, and never calls the run over while a member is known to be alive. That a recount
+  gives a number that the run really had at one moment is only tested. So is reading the options,
+  and that a scan is cut short only above the ceiling.
 - **Leaving a run alone.** No member is frozen or killed unless a budget was broken or forkwatch
   itself was sent a signal.
 - **Freezing.** Each member that's live when the freeze begins or ends is sent the stop, except for

@@ -90,7 +90,26 @@ pub fn Family.scan(edit self, on_live: fn(Traced, State) -> Bool) -> Census {
   census
 }
 
-// No scan counts too many, and a whole one counts every member.
+// A scan takes time, so it can count both a member and the one that took its place. This looks at
+// them again, and counts those whose status hasn't changed. They all had it at once, between the
+// two looks.
+pub fn Family.recount(self, status: Status) -> Size {
+  claim result <= @count(status)
+
+  @members.values().count(member => member.status == status and @is_unchanged(member))
+}
+
+// As in a scan, a member that has hidden keeps its status.
+fn Family.is_unchanged(self, member: Member) -> Bool {
+  match member.traced.inspect() {
+    :found(seen) => (seen.state == :zombie) == (member.status == :uncollected)
+    :hidden => true
+    :gone => @is_command(member) and not Kernel.has_command_ended()
+    :replaced => false
+  }
+}
+
+// No scan counts a member twice, and a whole one counts every member.
 spec fn Census.describes(self, family: Family) -> Bool {
   if @live > family.count(:live) or @uncollected > family.count(:uncollected) { return false }
   if @depth > 0 and not family.has_generation(@depth) { return false }

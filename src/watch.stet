@@ -2,7 +2,7 @@
 import sockets
 import unix
 import ./budget { Breach, Budgets, Meter, Sample }
-import ./family { Family }
+import ./family { Census, Family, Status }
 import ./kernel { Kernel }
 
 // Samples come quickly while members are being born, to see short-lived ones and their parents.
@@ -44,39 +44,56 @@ pub fn watch(edit family: Family, budgets: Budgets, signals: sockets.SignalQueue
   // Nobody who's known to be alive is left unwatched.
   claim if result is none { family.count(:live) == 0 }
 
-  // The meter is given what the latest scan found.
+  // The meter is given what the latest scan found, once its counts have been confirmed.
   claim before Meter.judge(_, sample) {
     last Family.scan returned census
-      and (sample.depth, sample.live) == (census.depth, census.live)
-      and (sample.uncollected, sample.births) == (census.uncollected, census.births)
+      and last sample_of(census, _, budgets, _) returned confirmed
+      and sample == confirmed
   }
 
   claim Meter.judge.calls.size == Family.scan.calls.size - if result is none { 1 } else { 0 }
 
   started = Clock.monotonic()
-  var meter = Meter.new(budgets), pause = shortest_pause
+  var meter = Meter.new(budgets), pause = shortest_pause, scan_limit = budgets.ceiling(:live)
   loop {
-    // Beyond the ceiling the verdict is certain, and the rest of the scan would only delay it.
+    // Beyond the ceiling, the rest of the scan would only delay the verdict.
     var live = 0
     census = family.scan((_, _) => {
       live += 1
-      live <= budgets.ceiling(:live)
+      live <= scan_limit
     })
 
     if census.is_over() { return none }
     at = Clock.monotonic() - started
-    sample = Sample {
-      at,
-      depth: census.depth,
-      live: census.live,
-      uncollected: census.uncollected,
-      births: census.births,
-    }
-
+    sample = sample_of(census, family, budgets, at)
     if meter.judge(sample) is some(breach) { return Alarm { reason: :broke(breach), at } }
+
+    // Too few of them lasted until the recount, so it takes more to show a crowd like this one.
+    if live > scan_limit { scan_limit *= 2 }
     pause = if census.is_quiet() { min(pause * 2, longest_pause) } else { shortest_pause }
     if signals.next(wait: pause) is some(signal) and signal != :tstp {
       return Alarm { reason: :interrupted(signal), at: Clock.monotonic() - started }
     }
+  }
+}
+
+// A count is only held against the run if the run had that many at one moment.
+fn sample_of(census: Census, family: Family, budgets: Budgets, at: Duration) -> Sample {
+  claim (result.at, result.depth, result.births) == (at, census.depth, census.births)
+  claim is_confirmed(result.live, census.live, budgets.live, :live)
+  claim is_confirmed(result.uncollected, census.uncollected, budgets.uncollected, :uncollected)
+
+  Census { depth, live, uncollected, births, .. } = census
+  var sample = Sample { at, depth, live, uncollected, births }
+  if live > budgets.live { sample.live = family.recount(:live) }
+  if uncollected > budgets.uncollected { sample.uncollected = family.recount(:uncollected) }
+  sample
+}
+
+spec fn is_confirmed(count: Int, scanned: Int, budget: Int, status: Status) -> Bool {
+  if scanned <= budget {
+    count == scanned
+  } else {
+    any Family.recount(_, asked) returned recounted { asked == status and recounted == count }
   }
 }

@@ -1,3 +1,4 @@
+import sim
 import tasks
 import ./budget { Allowance }
 import ./fake { Event, FakeKernel, command, stranger }
@@ -45,6 +46,7 @@ test "a brief burst is left alone, however many strangers there are" {
 }
 
 test "the same burst raises the alarm if it lasts" {
+  sim.set_max_delay(0ms)
   alarm = watch_while(() => for _ in 0..7 { Kernel.fork(command) })
   expect alarm is some(Alarm { reason: :broke(:too_long(:live, 8, _)), at }) and 1s < at < 1.1s
 }
@@ -90,6 +92,25 @@ test "no run is blamed for a count that it never had at one moment" (jobs: List<
   }, budgets)
 
   expect alarm is none
+}
+
+test "a crowd is stopped even if some of it is replaced during every recount" {
+  for _ in 0..40 { Kernel.fork(command) }
+  replaced = each(1, 20, 40)
+  Kernel.delay = 2ms
+  patient = Budgets { ..small, allowance: Allowance { factor: 2, time: 1h, births: 1000 } }
+  alarm = watch_while(() => {
+    for _ in 0..200 {
+      sleep(5ms)
+      Kernel.exit(Kernel.living()[replaced].id.pid)
+      Kernel.wait(command)
+      Kernel.fork(command)
+    }
+
+    finish_run()
+  }, patient)
+
+  expect alarm?.reason is some(:broke(:too_high(:live, _)))
 }
 
 test "a run that breeds quickly and stays small raises the alarm" {
