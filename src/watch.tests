@@ -126,6 +126,25 @@ test "a run that breeds quickly and stays small raises the alarm" {
   expect alarm?.reason == :broke(:too_fast)
 }
 
+// A worker starts jobs at just the budgeted rate. Before each, inspections take the next delay.
+fn watch_steady_births(delays: [Duration]) -> Alarm? {
+  worker = Kernel.fork(command)
+  budgets = Budgets { ..small, live: 10_000, allowance: Allowance { ..small.allowance, births: 2 } }
+  watch_while(() => {
+    for delay in delays {
+      Kernel.delay = delay
+      sleep(100ms)
+      Kernel.fork(worker)
+    }
+
+    finish_run()
+  }, budgets)
+}
+
+test "a scan that's held up doesn't turn a steady rate into a burst" {
+  expect watch_steady_births(List.filled(each(0..20), 0ms) + [600ms] + List.filled(10, 0ms)) is none
+}
+
 test "what the command leaves behind is still watched" {
   alarm = watch_while(() => {
     orphan = Kernel.fork(command)
