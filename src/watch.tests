@@ -145,6 +145,12 @@ test "a scan that's held up doesn't turn a steady rate into a burst" {
   expect watch_steady_births(List.filled(each(0..20), 0ms) + [600ms] + List.filled(10, 0ms)) is none
 }
 
+test "a run that keeps to its rate is left alone, however its scans are held up" (
+  stalls: [Millis?; 24],
+) {
+  expect watch_steady_births(stalls.flat_map(stall => [20ms * (stall else 0), 0ms, 0ms])) is none
+}
+
 test "what the command leaves behind is still watched" {
   alarm = watch_while(() => {
     orphan = Kernel.fork(command)
