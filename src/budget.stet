@@ -16,9 +16,16 @@ pub data Budgets {
 // Births may run ahead of their rate by `births`.
 pub data Allowance { factor: Factor, time: Duration, births: Budget }
 
-// What one scan of the tree found. `at` is the time since the command started, and `births` counts
-// the members that no earlier scan had seen.
-pub data Sample { at: Duration, depth: Size, live: Size, uncollected: Size, births: Size }
+// What one scan of the tree found. `at` is the time from the command's start to the scan's end, and
+// `births` counts the members that no earlier scan had seen.
+pub data Sample {
+  at: Duration,
+  took: Duration,
+  depth: Size,
+  live: Size,
+  uncollected: Size,
+  births: Size,
+}
 
 pub type Count = depth | live | uncollected
 
@@ -65,15 +72,17 @@ fn Gauge.update(edit self, budgets: Budgets, count: Count, seen: Size, at: Durat
 const micros_per_second = 1_000_000
 
 // A leaky bucket, which each birth fills and the budgeted rate drains. The backlog is in millionths
-// of a birth, so that no fraction is lost between samples.
+// of a birth, so that no fraction is lost between samples. It's negative if some drain is being
+// kept for births that the last scan may have missed.
 type Bucket { backlog: i128 = 0, at: Duration = 0s }
 
 // Returns true if births are further ahead of their rate than the allowance permits.
-fn Bucket.overflows(edit self, budgets: Budgets, births: Size, at: Duration) -> Bool {
-  // The births came at some time since the last sample, so they get all of that time's drain.
-  drained = i128(at.micros() - @at.micros()) * budgets.births_per_second
-  @backlog = max(@backlog + i128(births) * micros_per_second - drained, 0)
-  @at = at
+fn Bucket.overflows(edit self, budgets: Budgets, sample: Sample) -> Bool {
+  // The births came at some time since the last scan began, so they get all of that time's drain.
+  drained = i128(sample.at.micros() - @at.micros()) * budgets.births_per_second
+  most_kept = i128(sample.took.micros()) * budgets.births_per_second
+  @backlog = max(@backlog + i128(sample.births) * micros_per_second - drained, -most_kept)
+  @at = sample.at
   @backlog > budgets.allowance.births * micros_per_second
 }
 
@@ -113,7 +122,7 @@ pub fn Meter.judge(edit self, sample: Sample) -> Breach? {
   depth = @depth.update(@budgets, :depth, sample.depth, sample.at)
   uncollected = @uncollected.update(@budgets, :uncollected, sample.uncollected, sample.at)
   live = @live.update(@budgets, :live, sample.live, sample.at)
-  is_too_fast = @births.overflows(@budgets, sample.births, sample.at)
+  is_too_fast = @births.overflows(@budgets, sample)
   depth else uncollected else live else if is_too_fast { :too_fast } else { none }
 }
 
@@ -158,7 +167,16 @@ spec fn level(sample: Sample, count: Count) -> Int {
 spec fn excess(samples: [Sample], from: Int, rate: Int) -> Int {
   if not 0 <= from <= samples.size { return 0 }
   samples[from..].sum(sample => sample.births) * 1_000_000
-    - rate * (time_after(samples, samples.size) - time_after(samples, from))
+    - rate * (time_after(samples, samples.size) - earliest_birth(samples, from))
+}
+
+// The time in microseconds at which the scan before this one began.
+spec fn earliest_birth(samples: [Sample], at: Int) -> Int {
+  if 0 < at <= samples.size {
+    samples[at - 1].at.micros() - samples[at - 1].took.micros()
+  } else {
+    0
+  }
 }
 
 // The time in microseconds once this many samples had been taken.
@@ -168,7 +186,9 @@ spec fn time_after(samples: [Sample], taken: Int) -> Int {
 
 pub spec fn is_in_order(samples: [Sample]) -> Bool {
   every at in 0..samples.size {
-    samples[at].at >= 0s and every earlier in 0..at { samples[earlier].at <= samples[at].at }
+    samples[at].at >= 0s
+      and samples[at].took >= 0s
+      and every earlier in 0..at { samples[earlier].at <= samples[at].at }
   }
 }
 
@@ -194,5 +214,6 @@ spec fn worst_excess(samples: [Sample], rate: Int) -> Int {
 
   last = samples.last() else return 0
   drained = rate * (last.at.micros() - time_after(samples, samples.size - 1))
-  max(worst_excess(samples[..samples.size - 1], rate) + last.births * 1_000_000 - drained, 0)
+  carried = worst_excess(samples[..samples.size - 1], rate) + last.births * 1_000_000 - drained
+  max(carried, -rate * last.took.micros())
 }

@@ -47,7 +47,7 @@ pub fn watch(edit family: Family, budgets: Budgets, signals: sockets.SignalQueue
   // The meter is given what the latest scan found, once its counts have been confirmed.
   claim before Meter.judge(_, sample) {
     last Family.scan returned census
-      and last sample_of(census, _, budgets, _) returned confirmed
+      and last sample_of(census, _, budgets, _, _) returned confirmed
       and sample == confirmed
   }
 
@@ -56,6 +56,8 @@ pub fn watch(edit family: Family, budgets: Budgets, signals: sockets.SignalQueue
   started = Clock.monotonic()
   var meter = Meter.new(budgets), pause = shortest_pause, scan_limit = budgets.ceiling(:live)
   loop {
+    began = Clock.monotonic() - started
+
     // Beyond the ceiling, the rest of the scan would only delay the verdict.
     var live = 0
     census = family.scan((_, _) => {
@@ -65,7 +67,7 @@ pub fn watch(edit family: Family, budgets: Budgets, signals: sockets.SignalQueue
 
     if census.is_over() { return none }
     at = Clock.monotonic() - started
-    sample = sample_of(census, family, budgets, at)
+    sample = sample_of(census, family, budgets, at, took: at - began)
     if meter.judge(sample) is some(breach) { return Alarm { reason: :broke(breach), at } }
 
     // Too few of them lasted until the recount, so it takes more to show a crowd like this one.
@@ -78,13 +80,20 @@ pub fn watch(edit family: Family, budgets: Budgets, signals: sockets.SignalQueue
 }
 
 // A count is only held against the run if the run had that many at one moment.
-fn sample_of(census: Census, family: Family, budgets: Budgets, at: Duration) -> Sample {
-  claim (result.at, result.depth, result.births) == (at, census.depth, census.births)
+fn sample_of(
+  census: Census,
+  family: Family,
+  budgets: Budgets,
+  at: Duration,
+  took: Duration,
+) -> Sample {
+  claim (result.at, result.took) == (at, took)
+  claim (result.depth, result.births) == (census.depth, census.births)
   claim is_confirmed(result.live, census.live, budgets.live, :live)
   claim is_confirmed(result.uncollected, census.uncollected, budgets.uncollected, :uncollected)
 
   Census { depth, live, uncollected, births, .. } = census
-  var sample = Sample { at, depth, live, uncollected, births }
+  var sample = Sample { at, took, depth, live, uncollected, births }
   if live > budgets.live { sample.live = family.recount(:live) }
   if uncollected > budgets.uncollected { sample.uncollected = family.recount(:uncollected) }
   sample
