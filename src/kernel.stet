@@ -29,6 +29,8 @@ pub port Kernel {
   // that another user's process is `gone`.
   inspect(pid: Pid) within forever -> found(Sighting) | gone | hidden
     claim if result is :found(seen) { seen.id.pid == pid }
+    // Nobody is taken for finished while another of its threads is left, which could still fork.
+    claim if result is :found(seen) and seen.has_threads { seen.state != :zombie }
 
   // This is known even if `inspect` can't see the command, and doesn't collect it.
   has_command_ended() -> Bool
