@@ -93,8 +93,9 @@ answers and end with what's asked of it. They don't show that forkwatch finishes
   signal. Reading `/proc` is only tested, and so is that the group holds no strangers.
 - **Counting.** No scan counts more members as live or uncollected than were last seen to be so, or
   a generation that none of them has. A scan that read everything counts just those. Each new member
-  but the command is one birth. That scans find every process of the run, and give each the right
-  status and generation, is only tested.
+  but the command is one birth. A process that's seen to have several threads is never read as
+  finished. That scans find every process of the run, and otherwise give each the right status and
+  generation, is only tested.
 - **Budgets.** Given samples in order of time, a breach is reported exactly when a count is over its
   burst's ceiling, a count has been over budget for longer than a burst may last, or some stretch of
   births is further ahead of the rate than a burst may be. The watch judges what each scan found,

@@ -101,12 +101,9 @@ fn is_gone(pid: Int) -> Bool {
   false
 }
 
-// A thread that can't be read is either gone, or has to be taken for running.
+// A thread that can't be read is taken for running. Even if it's gone, it may have a successor.
 fn state_of_thread(pid: Int, thread: Int) -> State {
-  line = io.read("/proc/{pid}/task/{thread}/stat") catch _ {
-    return if is_gone(thread) { :zombie } else { :running }
-  }
-
+  line = io.read("/proc/{pid}/task/{thread}/stat") catch _ { return :running }
   procfs.parse_stat(line)?.state else :running
 }
 

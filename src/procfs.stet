@@ -48,9 +48,10 @@ pub fn parse_arguments(line: [u8]) -> List<Text> {
 }
 
 // A process's stat gives the state of its first thread, which can stop or even exit while the
-// others go on forking. The process is as active as its most active thread.
+// others go on forking. The process is as active as its most active thread. If all that were read
+// have exited, the last of them may have started another.
 pub fn state_of_threads(threads: [State]) -> State {
   if threads.has(:running) { return :running }
   if threads.has(:blocked) { return :blocked }
-  if threads.has(:stopped) { :stopped } else { :zombie }
+  if threads.has(:stopped) { :stopped } else { :running }
 }

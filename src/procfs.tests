@@ -28,5 +28,5 @@ test state_of_threads {
   [:zombie, :running]  => :running
   [:stopped, :blocked] => :blocked
   [:zombie, :stopped]  => :stopped
-  [:zombie]            => :zombie
+  [:zombie]            => :running
 }
