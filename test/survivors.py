@@ -32,12 +32,17 @@ class Unsupported(Exception):
     pass
 
 
-@contextmanager
-def watched_family(restriction=None):
-    """Yields the watcher and the members' pids, the command's first. It ends them afterwards."""
+def prefix_for(restriction):
     prefix = [sys.executable, restricted.__file__, restriction] if restriction else []
     if subprocess.run([*prefix, "true"]).returncode == restricted.UNSUPPORTED:
         raise Unsupported(restriction)
+    return prefix
+
+
+@contextmanager
+def watched_family(restriction=None):
+    """Yields the watcher and the members' pids, the command's first. It ends them afterwards."""
+    prefix = prefix_for(restriction)
     with open("report.txt", "w") as report:  # The survivors would hold a pipe open.
         watcher = subprocess.Popen(
             [*prefix, PROGRAM, "--record", "record.tsv", sys.executable, FAMILY],
@@ -104,6 +109,13 @@ def a_hidden_member_outside_the_group_is_named():
         report, named = stop(watcher)
         assert named.get(leader) == "couldn't be inspected, and so wasn't signaled by itself", report
         assert state_of(leader) == "S"
+        assert list(named) == [leader], report
+
+
+def a_hidden_run_is_over_once_it_has_finished():
+    command = [PROGRAM, "sh", "-c", "(sleep 0.3; echo late > late.txt) & exit 7"]
+    assert subprocess.run([*prefix_for("hidden-processes"), *command], timeout=15).returncode == 7
+    assert Path("late.txt").exists()
 
 
 unsupported = []
@@ -112,6 +124,7 @@ for case in [
     members_whose_kills_are_lost_were_frozen_and_recorded,
     only_the_member_that_a_debugger_holds_is_named,
     a_hidden_member_outside_the_group_is_named,
+    a_hidden_run_is_over_once_it_has_finished,
 ]:
     try:
         case()
