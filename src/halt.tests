@@ -137,6 +137,23 @@ test "whoever refuses, hangs or hides, and whenever, no survivor goes unreported
   expect named(settled) == Kernel.living().map(process => process.id.pid).sorted()
 }
 
+test "whoever has hidden, and whenever, a run that has all finished is over and has no survivor" (
+  steps: List<(Event, Mishap)>,
+) {
+  populate()
+  var family = Family.new(command)
+  Kernel.schedule(steps)
+  while not Kernel.events.is_empty() {
+    if family.scan((_, _) => true).is_over() { expect Kernel.living().is_empty() }
+  }
+
+  for process in Kernel.living() { Kernel.exit(process.id.pid) }
+  Kernel.delay = 20ms  // so that it takes few scans to give up
+  halted = halt(edit family)
+  expect halted.held_still and halted.aftermath == Aftermath {}
+  expect family.scan((_, _) => true).is_over()
+}
+
 test "a member that refuses to stop isn't waited for, and the tree isn't said to have held still" {
   Kernel.protect(Kernel.fork(command))
   var family = Family.new(command)
