@@ -52,8 +52,8 @@
   watcher then dies of that signal. Ctrl-Z is ignored. SIGKILL takes the command with the watcher,
   and leaves the rest of the run going, unwatched.
 - A child that /proc hides, such as another user's under `hidepid`, isn't traced or counted. It keeps
-  the watch going, and is named as a survivor if the run is stopped. If it's the command or an
-  orphan, that holds even after it has finished, since the watcher can't see that it has.
+  the watch going, and is named as a survivor if the run is stopped. That lasts until it ends, if
+  it's the command or an orphan, and otherwise until it's collected.
 - A command that hides after it was traced counts as live until it ends. While any traced member
   can't be read, no scan counts as settled, and a report says so.
 - A script with no `#!` line isn't handed to a shell. It's refused, with exit code 126.

@@ -194,11 +194,16 @@ pub FakeKernel is Kernel {
     :listed(@processes.get(pid)?.arguments else return :unreadable)
   }
 
-  fn collect(edit self, orphan: Traced) -> Kernel.collect {
+  fn finished_orphans(edit self) -> List<Pid> {
     @step()
-    process = @processes[orphan.id.pid]
+    @children_of(watcher).filter(pid => pid != command and @processes[pid].state == :zombie)
+  }
+
+  fn collect(edit self, orphan: Pid) -> Kernel.collect {
+    @step()
+    process = @processes[orphan]
     expect process.parent == watcher and process.state == :zombie and process.id.pid != command
-    @processes.swap_remove(orphan.id.pid)
+    @processes.swap_remove(orphan)
     :collected
   }
 

@@ -3,7 +3,7 @@
 part proofs/family
 
 import ./kernel { Id, Kernel, Pid, Sighting, State }
-import ./trace { Trace, Traced }
+import ./trace { Inspection, Trace, Traced }
 
 // `exited` is a member that's gone, and is kept only as someone's ancestor.
 pub type Status = live | uncollected | exited
@@ -84,10 +84,29 @@ pub fn Family.scan(edit self, on_live: fn(Traced, State) -> Bool) -> Census {
   census = @walk(on_live)
   if census.is_whole and census.hidden.is_empty() {
     @note_oldest_generation(were_live, first_newcomer)
+  } else {
+    @collect_unseen(census.hidden)
   }
 
   @forget_the_gone()
   census
+}
+
+// A scan collects the orphans that it sees have finished. One that's hidden would stay for ever.
+fn Family.collect_unseen(self, hidden: [Pid]) {
+  var pids = @known_pids()
+  pids.extend(hidden)
+  for pid in Kernel.finished_orphans() {
+    // Any other is left for the next scan, which counts its birth.
+    if pids.has(pid) { _ = Kernel.collect(pid) }
+  }
+}
+
+// Whatever /proc shows of the command, the watcher knows whether it has ended.
+fn Family.inspect(self, traced: Traced) -> Inspection {
+  inspection = traced.inspect()
+  if traced.id.pid != @command or inspection is :found(_) { return inspection }
+  if Kernel.has_command_ended() { :gone } else { :hidden }
 }
 
 // A scan takes time, so it can count both a member and the one that took its place. This looks at
@@ -101,11 +120,10 @@ pub fn Family.recount(self, status: Status) -> Size {
 
 // As in a scan, a member that has hidden keeps its status.
 fn Family.is_unchanged(self, member: Member) -> Bool {
-  match member.traced.inspect() {
+  match @inspect(member.traced) {
     :found(seen) => (seen.state == :zombie) == (member.status == :uncollected)
     :hidden => true
-    :gone => @is_command(member) and not Kernel.has_command_ended()
-    :replaced => false
+    :gone | :replaced => false
   }
 }
 
@@ -162,6 +180,8 @@ fn Family.walk(edit self, on_live: fn(Traced, State) -> Bool) -> Census {
   // Each newcomer but the command is one birth, even if it's about to be forgotten.
   claim result.births == @offspring() - (old self).offspring()
 
+  // This is asked first, so that the list of the watcher's children has all that the command left.
+  command_had_ended = Kernel.has_command_ended()
   var census = Census {}, leads = @known_leads(), pids = @known_pids()
   follow(edit leads, edit pids, edit census, none, own_children())
   while leads.pop() is some(lead) {
@@ -203,6 +223,7 @@ fn Family.walk(edit self, on_live: fn(Traced, State) -> Bool) -> Census {
     }
   }
 
+  if command_had_ended { census.hidden.retain(pid => pid != @command) }
   census
 }
 
@@ -290,14 +311,12 @@ fn Family.look(edit self, lead: Lead, edit census: Census) -> (Traced, Sighting?
   }
 
   match lead {
-    :known(traced) => match traced.inspect() {
+    :known(traced) => match @inspect(traced) {
       :found(seen) => {
         @update(traced, seen, edit census)
         (traced, seen)
       }
       :hidden => (traced, none)
-      // No later scan would look for the command again, as it would for any other child.
-      :gone if traced.id.pid == @command and not Kernel.has_command_ended() => (traced, none)
       :gone => {
         @mark(traced, :exited, edit census)
         none
@@ -359,7 +378,7 @@ fn Family.update(edit self, traced: Traced, seen: Sighting, edit census: Census)
     :live
   } else if seen.parent != Kernel.own_pid() {
     :uncollected
-  } else if traced.id.pid == @command or Kernel.collect(traced) is :collected {
+  } else if traced.id.pid == @command or Kernel.collect(traced.id.pid) is :collected {
     :exited  // Collecting an orphan is the watcher's job, so it's not held against the student.
   } else {
     :uncollected

@@ -43,9 +43,13 @@ pub port Kernel {
   // Returns the arguments after the program's name. This can hang unless the process is stopped.
   arguments(pid: Pid) within forever -> listed(List<Text>) | unreadable
 
+  // The watcher's children, other than the command, that are waiting to be collected. These are
+  // known even if `inspect` can't see them.
+  finished_orphans() -> List<Pid>
+
   // Collects a finished child of the watcher. The command itself is left until the end, so that its
   // pid goes on naming its process group.
-  collect(orphan: Traced) within forever -> collected | not_yet
+  collect(orphan: Pid) within forever -> collected | not_yet
 
   signal(member: Traced, signal: Signal) -> Delivery
 

@@ -149,8 +149,12 @@ pub Linux is Kernel {
     :listed(procfs.parse_arguments(line))
   }
 
-  fn collect(edit self, orphan: Traced) -> Kernel.collect {
-    pid = orphan.id.pid
+  fn finished_orphans(self) -> List<Pid> {
+    :ok(pids) = Exec.unreaped() else return []  // The next scan asks again.
+    pids.filter_map(pid => Pid.of(pid))
+  }
+
+  fn collect(edit self, pid: Pid) -> Kernel.collect {
     if not @held.has(pid) {
       :ok(child) = Exec.take_adopted(pid) else return :not_yet
       @held[pid] = child
