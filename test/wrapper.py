@@ -90,7 +90,9 @@ WITH_A_CHILD = ["sh", "-c", 'sleep 0.5 & exec "$@"', "sh"]
 assert finish(start("sh", "-c", "cat; exit 7", prefix=WITH_A_CHILD), 7, "in") == ("in", "")
 
 # A signal to the wrapper ends the whole run. Ctrl-Z doesn't suspend the watch.
-for sign, prefix in [(signal.SIGINT, []), (signal.SIGTERM, []), (signal.SIGTERM, WITH_A_CHILD)]:
+for sign, prefix in [
+    (signal.SIGINT, []), (signal.SIGTERM, []), (signal.SIGXCPU, []), (signal.SIGTERM, WITH_A_CHILD),
+]:
     stubborn = "trap '' INT TERM; setsid sleep 30 & echo ready; sleep 30"
     process = start("sh", "-c", stubborn, prefix=prefix)
     assert process.stdout.readline() == "ready\n"
