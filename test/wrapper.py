@@ -4,6 +4,7 @@ import os
 import signal
 import subprocess
 import time
+from contextlib import suppress
 from pathlib import Path
 
 from harness import EXAMPLES, FAILED, STOPPED, finish, run, script, start, state_of
@@ -101,3 +102,18 @@ for sign, prefix in [
     assert state_of(process.pid) != "T"
     process.send_signal(sign)
     assert f"received {sign.name}" in finish(process, -sign)[1]
+
+# No signal ends the wrapper and leaves the run, except those that a Stet program can't catch.
+BEYOND_HELP = "KILL STOP TTIN TTOU ABRT TRAP ILL BUS FPE SEGV SYS STKFLT".split()
+signs = signal.valid_signals() - {getattr(signal, f"SIG{name}") for name in BEYOND_HELP}
+unreported = []
+for sign in sorted(signs):
+    process = start("sh", "-c", "echo ready; exec cat")
+    assert process.stdout.readline() == "ready\n"
+    process.send_signal(sign)
+    with suppress(subprocess.TimeoutExpired):  # A harmless signal leaves it watching.
+        process.wait(timeout=0.5)
+    report = process.communicate(timeout=25)[1]
+    if process.returncode != 0 and "Every process of the run has ended." not in report:
+        unreported.append(int(sign))
+assert not unreported, unreported
