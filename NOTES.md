@@ -47,10 +47,11 @@
 - The pattern is reported as "unclear" if the tree shows none of the three.
 - The command runs in a session of its own, at 10 more niceness. It can read a terminal on its
   standard input, but can't open /dev/tty, as a password prompt would.
-- Ctrl-C, or SIGTERM, SIGHUP, SIGQUIT, SIGUSR1, SIGUSR2 or SIGALRM to the watcher, ends the run as a
-  breach would, with no pattern in the report. If nothing survived and any record was saved, the
-  watcher then dies of that signal. Ctrl-Z is ignored. SIGKILL takes the command with the watcher,
-  and leaves the rest of the run going, unwatched.
+- Ctrl-C, or another signal that would end the watcher, ends the run as a breach would, with no
+  pattern in the report. If nothing survived and any record was saved, the watcher then dies of that
+  signal. Ctrl-Z is ignored. The watcher can't catch SIGKILL or the signal of a crash, such as
+  SIGABRT, which take the command with it and leave the rest of the run going, unwatched. Nor can it
+  catch SIGSTOP, SIGTTIN or SIGTTOU, which suspend the watch and not the run.
 - A child that /proc hides, such as another user's under `hidepid`, isn't traced or counted. It keeps
   the watch going, and is named as a survivor if the run is stopped. That lasts until it ends, if
   it's the command or an orphan, and otherwise until it's collected.

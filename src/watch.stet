@@ -12,17 +12,11 @@ const longest_pause = 20ms
 pub type Reason = broke(Breach) | interrupted(unix.SignalKind)
 pub data Alarm { reason: Reason, at: Duration }
 
-// Ctrl-Z is caught and ignored, since the run would go on with nobody watching.
-pub const caught_signals: List<unix.SignalKind> = [
-  :int,
-  :term,
-  :hup,
-  :quit,
-  :usr1,
-  :usr2,
-  :alrm,
-  :tstp,
-]
+// Any of these would end or suspend the watcher, and the run would go on with nobody watching.
+// Ctrl-Z is ignored, and the rest stop the run.
+pub const caught_signals: List<unix.SignalKind> = unix.SignalKind.all.filter(
+  signal => signal.can_be_received and signal is not :winch | :chld | :cont
+)
 
 // Returns none once every member has finished by itself.
 pub fn watch(edit family: Family, budgets: Budgets, signals: sockets.SignalQueue) -> Alarm? {

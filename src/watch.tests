@@ -162,8 +162,8 @@ test "what the command leaves behind is still watched" {
   expect alarm?.reason == :broke(:too_high(:uncollected, 5))
 }
 
-test "Ctrl-C ends the watch, and Ctrl-Z doesn't" {
-  Signals.after(1s, :tstp)
+test "Ctrl-C ends the watch, and neither Ctrl-Z nor a harmless signal does" {
+  Signals.after(1s, each(:tstp, :winch, :chld, :cont))
   Signals.after(2s, :int)
   expect watch_while(() => {})?.reason == :interrupted(:int)
 }
