@@ -10,6 +10,26 @@ test script_of {
   ["-i"], 'c'                      => none
 }
 
+// The name that the record gives to this command line.
+fn program_for(line: Str) -> Text {
+  words = line.words().map(word => copy word)
+  Kernel.exec(command, words[0], words[1..])
+  var family = Family.new(command)
+  expect halt.freeze(edit family)
+  Record.of(family).entries[0].program
+}
+
+test program_for {
+  "bash -euo pipefail run.sh"   => "bash run.sh"
+  "python3 -W ignore run.py"    => "python3 run.py"
+  "python3 -Wonce run.py"       => "python3 run.py"
+  "python3 -mcompileall src"    => "python3 compileall"
+  "python3 -m compileall src"   => "python3 compileall"
+  "bash -o pipefail -c ls"      => "bash -c"
+  "node --eval require('./go')" => "node -e"
+  "python3 - 5"                 => "python3"
+}
+
 test "the record has each member's place, program and status" {
   Kernel.exec(command, "bash", ["./main.sh", "1"])
   subshell = Kernel.fork(command)
