@@ -30,6 +30,27 @@ test program_for {
   "python3 - 5"                 => "python3"
 }
 
+// Options that each interpreter's manual allows before a script.
+table Manual | options: Str {
+  bash       | "-e,+x,-o pipefail,-euo pipefail,+o posix,-O extglob,--norc,--rcfile rc"
+  python3    | "-u,-OO,-W ignore,-Wonce,-BX dev,-Xtracemalloc,--check-hash-based-pycs never"
+  node       | "-r dotenv,--require dotenv,--import tsx,--trace-warnings,--stack-size=900"
+  perl       | "-w,-I lib,-Ivendor,-Mfeature=say,-mFile::Spec,-i.before"
+  ruby       | "-w,-I lib,-rset,-r set,-E utf-8,-C src,-W:deprecated"
+  lua        | "-W,-l socket,-lsocket"
+  php        | "-n,-d memory_limit=1G,-derror_log=log,-c php.ini"
+}
+
+test "a script has the same name whatever options and arguments it's run with" (
+  manual: Manual,
+  picks: List<u8>,
+) {
+  options = manual.options.split(',').list()
+  chosen = picks.map(pick => options[pick % options.size]).join(" ")
+  expect program_for("{manual.name} {chosen} bin/run {each("", "-c 1", "-e 2")}")
+    == "{manual.name} run"
+}
+
 test "the record has each member's place, program and status" {
   Kernel.exec(command, "bash", ["./main.sh", "1"])
   subshell = Kernel.fork(command)
