@@ -44,6 +44,8 @@
   ending each give up after 3 seconds without progress, and the report then says so. The freeze
   gives up after just three scans if all who still run have refused the stop. A member that's
   blocked in the kernel doesn't count as running.
+- A script's name is its interpreter's first argument that's neither an option nor an option's
+  value. Only the common options are known, so a rare one's value may be taken for the script.
 - The pattern is reported as "unclear" if the tree shows none of the three.
 - The command runs in a session of its own, at 10 more niceness. It can read a terminal on its
   standard input, but can't open /dev/tty, as a password prompt would.

@@ -67,42 +67,89 @@ fn origin_of(family: Family, member: Member) -> Origin {
 fn program_of(member: Member) -> Text {
   claim result.starts_with(member.name)
 
-  option = inline_code_option(member.name) else return member.name
+  interpreter = interpreter_named(member.name) else return member.name
   if member.traced.inspect() is :found(seen)
       and seen.state == :stopped
       and Kernel.arguments(seen.id.pid) is :listed(arguments)
-      and script_of(arguments, option) is some(script) {
+      and script_of(arguments, interpreter) is some(script) {
     return "{member.name} {script}"
   }
 
   member.name
 }
 
-// Returns the letter of an interpreter's option for code on the command line, or none if this isn't
-// an interpreter.
-fn inline_code_option(name: Str) -> u8? {
+// The letters of an interpreter's options that give it code in place of a script, of those that
+// need a value, and of those whose value can only be in the same argument.
+table Interpreter | code: Str | valued: Str | joined: Str {
+  shell           | "c"       | "oO"        | ""
+  python          | "c"       | "WX"        | ""
+  node            | "ep"      | "rC"        | ""
+  perl            | "eE"      | "I"         | "MmixF"
+  ruby            | "e"       | "IrCE"      | "WixF"
+  lua             | "e"       | "l"         | ""
+  php             | "r"       | "cdz"       | ""
+}
+
+const long_code_options: List<Text> = ["eval", "print", "command"]
+
+const long_valued_options: List<Text> = [
+  "rcfile", "init-file", "check-hash-based-pycs", "require", "import", "loader", "env-file",
+]
+
+fn interpreter_named(name: Str) -> Interpreter? {
   match name.trim_chars(ascii_set("0123456789.")) {
-    "sh" | "bash" | "dash" | "ksh" | "zsh" | "fish" | "python" | "pypy" => 'c'
-    "node" | "nodejs" | "perl" | "ruby" | "lua" => 'e'
-    "php" => 'r'
+    "sh" | "bash" | "dash" | "ksh" | "zsh" | "fish" => :shell
+    "python" | "pypy" => :python
+    "node" | "nodejs" => :node
+    "perl" => :perl
+    "ruby" => :ruby
+    "lua" => :lua
+    "php" => :php
     else => none
   }
 }
 
 // A script's own arguments are left out, since a script that calls itself usually changes them.
-fn script_of(arguments: [Text], inline_code_option: u8) -> Text? {
-  for argument in arguments {
-    if not argument.starts_with("-") {
-      (whole, name) = argument.cut_last('/')
-      return name else whole
-    }
-
-    if not argument.starts_with("--") and argument.has(inline_code_option) {
-      return "-{Char(inline_code_option)}"
+fn script_of(arguments: [Text], interpreter: Interpreter) -> Text? {
+  var at = 0
+  while arguments.get(at) is some(argument) {
+    match interpreter.role_of(argument) {
+      :option => at += 1
+      :option_before_value => at += 2
+      :standard_input => break
+      :code => return "-{interpreter.code.first_bytes(1)}"
+      :script(name) => return name
     }
   }
 
   none
+}
+
+type Role = option | option_before_value | standard_input | code | script(Text)
+
+fn Interpreter.role_of(self, argument: Str) -> Role {
+  if argument == "-" and self != :shell { return :standard_input }
+  if argument.strip_prefix("--") is some(long) {
+    if long_code_options.has(long.cut('=').0) { return :code }
+    return if long_valued_options.has(long) { :option_before_value } else { :option }
+  }
+
+  if not argument.starts_with("-") and not (self == :shell and argument.starts_with("+")) {
+    (whole, name) = argument.cut_last('/')
+    return :script(name else whole)
+  }
+
+  for at, letter in argument.bytes {
+    rest = argument.bytes[at + 1..]
+    if @code.has(letter) { return :code }
+    if @valued.has(letter) and rest.is_empty() { return :option_before_value }
+    if @valued.has(letter) or @joined.has(letter) { break }
+    if self == :python and letter == 'm' and not rest.is_empty() {
+      return :script(rest.utf8_lossy())
+    }
+  }
+
+  :option
 }
 
 // A process that has finished has no arguments left to read. But a fork runs the same script as its

@@ -4,10 +4,10 @@ import ./halt
 with Kernel = FakeKernel.new()
 
 test script_of {
-  ["-u", "bin/grade.py", "3"], 'c' => "grade.py"
-  ["--norc", "-ec", "ls"], 'c'     => "-c"
-  ["-e", "run.sh", "-c"], 'c'      => "run.sh"
-  ["-i"], 'c'                      => none
+  ["-u", "bin/grade.py", "3"], :python => "grade.py"
+  ["--norc", "-ec", "ls"], :shell      => "-c"
+  ["-e", "run.sh", "-c"], :shell       => "run.sh"
+  ["-i"], :shell                       => none
 }
 
 // The name that the record gives to this command line.
