@@ -130,6 +130,19 @@ test "a scan isn't whole if a hidden child has the pid of an uncollected one" {
   expect not family.scan_all().is_whole
 }
 
+test "a run is over though a hidden stranger has a member's pid" {
+  pid = Kernel.fork(command)
+  var family = Family.new(command)
+  _ = family.scan_all()
+  Kernel.exit(pid)
+  Kernel.wait(command)
+  Kernel.hide(stranger)
+  expect Kernel.fork(stranger) == pid
+  Kernel.exit(command)
+  _ = family.scan_all()
+  expect family.scan_all().is_over()
+}
+
 test "whatever happens during scans, the family is the run" (events: List<Event>) {
   Kernel.events = events
   var family = Family.new(command), is_settled = false
