@@ -102,12 +102,19 @@ fn Family.collect_unseen(self, hidden: [Pid]) {
   }
 }
 
-// Whatever /proc shows of the command, the watcher knows whether it has ended.
+// Where /proc won't show a member, this goes by what the watcher knows of its own children.
 fn Family.inspect(self, traced: Traced) -> Inspection {
   inspection = traced.inspect()
-  if traced.id.pid != @command or inspection is :found(_) { return inspection }
-  if Kernel.has_command_ended() { :gone } else { :hidden }
+  if inspection is :found(_) { return inspection }
+  if traced.id.pid == @command {
+    return if Kernel.has_command_ended() { :gone } else { :hidden }
+  }
+
+  if inspection is :hidden and @has_died_out() { :gone } else { inspection }
 }
+
+// Every member descends from a child of the watcher, and one that has ended has no descendants.
+fn Family.has_died_out(self) -> Bool { Kernel.has_command_ended() and own_children() == [@command] }
 
 // A scan takes time, so it can count both a member and the one that took its place. This looks at
 // them again, and counts those whose status hasn't changed. They all had it at once, between the
