@@ -145,6 +145,11 @@ test "a scan that's held up doesn't turn a steady rate into a burst" {
   expect watch_steady_births(List.filled(each(0..20), 0ms) + [600ms] + List.filled(10, 0ms)) is none
 }
 
+test "nor does one whose newcomers the next scan misses too, because their parent exits" {
+  stalls = List.filled(14, 0) + [2, 0, 2, 17, 17, 0, 16, 17, 0, 14]
+  expect watch_steady_births(stalls.flat_map(stall => [20ms * stall, 0ms, 0ms])) is none
+}
+
 test "a run that keeps to its rate is left alone, however its scans are held up" (
   stalls: [Millis?; 24],
 ) {
