@@ -32,8 +32,8 @@
   that lives and dies between two samples isn't counted.
 - A count of live or uncollected members that's over budget is checked by a second look, and only
   those that haven't changed are held against the run.
-- A newcomer may have been born at any time since the previous scan began, and gets the benefit of
-  that doubt.
+- A newcomer may have been born at any time since the last scan but one began, and gets the benefit
+  of that doubt.
 - Births count even if each child is waited for, so a long, fast loop of short commands can break
   the birth rate.
 - An orphan whose parent was never seen gets the lowest generation that it could have.

@@ -17,10 +17,11 @@ pub data Budgets {
 pub data Allowance { factor: Factor, time: Duration, births: Budget }
 
 // What one scan of the tree found. `at` is the time from the command's start to the scan's end, and
-// `births` counts the members that no earlier scan had seen.
+// `births` counts the members that no earlier scan had seen. Any that are still unseen are taken to
+// have been born at most `lag` before `at`.
 pub data Sample {
   at: Duration,
-  took: Duration,
+  lag: Duration,
   depth: Size,
   live: Size,
   uncollected: Size,
@@ -78,9 +79,9 @@ type Bucket { backlog: i128 = 0, at: Duration = 0s }
 
 // Returns true if births are further ahead of their rate than the allowance permits.
 fn Bucket.overflows(edit self, budgets: Budgets, sample: Sample) -> Bool {
-  // The births came at some time since the last scan began, so they get all of that time's drain.
+  // The births came since the last sample or within its lag, so they get all of that time's drain.
   drained = i128(sample.at.micros() - @at.micros()) * budgets.births_per_second
-  most_kept = i128(sample.took.micros()) * budgets.births_per_second
+  most_kept = i128(sample.lag.micros()) * budgets.births_per_second
   @backlog = max(@backlog + i128(sample.births) * micros_per_second - drained, -most_kept)
   @at = sample.at
   @backlog > budgets.allowance.births * micros_per_second
@@ -170,10 +171,10 @@ spec fn excess(samples: [Sample], from: Int, rate: Int) -> Int {
     - rate * (time_after(samples, samples.size) - earliest_birth(samples, from))
 }
 
-// The time in microseconds at which the scan before this one began.
+// The time in microseconds from which this sample's newcomers may have been born.
 spec fn earliest_birth(samples: [Sample], at: Int) -> Int {
   if 0 < at <= samples.size {
-    samples[at - 1].at.micros() - samples[at - 1].took.micros()
+    samples[at - 1].at.micros() - samples[at - 1].lag.micros()
   } else {
     0
   }
@@ -187,7 +188,7 @@ spec fn time_after(samples: [Sample], taken: Int) -> Int {
 pub spec fn is_in_order(samples: [Sample]) -> Bool {
   every at in 0..samples.size {
     samples[at].at >= 0s
-      and samples[at].took >= 0s
+      and samples[at].lag >= 0s
       and every earlier in 0..at { samples[earlier].at <= samples[at].at }
   }
 }
@@ -215,5 +216,5 @@ spec fn worst_excess(samples: [Sample], rate: Int) -> Int {
   last = samples.last() else return 0
   drained = rate * (last.at.micros() - time_after(samples, samples.size - 1))
   carried = worst_excess(samples[..samples.size - 1], rate) + last.births * 1_000_000 - drained
-  max(carried, -rate * last.took.micros())
+  max(carried, -rate * last.lag.micros())
 }

@@ -6,7 +6,7 @@ const small = Budgets {
   allowance: Allowance { factor: 2, time: 1s, births: 5 },
 }
 
-const calm = Sample { at: 0s, took: 0s, depth: 1, live: 1, uncollected: 0, births: 0 }
+const calm = Sample { at: 0s, lag: 0s, depth: 1, live: 1, uncollected: 0, births: 0 }
 
 fn first_breach(samples: [Sample]) -> Breach? {
   var meter = Meter.new(small)
@@ -21,7 +21,7 @@ fn live_at(at: Duration, live: Size) -> Sample { Sample { ..calm, at, live } }
 fn births_at(at: Duration, births: Size) -> Sample { Sample { ..calm, at, births } }
 
 test "a run may sit at its budgets for ever" {
-  full = Sample { at: 0s, took: 0s, depth: 3, live: 4, uncollected: 2, births: 0 }
+  full = Sample { at: 0s, lag: 0s, depth: 3, live: 4, uncollected: 2, births: 0 }
   expect first_breach([full, Sample { ..full, at: 100_000h }]) is none
 }
 
@@ -56,7 +56,7 @@ type Tenths = Int where 0 <= it <= 7
 
 data Step {
   wait: Tenths,
-  took: Tenths,
+  lag: Tenths,
   depth: Level,
   live: Level,
   uncollected: Level,
@@ -78,7 +78,7 @@ fn is_count_broken(samples: [Sample], budget: Int, count: fn(Sample) -> Int) -> 
 // Whether some stretch that ends now had over 10 births a second and 5 more.
 fn is_rate_broken(samples: [Sample]) -> Bool {
   positions(samples).any(from => {
-    began = if from == 0 { 0s } else { samples[from - 1].at - samples[from - 1].took }
+    began = if from == 0 { 0s } else { samples[from - 1].at - samples[from - 1].lag }
     tenths = (samples[samples.size - 1].at - began) / 100ms
     samples[from..].sum(sample => sample.births) > tenths + 5
   })
@@ -90,7 +90,7 @@ test "the meter agrees with a model that keeps every sample" (steps: List<Step>)
     at += 100ms * step.wait
     sample = Sample {
       at,
-      took: 100ms * min(step.took, step.wait),
+      lag: 100ms * step.lag,
       depth: step.depth,
       live: step.live,
       uncollected: step.uncollected,

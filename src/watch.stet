@@ -49,8 +49,10 @@ pub fn watch(edit family: Family, budgets: Budgets, signals: sockets.SignalQueue
 
   started = Clock.monotonic()
   var meter = Meter.new(budgets), pause = shortest_pause, scan_limit = budgets.ceiling(:live)
+  var scan_began = 0s
   loop {
-    began = Clock.monotonic() - started
+    // A child that was born during the last scan is missed by this one too, if its parent exits.
+    last_began = replace(edit scan_began, Clock.monotonic() - started)
 
     // Beyond the ceiling, the rest of the scan would only delay the verdict.
     var live = 0
@@ -61,7 +63,7 @@ pub fn watch(edit family: Family, budgets: Budgets, signals: sockets.SignalQueue
 
     if census.is_over() { return none }
     at = Clock.monotonic() - started
-    sample = sample_of(census, family, budgets, at, took: at - began)
+    sample = sample_of(census, family, budgets, at, lag: at - last_began)
     if meter.judge(sample) is some(breach) { return Alarm { reason: :broke(breach), at } }
 
     // Too few of them lasted until the recount, so it takes more to show a crowd like this one.
@@ -79,15 +81,15 @@ fn sample_of(
   family: Family,
   budgets: Budgets,
   at: Duration,
-  took: Duration,
+  lag: Duration,
 ) -> Sample {
-  claim (result.at, result.took) == (at, took)
+  claim (result.at, result.lag) == (at, lag)
   claim (result.depth, result.births) == (census.depth, census.births)
   claim is_confirmed(result.live, census.live, budgets.live, :live)
   claim is_confirmed(result.uncollected, census.uncollected, budgets.uncollected, :uncollected)
 
   Census { depth, live, uncollected, births, .. } = census
-  var sample = Sample { at, took, depth, live, uncollected, births }
+  var sample = Sample { at, lag, depth, live, uncollected, births }
   if live > budgets.live { sample.live = family.recount(:live) }
   if uncollected > budgets.uncollected { sample.uncollected = family.recount(:uncollected) }
   sample
