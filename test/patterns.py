@@ -57,6 +57,11 @@ time.sleep(30)
 
 check("launching loop", "sh", "-c", "for i in $(seq 500); do (sleep 30 &); done; sleep 30")
 
+# A loop that detaches its jobs isn't a relay, even if they're shells or it's stopped early.
+check("launching loop", "sh", "-c", "for i in $(seq 500); do (sh -c 'sleep 30; :' &); done; sleep 30")
+check("launching loop", "--max-rate", 1, "--burst-births", 20,
+      "sh", "-c", "for i in $(seq 500); do (sleep 30 &); done; sleep 30")
+
 # A loop that only ever has one child breaks the birth rate.
 report = check("launching loop", "--max-rate", 1, "--burst-births", 20,
                "sh", "-c", "for i in $(seq 1000); do sleep 0.01; done")
