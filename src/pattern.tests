@@ -150,6 +150,26 @@ test "under a live command, orphans with subshells are a relay unless a launcher
   expect tree.pattern(crowded) == :detaching_loop("run.sh", 100)
 }
 
+type Jobs = Int where 3 <= it <= 200
+
+test "detached jobs that start no copies are a loop, however seldom its launcher was seen" (
+  jobs: Jobs,
+  launches_seen: u8,
+  has_exited: Bool,
+  have_children: Bool,
+) {
+  var tree = Tree.of(each("run.sh", "sh -c", "node -e"), if has_exited { :exited } else { :live })
+  tree.entries[0].launched = launches_seen
+  program = each("sleep", "sh -c", "node -e")
+  for _ in 0..jobs {
+    job = tree.add(:orphan, program)
+    if have_children { tree.add(job, "cat") }
+  }
+
+  expect tree.pattern(each(crowded, :too_fast))
+    is some(:detaching_loop(_, _) | :launching_loop(_, _))
+}
+
 test "a lone orphan after many births or generations is a relay" {
   var tree = Tree.of("sh -c")
   tree.add(:orphan, "relay.sh")
