@@ -54,8 +54,13 @@ A launching loop that broke the birth rate is told to start fewer commands or ra
 since it may already wait for every child. Any other is told to wait for some of its children.
 
 Under the budgets for depth, live processes and birth rate, the pattern is a judgment from the
-tree's shape, and that has a limit: a few forked workers that each fork many *live* jobs look like a
-young fork bomb, and are called recursion.
+tree's shape, and that has limits:
+- A few forked workers that each fork many *live* jobs look like a young fork bomb, and are called
+  recursion.
+- With `--burst-births` below about 500, too few parents may be seen to tell a loop that detaches
+  its jobs from a script that starts itself and exits.
+- Linux keeps only the first 15 bytes of a program's name, so two `#!` scripts whose names begin
+  alike are taken for one, and may be called recursion.
 
 ## Options
 Options go before the command, and whatever follows the command is passed to it.

@@ -28,6 +28,7 @@ const recursive_broods = 3
 
 const fewest_launches = 3
 const fewest_launches_of_helpers = 10  // A loop that makes a flood of orphans is seen this often.
+const flood_of_orphans = 500
 
 data Suspect { pattern: Pattern, weight: Int }
 
@@ -234,10 +235,14 @@ fn find_among_orphans(record: Record, breach: Breach, recursion: Suspect?) -> Su
     return Suspect { pattern: :relay(program), weight }
   }
 
-  // A loop would have a launcher, and wouldn't get deeper.
+  // A loop wouldn't get deeper. It would have a launcher, though that may go unseen while it makes
+  // a small crowd.
+  is_small_crowd =
+    orphans.values().sum() >= fewest_launches and record.orphans_born < flood_of_orphans
   is_deep =
     record.entries.any(entry => entry.origin is :orphan and entry.generation >= recursive_forks)
-  if (breach is :too_fast and not has_launcher) or (breach.count() == :depth and is_deep) {
+  may_be_loop = has_launcher or (is_small_crowd and not is_deep)
+  if (breach is :too_fast and not may_be_loop) or (breach.count() == :depth and is_deep) {
     return Suspect { pattern: :relay(commonest.key), weight }
   }
 
@@ -251,13 +256,21 @@ fn self_starting_orphan(entries: [Entry], has_launcher: Bool) -> Text? {
   command = try entries.first_where(entry => entry.origin is :command)
   found = try entries.first_where(entry => match entry.origin {
     :command => false
-    :orphan => not entry.is_fork and entry.program == command.program
+    :orphan => is_fresh_start_of(entry, command)
     :child(at) => entries[at].origin is :orphan
-      and entries[at].program == entry.program
-      and (not entry.is_fork or command.status == :exited or not has_launcher)
+      and if entry.is_fork {
+        entries[at].program == entry.program and (command.status == :exited or not has_launcher)
+      } else {
+        is_fresh_start_of(entry, entries[at])
+      }
   })
 
   found.program
+}
+
+// Two starts of `sh -c` have the same name, but nothing shows that they run the same code.
+fn is_fresh_start_of(entry: Entry, original: Entry) -> Bool {
+  not entry.is_fork and entry.program == original.program and not entry.runs_inline_code()
 }
 
 spec fn total_uncollected(entries: [Entry]) -> Int {

@@ -15,6 +15,12 @@ pub data Entry {
   launched: Size,
 }
 
+// Such a program is named as in "sh -c".
+pub fn Entry.runs_inline_code(self) -> Bool {
+  (name, script) = @program.cut(' ')
+  interpreter_named(name) is not none and script is some(word) and word.starts_with("-")
+}
+
 pub data Record {
   entries: List<Entry>,    // A parent comes before its children.
   orphans_born: Size = 0,  // This includes those that are gone.
