@@ -19,6 +19,7 @@ assert "wasn't found" in run(127, "./missing")[1]
 assert "#! line" in run(126, script("bare", "echo hello\n"))[1]
 Path("plain").write_text("#!/bin/sh\n")
 assert "permission denied" in run(126, "./plain")[1]
+assert "can't run ./plain/below" in run(126, "./plain/below")[1]
 assert "--max-live" in run(FAILED, "--max-live", "0", "true")[1]
 assert "--burst-time" in run(FAILED, "--burst-time=-1s", "true")[1]
 
