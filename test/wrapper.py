@@ -23,6 +23,13 @@ assert "can't run ./plain/below" in run(126, "./plain/below")[1]
 assert "--max-live" in run(FAILED, "--max-live", "0", "true")[1]
 assert "--burst-time" in run(FAILED, "--burst-time=-1s", "true")[1]
 
+# Whatever is wrong with the command's file, the exit code is the one that env gives.
+os.symlink("circle", "circle")
+with open(script("busy", "#!/bin/sh\n"), "a"):
+    for command in ["./circle", "./busy", "./" + "x" * 300, "/", script("lost", "#!/missing\n")]:
+        code = subprocess.run(["env", command], capture_output=True).returncode
+        assert code == 0 or "can't run" in run(code, command)[1]
+
 # A burst is left alone within its allowance, and not without one.
 assert run(0, "--burst-time", "20s", EXAMPLES / "burst.sh") == ("all done\n", "")
 run(STOPPED, "--max-live", "10", "--burst-factor", "1", EXAMPLES / "burst.sh")
