@@ -21,6 +21,8 @@ pub table CantRun | exit_code: u8 | message: Str {
   not_found       | 127           | "it wasn't found, or its #! line names a missing program"
   denied          | 126           | "permission denied (is it executable?)"
   not_a_program   | 126           | "it isn't a program (does the script have a #! line?)"
+  bad_path        | 126           | "its path is too long, or runs through a file or a loop of links"
+  busy            | 126           | "it's open for writing"
 }
 
 // Call this only in a process that has no children (see fresh_start.stet).
@@ -46,6 +48,8 @@ pub fn Linux.start(command: Command) -> Linux {
     :not_runnable => fail CantRun.not_a_program
     :failed(:missing) => fail CantRun.not_found
     :failed(:denied) => fail CantRun.denied
+    :failed(:not_folder | :invalid) => fail CantRun.bad_path
+    :failed(:busy) => fail CantRun.busy
     :failed(cause) => fail error.other("can't start the command: {cause}")
   }
 }
