@@ -103,11 +103,12 @@ answers and end with what's asked of it. They don't show that forkwatch finishes
   generation, is only tested.
 - **Budgets.** Given samples in order of time, a breach is reported exactly when a count is over its
   burst's ceiling, a count has been over budget for longer than a burst may last, or some stretch of
-  births is further ahead of the rate than a burst may be. The watch judges what each scan found,
-  after recounting any live or uncollected members that seem to be over budget. It stops at the
-  first breach, and never calls the run over while a member is known to be alive. That a recount
-  gives a number that the run really had at one moment is only tested. So is reading the options,
-  and that a scan is cut short only above the ceiling.
+  births is further ahead of the rate than a burst may be. The breach is of a budget that was
+  broken. The watch judges what each scan found, after recounting any live or uncollected members
+  that seem to be over budget. It stops at the first breach, and never calls the run over while a
+  member is known to be alive. That a recount gives a number that the run really had at one moment
+  is only tested. So are the samples' times, reading the options, and that a scan is cut short only
+  above the ceiling.
 - **Leaving a run alone.** No member is frozen or killed unless a budget was broken or forkwatch
   itself was sent a signal.
 - **Freezing.** Each member that's live when the freeze begins or ends is sent the stop, except for

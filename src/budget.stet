@@ -109,6 +109,15 @@ pub fn Meter.judge(edit self, sample: Sample) -> Breach? {
   claim @samples == old @samples + [sample] and @budgets == old @budgets
   claim if is_in_order(@samples) { (result is not none) == is_broken(@budgets, @samples) }
 
+  // The budget that's named is one that was broken, since the explanation goes by it.
+  claim if is_in_order(@samples) and result is some(:too_high(count, _) | :too_long(count, _, _)) {
+    is_count_broken(@samples, count, @budgets.of(count), @budgets.allowance)
+  }
+
+  claim if is_in_order(@samples) and result is some(:too_fast) {
+    is_rate_exceeded(@budgets, @samples)
+  }
+
   // Whatever the clock does, nobody is blamed for a count that's within its budget.
   claim if result is some(:too_high(count, seen) | :too_long(count, seen, _)) {
     seen == level(sample, count) and seen > @budgets.of(count)
@@ -132,9 +141,13 @@ pub spec fn is_broken(budgets: Budgets, samples: [Sample]) -> Bool {
   is_count_broken(samples, :depth, budgets.depth, budgets.allowance)
     or is_count_broken(samples, :live, budgets.live, budgets.allowance)
     or is_count_broken(samples, :uncollected, budgets.uncollected, budgets.allowance)
-    or any from in 0..samples.size {
-      excess(samples, from, budgets.births_per_second) > budgets.allowance.births * 1_000_000
-    }
+    or is_rate_exceeded(budgets, samples)
+}
+
+spec fn is_rate_exceeded(budgets: Budgets, samples: [Sample]) -> Bool {
+  any from in 0..samples.size {
+    excess(samples, from, budgets.births_per_second) > budgets.allowance.births * 1_000_000
+  }
 }
 
 spec fn is_count_broken(

@@ -51,6 +51,11 @@ fn supervise(command: Command, budgets: Budgets, signals: sockets.SignalQueue) -
 }
 
 fn main() -> u8 {
+  // A run that was stopped is always reported, and the report's exit code is the program's.
+  claim after supervise returned :stopped(alarm, halted) {
+    last conclude(_, alarm, halted) returned code and result == code
+  }
+
   options = cli.read<Options>("forkwatch") catch e {
     _ = cli.report(e)
     return failure_code
