@@ -13,6 +13,13 @@
 - **How can a survivor be named if /proc hides it?** A hidden process's descendants can't be found,
   and under `hidepid=2` a surviving parent's hidden child looks like one that has just left. Here
   the report names the ancestor that couldn't be inspected, or says that it may have missed some.
+- **Should children that /proc hides count toward the budgets?** Here they don't, so a runaway made
+  only of them isn't stopped. They could be counted as live, though some may have finished.
+- **Must every birth be counted?** The spec says that the tree is sampled, so here only children
+  that a sample sees are. A loop that forks and waits for 900 instant children a second can pass the
+  default rate of 100. An exact count would need ptrace, seccomp or a privilege.
+- **Should the run end if the watcher is killed outright?** Here only the command does. Ending the
+  rest would need a second process that watches the watcher.
 
 ## Rules that must always hold
 1. Only processes traced to this run are frozen or killed.
@@ -48,7 +55,8 @@
   value. Only the common options are known, so a rare one's value may be taken for the script.
 - The pattern is reported as "unclear" if the tree shows none of the three.
 - The command runs in a session of its own, at 10 more niceness. It can read a terminal on its
-  standard input, but can't open /dev/tty, as a password prompt would.
+  standard input, but can't open /dev/tty, as a password prompt would. It doesn't get the
+  environment variables whose names begin with `STET_`.
 - Ctrl-C, or another signal that would end the watcher, ends the run as a breach would, with no
   pattern in the report. If nothing survived and any record was saved, the watcher then dies of that
   signal. Ctrl-Z is ignored. The watcher can't catch SIGKILL or the signal of a crash, such as
