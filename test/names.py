@@ -1,0 +1,70 @@
+#!/usr/bin/env python3
+"""Real programs are known by their whole names, though Linux keeps only the first 15 bytes."""
+import os
+import shutil
+from pathlib import Path
+
+from harness import STOPPED, run, script
+
+CROWD = "for i in $(seq 12); do sleep 30 & done\nwait"
+
+
+def shell_script(name, body):
+    return script(name, f"#!/bin/sh\n{body}\ntrue\n")
+
+
+def assignment(name, body):
+    return shell_script(f"week3_assignment_{name}.sh", body)
+
+
+def check(expected, *arguments):
+    """Returns the names in the saved record."""
+    report = run(STOPPED, "--record", "record.tsv", *arguments)[1]
+    assert expected in report, (expected, report)
+    return {row.split("\t")[4] for row in Path("record.tsv").read_text().splitlines()[1:]}
+
+
+# A loop of scripts that call one another isn't recursion.
+task = assignment("task", "sleep 30")
+worker = assignment("worker", assignment("helper", task))
+main = assignment("main", f"for i in 1 2 3 4 5 6 7 8 9 10; do {worker} & done\nwait")
+names = check("Pattern: launching loop", "--max-live", 30, main)
+assert names == {"sleep", *map(str, Path().glob("week3_*"))}, names
+
+# A real recursion is blamed on the right file, at the right depth.
+helper = assignment("helper", 'if [ $1 -lt 6 ]; then "$0" $(($1 + 1)); else sleep 30; fi')
+six_deep = "  week3_assignment_helper.sh starts itself, and was nested 6 levels deep."
+check(six_deep, "--max-depth", 6, assignment("main", f"{helper} 1"))
+
+# A chain of five scripts doesn't take the blame for missing waits.
+command = "python3 " + script("pool.py", """
+import os, time
+for _ in range(3):
+    if os.fork() == 0:
+        for _ in range(12):
+            if os.fork() == 0:
+                os._exit(0)
+        time.sleep(30)
+        os._exit(0)
+for _ in range(3):
+    os.wait()
+""")
+for step in [5, 4, 3, 2, 1]:
+    command = assignment(step, command)
+check("2 other parents had 24 more.", command)
+
+# A compiled program has its whole name too.
+timer = shutil.copy("/bin/sleep", "./countdown_timer_program")
+check("8  └─ countdown_timer_program\n", "--max-live", 5,
+      "sh", "-c", f"for i in 1 2 3 4 5 6 7 8; do {timer} 30 & done; wait")
+
+# A script's name has none of its arguments, its folders or its interpreter's options.
+check("  countdown_timer (pid ", "--max-live", 5,
+      shell_script("countdown_timer", CROWD), "countdown_timer_log.txt")
+os.mkdir("hw")
+check("  week3_assignment_a copy.sh (pid ", "--max-live", 5,
+      script("hw/week3_assignment_a copy.sh", f"#!/bin/sh -e\n{CROWD}\n"), "notes.txt")
+
+# A script that starts itself and exits is recursion.
+again = assignment("again", 'if [ $1 -lt 7 ]; then "$0" $(($1 + 1)) & sleep 0.2; else sleep 30; fi')
+check("Pattern: recursion", "--max-depth", 6, again, 1)
