@@ -17,7 +17,8 @@ pub data Process {
   is_member: Bool,
   generation: Int = 1,
   name: Text = "script",
-  arguments: List<Text> = [],
+  executable: Text = "/bin/script",
+  arguments: List<Text> = ["script"],
   is_fork: Bool = false,
   state: State = :running,
   visibility: Visibility = :shown,
@@ -64,7 +65,29 @@ pub fn FakeKernel.fork(edit self, parent: Int) -> ignorable Pid {
 }
 
 pub fn FakeKernel.exec(edit self, pid: Int, name: Str, arguments: [Text] = []) {
-  @processes[pid] = Process { ..@processes[pid], name, arguments, is_fork: false }
+  var all: List<Text> = [name]
+  all.extend(arguments)
+  @exec_file(pid, name, executable: "/bin/{name}", arguments: all)
+}
+
+// `hash_bang` has the words of the script's #! line: an interpreter, and at most one more.
+pub fn FakeKernel.exec_script(
+  edit self,
+  pid: Int,
+  path: Str,
+  arguments: [Text] = [],
+  hash_bang: Str = "/bin/sh",
+) {
+  var all = hash_bang.words().map(word => copy word)
+  all.push(path)
+  all.extend(arguments)
+  @exec_file(pid, path, executable: all[0], arguments: all)
+}
+
+// As on Linux, the process gets the first 15 bytes of the file's name, even if that cuts a letter.
+pub fn FakeKernel.exec_file(edit self, pid: Int, path: Str, executable: Str, arguments: [Text]) {
+  name = (path.cut_last('/').1 else path).bytes.first_items(15).utf8_lossy()
+  @processes[pid] = Process { ..@processes[pid], name, executable, arguments, is_fork: false }
 }
 
 pub fn FakeKernel.exit(edit self, pid: Int) {
@@ -191,7 +214,8 @@ pub FakeKernel is Kernel {
 
   fn arguments(edit self, pid: Pid) -> Kernel.arguments {
     @step()
-    :listed(@processes.get(pid)?.arguments else return :unreadable)
+    process = @processes.get(pid) else return :unreadable
+    :listed(process.arguments[1..])
   }
 
   fn finished_orphans(edit self) -> List<Pid> {

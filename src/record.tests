@@ -51,6 +51,67 @@ test "a script has the same name whatever options and arguments it's run with" (
     == "{manual.name} run"
 }
 
+// These make names that begin alike, and are cut at their end, in a letter, elsewhere or not at
+// all.
+table Stem | text: Str {
+  short    | "run"
+  fourteen | "countdown_time"
+  fifteen  | "countdown_timer"
+  long     | "week3_assignment_"
+  wide     | "第3週の課題その"
+}
+
+table Ending | text: Str {
+  bare       | ""
+  main       | "main.sh"
+  spaced     | " copy.sh"
+  accented   | "é.sh"
+}
+
+table HashBang | words: Str {
+  plain        | "/bin/sh"
+  option       | "/bin/sh -e"
+  unknown      | "/usr/bin/awk -f"
+  applet       | "/bin/busybox sh"
+  library      | "/usr/bin/perl -Ilib/week3_assignment_lib"
+  relative     | "venv/bin/python"
+}
+
+// A `misnamed` program is given another's name as its first argument, as by execv(path, argv).
+type Kind = script(HashBang) | compiled | linked | misnamed
+data File { stem: Stem, ending: Ending, kind: Kind, has_folder: Bool }
+
+fn File.name(self) -> Text { "{@stem.text}{@ending.text}" }
+
+fn File.run_in(self, pid: Int) {
+  path = if @has_folder { "{@stem.text}_files/{@name()}" } else { @name() }
+  other = "{@name()}_log.txt"
+  match @kind {
+    :script(line) => Kernel.exec_script(pid, path, [other], line.words)
+    :compiled => Kernel.exec_file(pid, path, "/home/{path}", [path, other])
+    :linked => Kernel.exec_file(pid, path, "/bin/sleep", [path, other])
+    :misnamed => Kernel.exec_file(pid, path, "/home/{path}", [other, other])
+  }
+}
+
+test "a live process has the whole name of the file that it runs" (steps: List<(u8, File?)>) {
+  var names = Map<Int, Text>()
+  names[command] = "script"
+  for (pick, file) in steps {
+    pid = names.key_at(pick % names.size)
+    if file is some(started) {
+      started.run_in(pid)
+      names[pid] = started.name()
+    } else {
+      names[Kernel.fork(pid)] = names[pid]
+    }
+  }
+
+  var family = Family.new(command)
+  expect halt.freeze(edit family)
+  expect Map.of(Record.of(family).entries, entry => (Int(entry.pid), entry.program)) == names
+}
+
 test "the record has each member's place, program and status" {
   Kernel.exec(command, "bash", ["./main.sh", "1"])
   subshell = Kernel.fork(command)
