@@ -212,10 +212,14 @@ pub FakeKernel is Kernel {
     }
   }
 
-  fn arguments(edit self, pid: Pid) -> Kernel.arguments {
+  fn command_line(edit self, process: Sighting) -> Kernel.command_line {
     @step()
-    process = @processes.get(pid) else return :unreadable
-    :listed(process.arguments[1..])
+    :listed(@processes.get(process.id.pid)?.arguments else return :unreadable)
+  }
+
+  fn executable(edit self, process: Sighting) -> Kernel.executable {
+    @step()
+    :found(@processes.get(process.id.pid)?.executable else return :unreadable)
   }
 
   fn finished_orphans(edit self) -> List<Pid> {

@@ -12,7 +12,7 @@ pub type State = running | blocked | stopped | zombie
 pub data Sighting {
   id: Id,
   parent: Int,
-  name: Text,
+  name: Text,  // at most the first 15 bytes (see names.stet)
   state: State,
   has_threads: Bool,
   is_fork: Bool,  // It still runs its parent's program, as a subshell does.
@@ -40,8 +40,9 @@ pub port Kernel {
   own_children() within forever -> listed(List<Pid>) | unreadable
   children(parent: Sighting) within forever -> listed(List<Pid>) | unreadable
 
-  // Returns the arguments after the program's name. This can hang unless the process is stopped.
-  arguments(pid: Pid) within forever -> listed(List<Text>) | unreadable
+  // These can hang unless the process is stopped. A script's executable is its interpreter.
+  command_line(process: Sighting) within forever -> listed(List<Text>) | unreadable
+  executable(process: Sighting) within forever -> found(Text) | unreadable
 
   // The watcher's children, other than the command, that are waiting to be collected. These are
   // known even if `inspect` can't see them.

@@ -148,9 +148,16 @@ pub Linux is Kernel {
     :listed(pids else return :unreadable)
   }
 
-  fn arguments(self, pid: Pid) -> Kernel.arguments {
-    line = io.read("/proc/{pid}/cmdline") catch _ { return :unreadable }
-    :listed(procfs.parse_arguments(line))
+  fn command_line(self, process: Sighting) -> Kernel.command_line {
+    line = io.read("/proc/{process.id.pid}/cmdline") catch _ { return :unreadable }
+    :listed(procfs.parse_command_line(line))
+  }
+
+  // Stet doesn't read the links in /proc, such as /proc/PID/exe.
+  fn executable(self, process: Sighting) -> Kernel.executable {
+    stat = io.read("/proc/{process.id.pid}/stat") catch _ { return :unreadable }
+    maps = io.read("/proc/{process.id.pid}/maps") catch _ { return :unreadable }
+    :found(procfs.parse_executable(stat, maps) else return :unreadable)
   }
 
   fn finished_orphans(self) -> List<Pid> {

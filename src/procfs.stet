@@ -41,10 +41,26 @@ pub fn parse_children(line: [u8]) -> List<Pid>? {
   pids
 }
 
-// Parses /proc/PID/cmdline, and leaves out the program's name.
-pub fn parse_arguments(line: [u8]) -> List<Text> {
-  (_, some(arguments)) = (line.strip_suffix([0]) else line).cut(0) else return []
-  arguments.split(0).map(argument => argument.utf8_lossy())
+// Parses /proc/PID/cmdline.
+pub fn parse_command_line(line: [u8]) -> List<Text> {
+  (line.strip_suffix([0]) else line).split(0).map(word => word.utf8_lossy())
+}
+
+// Finds the file in /proc/PID/maps that has the program's own code, and not a library's. Field 26
+// of its stat has that code's address.
+pub fn parse_executable(stat: [u8], maps: [u8]) -> Text? {
+  after_name = try stat.cut_last(')').1
+  code_start = try (try after_name.words().get(23)).to_int()
+  line = try maps.split('\n').first_where(mapping => has_address(mapping, code_start))
+  path = line[try line.find('/')..].utf8_lossy()
+  path.trim_suffix(" (deleted)").replace(`\012`, "\n")
+}
+
+fn has_address(mapping: [u8], address: Int) -> Bool {
+  (low, some(high)) = mapping.cut(' ').0.cut('-') else return false
+  low.parse_digits(16) is some(start)
+    and high.parse_digits(16) is some(end)
+    and start <= address < end
 }
 
 // A process's stat gives the state of its first thread, which can stop or even exit while the

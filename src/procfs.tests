@@ -1,4 +1,4 @@
-const fields = "2523 2525 2525 0 -1 4194368 99 0 1 0 0 0 0 0 30 10 3 0 25558 2990080 424 0 0\n"
+const fields = "2523 2525 2525 0 -1 4194368 99 0 1 0 0 0 0 0 30 10 3 0 25558 2990080 424 0 20480\n"
 
 test "a stat line is parsed" {
   expect parse_stat("2530 (sleep) T {fields}") == Sighting {
@@ -21,8 +21,16 @@ expect parse_stat("7 (sh) S 1 2 3") is none
 expect parse_children("") == []
 expect parse_children("12 7 ") == [12, 7]
 expect parse_children("12 x") is none
-expect parse_arguments(concat(["sh", [0], "-c", [0], "a b", [0]])) == ["-c", "a b"]
-expect parse_arguments(concat(["sh", [0]])) == []
+expect parse_command_line(concat(["sh", [0], "-c", [0], "a b", [0]])) == ["sh", "-c", "a b"]
+expect parse_command_line(concat(["sh", [0]])) == ["sh"]
+
+test "the executable is the file that has the program's code" {
+  stat = "7 (a b) T {fields}"  // Its code starts at 0x5000.
+  library = "00001000-00005000 r-xp 00000000 fe:00 12      /home/library.so\n"
+  own = "00005000-00006000 r-xp 00001000 fe:00 11      /home/a b{each("", " (deleted)")}\n"
+  expect parse_executable(stat, library + own) == "/home/a b"
+  expect parse_executable(stat, library) is none
+}
 
 test state_of_threads {
   [:zombie, :running]  => :running

@@ -1,6 +1,7 @@
 // The record of a frozen tree, from which the report is made.
 import ./family { Family, Member, Status }
 import ./kernel { Id, Kernel, Pid }
+import ./names { stem_of }
 
 // A `child` has its parent's position in the record. An `orphan`'s parent was never seen.
 pub type Origin = command | orphan | child(Size)
@@ -13,6 +14,12 @@ pub data Entry {
   status: Status,
   is_fork: Bool,
   launched: Size,
+  is_cut: Bool = false,  // Only the first 15 bytes of its name are known, and there may be more.
+}
+
+// Whether its own name was cut, and could be the start of this whole one.
+pub fn Entry.may_be_named_as(self, other: Entry) -> Bool {
+  @is_cut and not other.is_cut and other.program.starts_with(stem_of(@program))
 }
 
 // Such a program is named as in "sh -c".
@@ -31,18 +38,20 @@ pub fn Record.of(family: Family) -> Record {
 
   var entries = List<Entry>()
   for _, member in family.members {
+    program = program_of(member)
     entries.push(Entry {
       pid: member.traced.id.pid,
       origin: origin_of(family, member),
       generation: member.generation,
-      program: program_of(member),
+      program: program else member.name,
       status: member.status,
       is_fork: member.is_fork,
       launched: member.launched,
+      is_cut: program is none,
     })
   }
 
-  share_scripts(edit entries)
+  share_names(edit entries)
   Record { entries, orphans_born: family.orphans_born }
 }
 
@@ -62,7 +71,8 @@ spec fn Entry.stands_for(self, member: Member, family: Family) -> Bool {
   has_its_origin
     and (@pid, @status, @generation) == (member.traced.id.pid, member.status, member.generation)
     and (@is_fork, @launched) == (member.is_fork, member.launched)
-    and @program.starts_with(member.name)
+    and @program.starts_with(stem_of(member.name))
+    and (names.may_be_cut(member.name) or @program.starts_with(member.name))
 }
 
 fn origin_of(family: Family, member: Member) -> Origin {
@@ -70,14 +80,31 @@ fn origin_of(family: Family, member: Member) -> Origin {
   :child(family.members.position(parent) else panic("a family keeps its members' ancestors"))
 }
 
-fn program_of(member: Member) -> Text {
+// Returns none if the member's name may have been cut, and the rest can't be told.
+fn program_of(member: Member) -> Text? {
+  claim if result is some(program) { program.starts_with(stem_of(member.name)) }
+  claim names.may_be_cut(member.name)
+    or (result is some(program) and program.starts_with(member.name))
+
+  if names.may_be_cut(member.name) {
+    :found(seen) = member.traced.inspect() else return none
+    if seen.state != :stopped { return none }
+    whole = try names.whole_name(seen, member.name)
+    if whole != member.name { return whole }
+  }
+
+  name_with_script(member)
+}
+
+fn name_with_script(member: Member) -> Text {
   claim result.starts_with(member.name)
 
   interpreter = interpreter_named(member.name) else return member.name
   if member.traced.inspect() is :found(seen)
       and seen.state == :stopped
-      and Kernel.arguments(seen.id.pid) is :listed(arguments)
-      and script_of(arguments, interpreter) is some(script) {
+      and Kernel.command_line(seen) is :listed(words)
+      and not words.is_empty()
+      and script_of(words[1..], interpreter) is some(script) {
     return "{member.name} {script}"
   }
 
@@ -141,8 +168,7 @@ fn Interpreter.role_of(self, argument: Str) -> Role {
   }
 
   if not argument.starts_with("-") and not (self == :shell and argument.starts_with("+")) {
-    (whole, name) = argument.cut_last('/')
-    return :script(name else whole)
+    return :script(names.without_folders(argument))
   }
 
   for at, letter in argument.bytes {
@@ -158,35 +184,41 @@ fn Interpreter.role_of(self, argument: Str) -> Role {
   :option
 }
 
-// A process that has finished has no arguments left to read. But a fork runs the same script as its
-// parent, so either one can tell us about the other.
-fn share_scripts(edit entries: [Entry]) {
-  claim only_gained_scripts(old entries, entries)
+// A process that has finished has no command line left to read. But a fork runs the same file as
+// its parent, so either one can tell us about the other.
+fn share_names(edit entries: [Entry]) {
+  claim only_completed_names(old entries, entries)
 
   for at in reverse 0..entries.size {
     if entries[at].is_fork and entries[at].origin is :child(parent) {
-      share_script(edit entries, at, parent)
+      share_name(edit entries, at, parent)
     }
   }
 
   for at in 0..entries.size {
     if entries[at].is_fork and entries[at].origin is :child(parent) {
-      share_script(edit entries, parent, at)
+      share_name(edit entries, parent, at)
     }
   }
 }
 
-fn share_script(edit entries: [Entry], from: Size, to: Size) {
-  claim only_gained_scripts(old entries, entries)
+fn share_name(edit entries: [Entry], from: Size, to: Size) {
+  claim only_completed_names(old entries, entries)
 
-  if entries[from].program.starts_with("{entries[to].program} ") {
+  lacks_script = interpreter_named(entries[to].program) is not none
+    and entries[from].program.starts_with("{entries[to].program} ")
+  if lacks_script or entries[to].may_be_named_as(entries[from]) {
     entries[to].program = entries[from].program
+    entries[to].is_cut = false
   }
 }
 
-spec fn only_gained_scripts(were: [Entry], entries: [Entry]) -> Bool {
+spec fn only_completed_names(were: [Entry], entries: [Entry]) -> Bool {
   entries.size == were.size and every at, entry in entries {
-    entry == Entry { ..were[at], program: entry.program }
-      and entry.program.starts_with(were[at].program)
+    entry == were[at]
+      or (entry == Entry { ..were[at], program: entry.program, is_cut: false }
+        and entry.program.starts_with(
+          if were[at].is_cut { stem_of(were[at].program) } else { were[at].program }
+        ))
   }
 }

@@ -112,6 +112,37 @@ test "a live process has the whole name of the file that it runs" (steps: List<(
   expect Map.of(Record.of(family).entries, entry => (Int(entry.pid), entry.program)) == names
 }
 
+fn programs_in(edit family: Family) -> List<Text> {
+  _ = halt.freeze(edit family)
+  Record.of(family).entries.map(entry => entry.program)
+}
+
+test "a finished process keeps 15 bytes of its name, unless a fork links it to a live one" {
+  Kernel.exec_script(command, "./week3_assignment_main.sh")
+  worker = Kernel.fork(command)
+  Kernel.exec_script(worker, "./week3_assignment_worker.sh")
+  subshell = Kernel.fork(worker)
+  Kernel.exit(Kernel.fork(subshell))
+  var family = Family.new(command)
+  _ = family.scan((_, _) => true)
+
+  for pid in [command, worker] { Kernel.exit(pid) }
+  expect programs_in(edit family) == [
+    "week3_assignmen",
+    "week3_assignment_worker.sh",
+    "week3_assignment_worker.sh",
+    "week3_assignment_worker.sh",
+  ]
+}
+
+test "a script that renames itself isn't named after its argument" {
+  words =
+    each("/bin/sh ./a", "/bin/sh -e ./a", "/bin/sh a.sh", "sh a").words().map(word => copy word)
+  Kernel.exec_file(command, "countdown_timer", "/bin/sh", words + ["countdown_timer_log.txt"])
+  var family = Family.new(command)
+  expect programs_in(edit family) == ["countdown_timer"]
+}
+
 test "the record has each member's place, program and status" {
   Kernel.exec(command, "bash", ["./main.sh", "1"])
   subshell = Kernel.fork(command)
@@ -139,5 +170,5 @@ test "the arguments of a process that isn't stopped are never read" {
   var family = Family.new(command)
   expect halt.freeze(edit family)
   expect Record.of(family).entries[0].program == "bash"
-  expect Kernel.arguments never called
+  expect Kernel.command_line never called
 }

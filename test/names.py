@@ -58,6 +58,23 @@ timer = shutil.copy("/bin/sleep", "./countdown_timer_program")
 check("8  └─ countdown_timer_program\n", "--max-live", 5,
       "sh", "-c", f"for i in 1 2 3 4 5 6 7 8; do {timer} 30 & done; wait")
 
+# That holds if it's started under another's name or through a link, or its file has been removed.
+os.symlink("/bin/sleep", "countdown_timer_link")
+shutil.copy(timer, "countdown_timer_removed")
+names = check("Pattern: launching loop", "--max-live", 5, "bash", "-c", f"""
+    started() {{ until grep -q countdown /proc/$!/comm; do sleep 0.01; done; }}
+    exec -a countdown_timer_other {timer} 30 & started
+    ./countdown_timer_link 30 & started
+    ./countdown_timer_removed 30 & started
+    rm countdown_timer_removed
+    {CROWD}
+""")
+timers = {f"countdown_timer_{ending}" for ending in ["program", "link", "removed"]}
+assert names - {"bash -c", "sleep"} == timers, names
+
+# Linux may cut a name in the middle of a letter.
+check("  第3週の課題その1.sh (pid ", "--max-live", 5, shell_script("第3週の課題その1.sh", CROWD))
+
 # A script's name has none of its arguments, its folders or its interpreter's options.
 check("  countdown_timer (pid ", "--max-live", 5,
       shell_script("countdown_timer", CROWD), "countdown_timer_log.txt")

@@ -1,0 +1,42 @@
+// Linux names a process by the first 15 bytes of the name of the file that it starts. This finds
+// the rest.
+import ./kernel { Kernel, Sighting }
+
+const kept_bytes = 15
+
+pub fn may_be_cut(name: Str) -> Bool { name.size >= kept_bytes }
+
+// What a name that was cut says of the whole one. A letter that was cut in two says nothing.
+pub fn stem_of(cut_name: Str) -> Str { cut_name.trim_suffix("\u{fffd}") }
+
+pub fn without_folders(path: Str) -> Str { path.cut_last('/').1 else path }
+
+// Returns none if no file that the process may be running fits its name, as when it renamed itself.
+pub fn whole_name(process: Sighting, cut_name: Str) -> Text? {
+  claim if result is some(name) { name.starts_with(stem_of(cut_name)) }
+
+  // The executable comes first, since whoever starts a program may put anything on its command
+  // line.
+  var paths = List<Text>()
+  if Kernel.executable(process) is :found(path) { paths.push(path) }
+  if Kernel.command_line(process) is :listed(words) { paths.append(possible_files(words)) }
+  for path in paths {
+    name = without_folders(path)
+    if name.starts_with(stem_of(cut_name)) { return name }
+  }
+
+  none
+}
+
+// A compiled program's command line begins with its path, or with that of a link to it. A script's
+// begins with its #! line, which has an interpreter's path and at most one more argument. Then come
+// the script's path, and its own arguments.
+fn possible_files(command_line: [Text]) -> List<Text> {
+  count = match command_line {
+    [first, ..] if not first.has('/') => 1
+    [_, second, ..] if second.starts_with("-") or not (second.has('/') or second.has('.')) => 3
+    else => 2
+  }
+
+  command_line.first_items(count).filter(word => not word.starts_with("-"))
+}
