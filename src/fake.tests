@@ -37,6 +37,7 @@ pub shared type FakeKernel {
   pub mishaps: List<Mishap> = [],  // and one of these.
   pub signaled: List<(Process, Signal)> = [],
   pub delay: Duration = 0s,  // how long each inspection takes
+  pub hang: Duration = 0s,   // how long it takes to read the command line of a stuck process
   ticks: Int = 0,
 }
 
@@ -213,6 +214,7 @@ pub FakeKernel is Kernel {
   }
 
   fn command_line(edit self, process: Sighting) -> Kernel.command_line {
+    if @processes.get(process.id.pid)?.is_stuck == true { Sim.delay(@hang.ms()) }
     @step()
     :listed(@processes.get(process.id.pid)?.arguments else return :unreadable)
   }

@@ -40,7 +40,8 @@ pub port Kernel {
   own_children() within forever -> listed(List<Pid>) | unreadable
   children(parent: Sighting) within forever -> listed(List<Pid>) | unreadable
 
-  // These can hang unless the process is stopped. A script's executable is its interpreter.
+  // These can hang unless the process is stopped, so for any other they need a time limit. A
+  // script's executable is its interpreter.
   command_line(process: Sighting) within forever -> listed(List<Text>) | unreadable
   executable(process: Sighting) within forever -> found(Text) | unreadable
 

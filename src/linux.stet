@@ -1,4 +1,5 @@
 // Starts the command on Linux, and provides the Kernel for its run.
+import cores
 import error
 import exec
 import io
@@ -111,6 +112,17 @@ fn state_of_thread(pid: Int, thread: Int) -> State {
   procfs.parse_stat(line)?.state else :running
 }
 
+// Only a read on another thread can be abandoned. A stopped process needs none, and after a fork
+// bomb there may be none to be had.
+fn read_about(process: Sighting, file: Str) -> List<u8>? {
+  path: Path = "/proc/{process.id.pid}/{file}"
+  if process.state == :stopped {
+    return io.read(path) catch _ { return none }
+  }
+
+  cores.without_blocking(() => io.read(path)) catch _ { return none }
+}
+
 table kind_of(signal: Signal) -> unix.SignalKind {
   :stop => :stop
   :kill => :kill
@@ -149,14 +161,14 @@ pub Linux is Kernel {
   }
 
   fn command_line(self, process: Sighting) -> Kernel.command_line {
-    line = io.read("/proc/{process.id.pid}/cmdline") catch _ { return :unreadable }
+    line = read_about(process, "cmdline") else return :unreadable
     :listed(procfs.parse_command_line(line))
   }
 
   // Stet doesn't read the links in /proc, such as /proc/PID/exe.
   fn executable(self, process: Sighting) -> Kernel.executable {
-    stat = io.read("/proc/{process.id.pid}/stat") catch _ { return :unreadable }
-    maps = io.read("/proc/{process.id.pid}/maps") catch _ { return :unreadable }
+    stat = read_about(process, "stat") else return :unreadable
+    maps = read_about(process, "maps") else return :unreadable
     :found(procfs.parse_executable(stat, maps) else return :unreadable)
   }
 

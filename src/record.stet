@@ -1,7 +1,11 @@
 // The record of a frozen tree, from which the report is made.
+import tasks
 import ./family { Family, Member, Status }
 import ./kernel { Id, Kernel, Pid }
 import ./names { stem_of }
+
+// The run isn't ended until it's recorded, so members that hang get only this long, in all.
+const time_for_names = 3s
 
 // A `child` has its parent's position in the record. An `orphan`'s parent was never seen.
 pub type Origin = command | orphan | child(Size)
@@ -36,9 +40,10 @@ pub data Record {
 pub fn Record.of(family: Family) -> Record {
   claim result.is_of(family)
 
+  deadline = Clock.monotonic() + time_for_names
   var entries = List<Entry>()
   for _, member in family.members {
-    program = program_of(member)
+    program = program_of(member, deadline)
     entries.push(Entry {
       pid: member.traced.id.pid,
       origin: origin_of(family, member),
@@ -81,15 +86,20 @@ fn origin_of(family: Family, member: Member) -> Origin {
 }
 
 // Returns none if the member's name may have been cut, and the rest can't be told.
-fn program_of(member: Member) -> Text? {
+fn program_of(member: Member, deadline: MonotonicTime) -> Text? {
   claim if result is some(program) { program.starts_with(stem_of(member.name)) }
   claim names.may_be_cut(member.name)
     or (result is some(program) and program.starts_with(member.name))
 
   if names.may_be_cut(member.name) {
     :found(seen) = member.traced.inspect() else return none
-    if seen.state != :stopped { return none }
-    whole = try names.whole_name(seen, member.name)
+    limit = match seen.state {
+      :zombie => return none
+      :stopped => forever
+      :running | :blocked => deadline - Clock.monotonic()
+    }
+
+    whole = try tasks.limit_waits(limit, () => names.whole_name(seen, member.name))
     if whole != member.name { return whole }
   }
 

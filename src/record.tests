@@ -164,7 +164,27 @@ test "the record has each member's place, program and status" {
   ]
 }
 
-test "the arguments of a process that isn't stopped are never read" {
+test "a process that can't be stopped has its whole name too" {
+  Kernel.exec_script(command, "./week3_assignment_main.sh")
+  if each(true, false) { Kernel.jam(command) } else { Kernel.protect(command) }
+  var family = Family.new(command)
+  expect programs_in(edit family) == ["week3_assignment_main.sh"]
+}
+
+test "processes that hang keep 15 bytes, and neither hold up the record nor spoil other names" {
+  Kernel.exec_script(command, "./week3_assignment_main.sh")
+  subshell = Kernel.fork(command)
+  Kernel.exec_script(Kernel.fork(subshell), "./week3_assignment_task.sh")
+  for pid in [command, subshell] { Kernel.jam(pid) }
+  Kernel.hang = 1h
+  var family = Family.new(command)
+  started = Clock.monotonic()
+  expect programs_in(edit family)
+    == ["week3_assignmen", "week3_assignmen", "week3_assignment_task.sh"]
+  expect Clock.monotonic() - started < 3.1s
+}
+
+test "the arguments of an interpreter that isn't stopped are never read" {
   Kernel.exec(command, "bash", ["main.sh"])
   Kernel.jam(command)
   var family = Family.new(command)

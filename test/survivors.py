@@ -40,12 +40,12 @@ def prefix_for(restriction):
 
 
 @contextmanager
-def watched_family(restriction=None):
+def watched_family(restriction=None, command=(sys.executable, FAMILY)):
     """Yields the watcher and the members' pids, the command's first. It ends them afterwards."""
     prefix = prefix_for(restriction)
     with open("report.txt", "w") as report:  # The survivors would hold a pipe open.
         watcher = subprocess.Popen(
-            [*prefix, PROGRAM, "--record", "record.tsv", sys.executable, FAMILY],
+            [*prefix, PROGRAM, "--record", "record.tsv", *command],
             stdout=subprocess.PIPE, stderr=report,
         )
     pids = [int(watcher.stdout.readline()) for _ in range(4)]
@@ -75,6 +75,15 @@ def members_that_refuse_signals_run_on():
         assert named == dict.fromkeys(pids, "this user couldn't signal"), report
         assert "never held still" in report, report
         assert all(state_of(pid) == "S" for pid in pids)
+
+
+def members_that_run_on_are_recorded_by_their_whole_names():
+    name = "week3_assignment_family.py"
+    command = script(name, f"#!{sys.executable}\n{Path(FAMILY).read_text()}")
+    with watched_family("refused-signals", [command]) as (watcher, _):
+        stop(watcher)
+        rows = Path("record.tsv").read_text().splitlines()[1:]
+        assert [row.split("\t")[4] for row in rows] == [name] * 4, rows
 
 
 def members_whose_kills_are_lost_were_frozen_and_recorded():
@@ -121,6 +130,7 @@ def a_hidden_run_is_over_once_it_has_finished():
 unsupported = []
 for case in [
     members_that_refuse_signals_run_on,
+    members_that_run_on_are_recorded_by_their_whole_names,
     members_whose_kills_are_lost_were_frozen_and_recorded,
     only_the_member_that_a_debugger_holds_is_named,
     a_hidden_member_outside_the_group_is_named,
