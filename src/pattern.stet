@@ -77,6 +77,10 @@ pub fn diagnose(record: Record, breach: Breach) -> Pattern? {
 // How many processes in one line of descent run the same program, and how many started it afresh.
 data Nesting { levels: Int = 0, starts: Int = 0 }
 
+fn Nesting.is_recursive(self, fewest_levels: Int) -> Bool {
+  @starts >= recursive_starts or @levels >= fewest_levels
+}
+
 fn nestings(entries: [Entry], skips_uncollected: Bool) -> List<Nesting> {
   require every at, entry in entries {
     if entry.origin is :child(parent) { parent < at }
@@ -129,9 +133,10 @@ fn find_recursion(entries: [Entry], nested: [Nesting], is_too_deep: Bool) -> Sus
     recursive_forks
   }
 
+  all_copies = with_finished_copies(entries, nested, fewest_levels)
   var candidates = List<(Str, Int)>()
-  for at, nesting in nested {
-    if nesting.starts >= recursive_starts or nesting.levels >= fewest_levels {
+  for at, nesting in all_copies {
+    if nesting.is_recursive(fewest_levels) {
       candidates.push((entries[at].program, nesting.levels))
     }
   }
@@ -140,8 +145,59 @@ fn find_recursion(entries: [Entry], nested: [Nesting], is_too_deep: Bool) -> Sus
   (program, levels) = try candidates.min_by(((name, depth)) => (name.ends_with("sh -c"), -depth))
   Suspect {
     pattern: :recursion(program, levels),
-    weight: nested.count(nesting => nesting.levels > 1),
+    weight: all_copies.count(nesting => nesting.levels > 1),
   }
+}
+
+// A script with a long name that starts itself and exits has ancestors whose names were cut. They
+// count as copies if that makes a recursion, unless they're few and may only have launched it.
+fn with_finished_copies(entries: [Entry], nested: [Nesting], fewest_levels: Int) -> List<Nesting> {
+  claim result.size == nested.size
+  claim every at, nesting in result { nesting == nested[at] or nesting.is_recursive(fewest_levels) }
+
+  var recursive = Set<Text>()
+  for at, nesting in nested {
+    if nesting.is_recursive(fewest_levels) { recursive.add(entries[at].program) }
+  }
+
+  var found = copy nested
+  for at, known in nested {
+    above = finished_copy_above(entries, at) else continue
+    finished = nested[above]
+    may_be_launchers = recursive.has(entries[at].program) or is_a_loops_job(entries, above)
+    if may_be_launchers and not finished.is_recursive(fewest_levels) { continue }
+    both = Nesting {
+      levels: known.levels + finished.levels,
+      starts: known.starts + finished.starts,
+    }
+
+    if both.is_recursive(fewest_levels) { found[at] = both }
+  }
+
+  found
+}
+
+// A copy of its parent would have launched about as many as its parent did.
+fn is_a_loops_job(entries: [Entry], at: Size) -> Bool {
+  entries[at].origin is :child(parent)
+    and entries[parent].launched > fewest_launches * entries[at].launched
+}
+
+// Looks no higher than a live ancestor that runs another program.
+fn finished_copy_above(entries: [Entry], start: Size) -> Size? {
+  entry = entries[start]
+  var above = entry.origin
+  while above is :child(at) {
+    if may_be_finished_copy(entries[at], entry.program) { return at }
+    if entries[at].status == :live and entries[at].program != entry.program { break }
+    above = entries[at].origin
+  }
+
+  none
+}
+
+fn may_be_finished_copy(entry: Entry, program: Str) -> Bool {
+  entry.status != :live and entry.may_be_short_for(program)
 }
 
 fn has_breeding_forks(entries: [Entry]) -> Bool {
@@ -226,7 +282,11 @@ fn find_among_orphans(record: Record, breach: Breach, recursion: Suspect?) -> Su
 
   commonest = try orphans.entry_list().min_by(orphan => -orphan.value)
   weight: Int = if breach is :too_fast { record.orphans_born } else { orphans.values().sum() }
-  if recursion?.pattern is some(:recursion(program, _)) and orphans.has(program) {
+  if recursion?.pattern is some(:recursion(program, _))
+      and record.entries.any(
+        entry => entry.origin is :orphan
+          and (entry.program == program or may_be_finished_copy(entry, program))
+      ) {
     return Suspect { pattern: :relay(program), weight }
   }
 
@@ -254,23 +314,37 @@ fn find_among_orphans(record: Record, breach: Breach, recursion: Suspect?) -> Su
 // fork doesn't count while the command may be running a loop, whose workers may have subshells.
 fn self_starting_orphan(entries: [Entry], has_launcher: Bool) -> Text? {
   command = try entries.first_where(entry => entry.origin is :command)
-  found = try entries.first_where(entry => match entry.origin {
+  var starts = Map<Text, Int>()
+  for entry in entries {
+    if not entry.is_fork { starts.increment(entry.program) }
+  }
+
+  found = entries.filter(entry => match entry.origin {
     :command => false
-    :orphan => is_fresh_start_of(entry, command)
+    :orphan => is_fresh_start_of(entry, command, starts)
     :child(at) => entries[at].origin is :orphan
       and if entry.is_fork {
         entries[at].program == entry.program and (command.status == :exited or not has_launcher)
       } else {
-        is_fresh_start_of(entry, entries[at])
+        is_fresh_start_of(entry, entries[at], starts)
       }
   })
 
-  found.program
+  found.min_by(entry => entry.is_cut)?.program
 }
 
 // Two starts of `sh -c` have the same name, but nothing shows that they run the same code.
-fn is_fresh_start_of(entry: Entry, original: Entry) -> Bool {
-  not entry.is_fork and entry.program == original.program and not entry.runs_inline_code()
+fn is_fresh_start_of(entry: Entry, original: Entry, starts: Map<Text, Int>) -> Bool {
+  if entry.is_fork or entry.runs_inline_code() { return false }
+  entry.program == original.program
+    or (may_be_finished_copy(original, entry.program)
+      and not fits_a_loop(entry, starts[entry.program]))
+}
+
+// Whether it looks like a loop's launcher, or like one of a crowd of jobs.
+fn fits_a_loop(entry: Entry, starts: Int) -> Bool {
+  entry.launched >= fewest_launches_of_helpers
+    or (starts >= fewest_launches and entry.generation < recursive_forks)
 }
 
 spec fn total_uncollected(entries: [Entry]) -> Int {

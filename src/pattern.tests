@@ -177,6 +177,81 @@ test "a lone orphan after many births or generations is a relay" {
   expect tree.pattern(each(deep, :too_fast)) == :relay("relay.sh")
 }
 
+const again = "week3_assignment_again.sh"
+const main_script = "week3_assignment_main.sh"
+const worker = "week3_assignment_worker.sh"
+
+test "a script with a long name is recursion, however many of its earlier copies have exited" {
+  levels = each(3..=8)
+  exited = each(0..levels)
+  program = each(again, "countdown_timer")
+  var tree = Tree.of(program)
+  tree.add_chain([program], levels - 1)
+  for at in 0..exited { tree.entries[at].status = :exited }
+  tree.cut_finished_names()
+
+  // One or two, above three live copies, can't be told from the launchers in the next test.
+  left_out = if program == again and exited <= 2 and levels - exited >= 3 { exited } else { 0 }
+  expect tree.pattern(each(deep, crowded, :too_fast)) == :recursion(program, levels - left_out)
+}
+
+test "a launcher that has exited isn't a level of a recursion whose name begins alike" {
+  var tree = Tree.of(main_script, :exited)
+  tree.add_chain([again], 6)
+  tree.cut_finished_names()
+  expect tree.pattern(deep) == :recursion(again, 6)
+}
+
+test "a relay with a long name is recursion, though no copy was seen with its parent" {
+  var tree = Tree.of(again, :exited)
+  for _ in 0..200 { tree.add(:orphan, "sleep") }
+  if each(true, false) { tree.add(tree.add(:orphan, again, :exited), "sleep") }
+  tree.add(:orphan, again)
+  tree.cut_finished_names()
+  expect tree.pattern(each(crowded, :too_fast)) == :relay(again)
+}
+
+test "the jobs of a loop that has exited aren't its copies because their names begin alike" (
+  children: u8,
+  orphans: Jobs,
+) {
+  var tree = Tree.of(main_script, :exited)
+  for at in 0..orphans + children {
+    tree.add(if at < orphans { :orphan } else { :child(0) }, worker)
+    tree.add_chain(["week3_assignment_helper.sh", "week3_assignment_task.sh"], 1)
+  }
+
+  tree.cut_finished_names()
+  expect tree.pattern(each(crowded, :too_fast))
+    is some(:detaching_loop(_, _) | :launching_loop(_, _))
+}
+
+test "two levels that have exited are recursion if they branch alike, and otherwise a loop" {
+  helpers = each(1, 10)
+  var tree = Tree.of(main_script, :exited)
+  for _ in 0..10 {
+    job = tree.add(:child(0), worker, :exited)
+    for _ in 0..helpers { tree.add(job, again) }
+  }
+
+  tree.cut_finished_names()
+  expect tree.pattern(crowded)
+    == if helpers == 10 {
+      Pattern.recursion(again, 3)
+    } else {
+      :launching_loop(tree.entries[0], 10)
+    }
+}
+
+test "a loop isn't a copy of the script that launched it because their names begin alike" {
+  var tree = Tree.of(main_script, :exited)
+  tree.add(:orphan, worker)
+  tree.entries[1].launched = 40
+  for _ in 0..200 { tree.add(:orphan, "sleep") }
+  tree.cut_finished_names()
+  expect tree.pattern(crowded) == :detaching_loop("sleep", 201)
+}
+
 test "a chain of different programs has no pattern" {
   var tree = Tree.of("make")
   tree.add_chain(["sh -c", "gcc", "cc1"], 1)

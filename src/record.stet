@@ -21,9 +21,9 @@ pub data Entry {
   is_cut: Bool = false,  // Only the first 15 bytes of its name are known, and there may be more.
 }
 
-// Whether its own name was cut, and could be the start of this whole one.
-pub fn Entry.may_be_named_as(self, other: Entry) -> Bool {
-  @is_cut and not other.is_cut and other.program.starts_with(stem_of(@program))
+// Whether its own name was cut, and could be the start of this other one.
+pub fn Entry.may_be_short_for(self, program: Str) -> Bool {
+  @is_cut and program != @program and program.starts_with(stem_of(@program))
 }
 
 // Such a program is named as in "sh -c".
@@ -217,7 +217,7 @@ fn share_name(edit entries: [Entry], from: Size, to: Size) {
 
   lacks_script = interpreter_named(entries[to].program) is not none
     and entries[from].program.starts_with("{entries[to].program} ")
-  if lacks_script or entries[to].may_be_named_as(entries[from]) {
+  if lacks_script or entries[to].may_be_short_for(entries[from].program) {
     entries[to].program = entries[from].program
     entries[to].is_cut = false
   }

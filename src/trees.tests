@@ -32,6 +32,16 @@ pub fn Tree.add(
   :child(@entries.size - 1)
 }
 
+// Cuts the long names of those that have finished, as a record does.
+pub fn Tree.cut_finished_names(edit self) {
+  for edit entry in @entries {
+    if entry.status != :live and entry.program.size >= 15 {
+      entry.program.truncate(15)
+      entry.is_cut = true
+    }
+  }
+}
+
 // A script that has forked workers, each with this many finished forks of its own.
 pub fn Tree.pool(jobs: [Int]) -> Tree {
   var tree = Tree.of("pool.py")

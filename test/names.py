@@ -84,4 +84,14 @@ check("  week3_assignment_a copy.sh (pid ", "--max-live", 5,
 
 # A script that starts itself and exits is recursion.
 again = assignment("again", 'if [ $1 -lt 7 ]; then "$0" $(($1 + 1)) & sleep 0.2; else sleep 30; fi')
-check("Pattern: recursion", "--max-depth", 6, again, 1)
+starts_itself = "Pattern: recursion\n  week3_assignment_again.sh starts itself"
+check(starts_itself, "--max-depth", 6, again, 1)
+
+# So is one that exits at once, and leaves a job behind each time.
+assignment("again", 'sleep 30 &\nif [ $1 -lt 12 ]; then "$0" $(($1 + 1)) & else wait; fi')
+check("Pattern: recursion", "--max-live", 12, again, 1)
+
+# A loop that exits before its workers do is still a loop.
+assignment("worker", "sleep 30")
+check("Pattern: launching loop", "--max-live", 30,
+      assignment("main", f"for i in $(seq 20); do {worker} & done"))
