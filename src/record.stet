@@ -77,7 +77,8 @@ spec fn Entry.stands_for(self, member: Member, family: Family) -> Bool {
     and (@pid, @status, @generation) == (member.traced.id.pid, member.status, member.generation)
     and (@is_fork, @launched) == (member.is_fork, member.launched)
     and @program.starts_with(stem_of(member.name))
-    and (names.may_be_cut(member.name) or @program.starts_with(member.name))
+    and (names.may_be_cut(member.name) or (not @is_cut and @program.starts_with(member.name)))
+    and (not @is_cut or @program == member.name)
 }
 
 fn origin_of(family: Family, member: Member) -> Origin {
