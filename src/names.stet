@@ -15,8 +15,7 @@ pub fn without_folders(path: Str) -> Str { path.cut_last('/').1 else path }
 pub fn whole_name(process: Sighting, cut_name: Str) -> Text? {
   claim if result is some(name) { name.starts_with(stem_of(cut_name)) }
 
-  // The executable comes first, since whoever starts a program may put anything on its command
-  // line.
+  // The executable comes first, since a program may be given any command line.
   var paths = List<Text>()
   if Kernel.executable(process) is :found(path) { paths.push(path) }
   if Kernel.command_line(process) is :listed(words) { paths.append(possible_files(words)) }
@@ -34,9 +33,13 @@ pub fn whole_name(process: Sighting, cut_name: Str) -> Text? {
 fn possible_files(command_line: [Text]) -> List<Text> {
   count = match command_line {
     [first, ..] if not first.has('/') => 1
-    [_, second, ..] if second.starts_with("-") or not (second.has('/') or second.has('.')) => 3
+    [_, second, third, ..] if third.has('/') or not looks_like_a_file(second) => 3
     else => 2
   }
 
   command_line.first_items(count).filter(word => not word.starts_with("-"))
+}
+
+fn looks_like_a_file(word: Str) -> Bool {
+  not word.starts_with("-") and (word.has('/') or word.has('.'))
 }

@@ -135,6 +135,12 @@ test "a finished process keeps 15 bytes of its name, unless a fork links it to a
   ]
 }
 
+test "a script has its whole name if its #! line has a second path" {
+  Kernel.exec_script(command, "./week3_assignment_main.sh", hash_bang: "/usr/bin/time /bin/sh")
+  var family = Family.new(command)
+  expect programs_in(edit family) == ["week3_assignment_main.sh"]
+}
+
 test "a script that renames itself isn't named after its argument" {
   words =
     each("/bin/sh ./a", "/bin/sh -e ./a", "/bin/sh a.sh", "sh a").words().map(word => copy word)
