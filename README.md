@@ -59,8 +59,16 @@ tree's shape, and that has limits:
   recursion.
 - With `--burst-births` below about 500, too few parents may be seen to tell a loop that detaches
   its jobs from a script that starts itself and exits.
-- Linux keeps only the first 15 bytes of a program's name, so two `#!` scripts whose names begin
-  alike are taken for one, and may be called recursion.
+
+## Names
+A live process is named by the whole name of the script or compiled program that it runs, without
+folders or arguments. A script that's given to an interpreter is named as in `python3 pool.py`. A
+fork that has started nothing else has the name of the process that it was forked from.
+
+Where the whole name can't be told, its first 15 bytes stand, which is all that Linux keeps. That
+may be so for a process that has finished, has renamed itself or can't be read, and it's always so
+in the list of survivors. Such names may be taken for one another. A finished script may also be
+taken for an earlier copy of a live one whose name begins alike, and so be called recursion.
 
 ## Options
 Options go before the command, and whatever follows the command is passed to it.
@@ -86,6 +94,9 @@ Options go before the command, and whatever follows the command is passed to it.
 
 forkwatch catches mistakes, and isn't a sandbox. A run can kill the watcher, or have another service
 start processes for it. A fast fork bomb can fill the user's process limit before it's frozen.
+
+**Stop forkwatch with SIGTERM (a plain `kill`) or Ctrl-C, and not with SIGKILL (`kill -9`).** SIGTERM
+ends the whole run. SIGKILL ends only the command, and leaves the rest going with nobody watching.
 
 ## What's proved
 A *member* is a process that forkwatch has traced to the run. The proofs begin with the kernel's
@@ -119,17 +130,19 @@ answers and end with what's asked of it. They don't show that forkwatch finishes
 - **Ending.** Nothing is killed until the freeze has finished or given up, and the tree has been
   recorded. Each member that's live then, or after the last scan, is sent the kill.
 - **Recording.** The record has one entry for each member as the freeze left it, with its pid,
-  parent, generation, status and name. `--record` writes a line for each entry, which begins with
-  its pid. The other columns, and the script that follows an interpreter's name, are only tested.
+  parent, generation and status, and a name that begins with the one that Linux kept, less any
+  letter that was cut in two. `--record` writes a line for each entry, which begins with its pid.
+  The other columns, the rest of a long name, and the script that follows an interpreter's name,
+  are only tested.
 - **Folding and drawing.** The branches' counts add up to the record, in all and for each program
   and status. The printed report has exactly one row for each branch, which begins with its count,
   and those counts add up to the printed total, which is the record's. The names, notes and joining
   lines that follow the counts are only tested.
 - **Missing waits.** A run that's stopped for uncollected children, and has any in its record, gets
-  the pattern that the rule above gives, and the report has that pattern's heading. Under any
-  budget, missing waits pick the parent that has the most, the earliest on a tie, and their counts
-  of finished children add up to the record's uncollected children. The number of other parents,
-  and the words below the heading, are only tested.
+  the pattern that the rule above gives for the recorded names, and the report has that pattern's
+  heading. Under any budget, missing waits pick the parent that has the most, the earliest on a tie,
+  and their counts of finished children add up to the record's uncollected children. The number of
+  other parents, and the words below the heading, are only tested.
 - **Survivors.** Every member that's still known to be alive after the last scan, and every child
   that this scan found hidden, is listed as a survivor. Each survivor that's listed has a line with
   its pid in the printed report, and the exit code is then 124. The report says so if that scan was
@@ -141,6 +154,7 @@ answers and end with what's asked of it. They don't show that forkwatch finishes
 - Scanning, freezing and ending run against a simulated kernel, in which processes fork, exit, thaw,
   reuse pids, refuse signals, hang and hide between any two calls. A member that hides after it was
   traced is tested only there.
+- That live programs whose names begin alike are told apart is tested on drawn and real trees.
 - Naming the pattern under the other budgets is tested on made-up and real trees.
 - The scripts in test/ run the built program on real runaways: with bystanders, with members that
   leave their session or fork from a thread, and with a tree of over 2,000 processes.
