@@ -1,26 +1,5 @@
 # Notes
 
-## Open questions about the spec
-- **What is a burst's allowance?** The spec gives no form or numbers. Here depth, live members and
-  uncollected children may each pass their budget by a set factor for a set time, and births may
-  run ahead of their rate by a set count. All of these are options.
-- **When is a run over?** A script can start a copy of itself and exit, so the command's exit can't
-  be the end. The wrapper watches until the last member is gone, so a command that leaves a server
-  behind keeps it waiting.
-- **Whose is an uncollected child with no recorded parent,** such as an orphan that a debugger
-  holds? Here it's no parent's, but it counts toward the total that a parent needs over half of.
-  Missing waits give it a line of its own, and name no parent if no parent has any.
-- **How can a survivor be named if /proc hides it?** A hidden process's descendants can't be found,
-  and under `hidepid=2` a surviving parent's hidden child looks like one that has just left. Here
-  the report names the ancestor that couldn't be inspected, or says that it may have missed some.
-- **Should children that /proc hides count toward the budgets?** Here they don't, so a runaway made
-  only of them isn't stopped. They could be counted as live, though some may have finished.
-- **Must every birth be counted?** The spec says that the tree is sampled, so here only children
-  that a sample sees are. A loop that forks and waits for 900 instant children a second can pass the
-  default rate of 100. An exact count would need ptrace, seccomp or a privilege.
-- **Should the run end if the watcher is killed outright?** Here only the command does. Ending the
-  rest would need a second process that watches the watcher.
-
 ## Rules that must always hold
 1. Only processes traced to this run are frozen or killed.
 2. A run that keeps to its budgets, or bursts briefly within its allowance, is left alone.
@@ -33,10 +12,17 @@
    half of them, and some program is nested in itself five or more levels deep without them.
 8. The finished children that an explanation of missing waits counts add up to the uncollected
    children in the record.
+9. Live processes that run differently named files, and haven't renamed themselves, are never taken
+   for one program because their names begin alike.
 
 ## Other rules that a user would notice
-- Samples come every 1 ms while the tree is changing, and up to 20 ms apart while it isn't. A process
-  that lives and dies between two samples isn't counted.
+- In a burst, depth, live members and uncollected children may each pass their budget by a set
+  factor for a set time, and births may run ahead of their rate by a set count. All are options.
+- A run is over when its last member is gone, and not when the command exits. So a command that
+  leaves a server behind keeps the watcher waiting.
+- Samples come every 1 ms while the tree is changing, and up to 20 ms apart while it isn't. Only
+  births that a sample sees are counted, so a loop that forks and waits for 900 instant children a
+  second can pass the default rate of 100.
 - A count of live or uncollected members that's over budget is checked by a second look, and only
   those that haven't changed are held against the run.
 - A newcomer may have been born at any time since the last scan but one began, and gets the benefit
@@ -45,6 +31,9 @@
   the birth rate.
 - An orphan whose parent was never seen gets the lowest generation that it could have.
 - The watcher collects finished orphans itself, and they don't count as uncollected unless it can't.
+- An uncollected child with no recorded parent, such as an orphan that a debugger holds, is no
+  parent's, but counts toward the total that a parent needs over half of. Missing waits give it a
+  line of its own, and name no parent if no parent has any.
 - When the broken budget is uncollected children, the levels given for a recursion leave them out.
   Their descendants still count, and so do ancestors that have exited.
 - The freeze is done when three scans in a row find no change and nobody running. Freezing and
@@ -53,6 +42,17 @@
   blocked in the kernel doesn't count as running.
 - A script's name is its interpreter's first argument that's neither an option nor an option's
   value. Only the common options are known, so a rare one's value may be taken for the script.
+- A long name is completed when the tree is recorded, from the process's executable or else its
+  command line. So if a link's target or a script's interpreter shares its first 15 bytes, that
+  file's name is used. A process that renames itself after a path that it was given may get that
+  path's whole name.
+- Reading the names of members that couldn't be stopped may take 3 seconds in all. Those that are
+  still unread keep their first 15 bytes.
+- A finished process whose name was cut gets the rest from a live fork of its own, or from its
+  parent if it's a fork. A live fork keeps its name if its parent goes on to run another file.
+- Finished ancestors whose cut names fit a script's count as its earlier copies, unless the tree
+  suggests that they only launched it. So a recursion's levels may be out by a few. Rule 7 goes by
+  the recorded names alone.
 - The pattern is reported as "unclear" if the tree shows none of the three.
 - The command runs in a session of its own, at 10 more niceness. It can read a terminal on its
   standard input, but can't open /dev/tty, as a password prompt would. It doesn't get the
@@ -62,9 +62,13 @@
   signal. Ctrl-Z is ignored. The watcher can't catch SIGKILL or the signal of a crash, such as
   SIGABRT, which take the command with it and leave the rest of the run going, unwatched. Nor can it
   catch SIGSTOP, SIGTTIN or SIGTTOU, which suspend the watch and not the run.
-- A child that /proc hides, such as another user's under `hidepid`, isn't traced or counted. It keeps
-  the watch going, and is named as a survivor if the run is stopped. That lasts until it ends, if
-  it's the command or an orphan, and otherwise until it's collected.
+- A child that /proc hides, such as another user's under `hidepid`, isn't traced, and doesn't count
+  toward the budgets, so a runaway made only of them isn't stopped. It keeps the watch going, and is
+  named as a survivor if the run is stopped. That lasts until it ends, if it's the command or an
+  orphan, and otherwise until it's collected.
+- A hidden process's descendants can't be found, and under `hidepid=2` a surviving parent's hidden
+  child looks like one that has just left. The report names the ancestor that couldn't be inspected,
+  or says that it may have missed some.
 - A command that hides after it was traced counts as live until it ends. While any traced member
   can't be read, no scan counts as settled, and a report says so.
 - A script with no `#!` line isn't handed to a shell. It's refused, with exit code 126.
