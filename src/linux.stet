@@ -114,8 +114,7 @@ fn state_of_thread(pid: Int, thread: Int) -> State {
 
 // Only a read on another thread can be abandoned. A stopped process needs none, and after a fork
 // bomb there may be none to be had.
-fn read_about(process: Sighting, file: Str) -> List<u8>? {
-  path: Path = "/proc/{process.id.pid}/{file}"
+fn read_about(process: Sighting, path: Path) -> List<u8>? {
   if process.state == :stopped {
     return io.read(path) catch _ { return none }
   }
@@ -161,14 +160,14 @@ pub Linux is Kernel {
   }
 
   fn command_line(self, process: Sighting) -> Kernel.command_line {
-    line = read_about(process, "cmdline") else return :unreadable
+    line = read_about(process, "/proc/{process.id.pid}/cmdline") else return :unreadable
     :listed(procfs.parse_command_line(line))
   }
 
   // Stet doesn't read the links in /proc, such as /proc/PID/exe.
   fn executable(self, process: Sighting) -> Kernel.executable {
-    stat = read_about(process, "stat") else return :unreadable
-    maps = read_about(process, "maps") else return :unreadable
+    stat = read_about(process, "/proc/{process.id.pid}/stat") else return :unreadable
+    maps = read_about(process, "/proc/{process.id.pid}/maps") else return :unreadable
     :found(procfs.parse_executable(stat, maps) else return :unreadable)
   }
 
