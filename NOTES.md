@@ -1,8 +1,13 @@
 # Notes
 
+## Open questions
+- Should a budget of 0 be accepted? A summary's peak can be 0, as `uncollected` usually is, but the
+  budgets and `--burst-births` still start at 1. So a peak of 0 has to be given as 1 (rule 12).
+
 ## Rules that must always hold
 1. Only processes traced to this run are frozen or killed.
-2. A run that keeps to its budgets, or bursts briefly within its allowance, is left alone.
+2. A run that keeps to its budgets, or bursts briefly within its allowance, is left alone until a
+   time limit passes.
 3. A run that is seen to outgrow its allowance is stopped.
 4. The tree is frozen and recorded before any of it is killed.
 5. The counts in the folded tree add up to the recorded tree.
@@ -14,12 +19,20 @@
    children in the record.
 9. Live processes that run differently named files, and haven't renamed themselves, are never taken
    for one program because their names begin alike.
+10. A run is never stopped for a time limit that hasn't passed, and one that's seen to outlast a
+    limit is stopped. `--linger` never stops a command that leaves nothing behind.
+11. Each run adds exactly one whole line to a summary that can be saved, and that line agrees with
+    the report.
+12. The peaks are the least that would do. With `--burst-factor 1` and the same `--max-rate`, budgets
+    and `--burst-births` set to them would have left the same samples alone, and any lower wouldn't.
 
 ## Other rules that a user would notice
 - In a burst, depth, live members and uncollected children may each pass their budget by a set
   factor for a set time, and births may run ahead of their rate by a set count. All are options.
 - A run is over when its last member is gone, and not when the command exits. So a command that
-  leaves a server behind keeps the watcher waiting.
+  leaves a server behind keeps the watcher waiting, unless there's a time limit.
+- A time limit has passed once exactly its time has gone by. It stops a run only if some process is
+  still alive after that, so finished children that the command never waited for don't count.
 - Samples come every 1 ms while the tree is changing, and up to 20 ms apart while it isn't. Only
   births that a sample sees are counted, so a loop that forks and waits for 900 instant children a
   second can pass the default rate of 100.
@@ -54,14 +67,23 @@
   suggests that they only launched it. So a recursion's levels may be out by a few. Rule 7 goes by
   the recorded names alone.
 - The pattern is reported as "unclear" if the tree shows none of the three.
+- In a summary, the command ended by itself if it had ended before the watcher began to kill the run.
+  One that refuses the kill and exits afterwards has no `command_exit`.
+- A run is also `unstarted` if forkwatch itself failed before it could start the command.
+- The peaks include the sample at which a run was stopped. A scan is cut short above the ceiling for
+  live members, so a stopped run may have had more than its peaks say.
+- The summary's line is saved before the record and the report. A watcher waits for as long as
+  another holds the file's lock. A signal that comes then doesn't change the outcome, and limits the
+  wait to 3 more seconds.
 - The command runs in a session of its own, at 10 more niceness. It can read a terminal on its
   standard input, but can't open /dev/tty, as a password prompt would. It doesn't get the
   environment variables whose names begin with `STET_`.
 - Ctrl-C, or another signal that would end the watcher, ends the run as a breach would, with no
-  pattern in the report. If nothing survived and any record was saved, the watcher then dies of that
-  signal. Ctrl-Z is ignored. The watcher can't catch SIGKILL or the signal of a crash, such as
-  SIGABRT, which take the command with it and leave the rest of the run going, unwatched. Nor can it
-  catch SIGSTOP, SIGTTIN or SIGTTOU, which suspend the watch and not the run.
+  pattern in the report. If nothing survived, and any record and summary were saved, the watcher
+  then dies of that signal. Ctrl-Z is ignored. The watcher can't catch SIGKILL or the signal of a
+  crash, such as SIGABRT, which take the command with it, add no line to a summary, and leave the
+  rest of the run going, unwatched. Nor can it catch SIGSTOP, SIGTTIN or SIGTTOU, which suspend the
+  watch and not the run.
 - A child that /proc hides, such as another user's under `hidepid`, isn't traced, and doesn't count
   toward the budgets, so a runaway made only of them isn't stopped. It keeps the watch going, and is
   named as a survivor if the run is stopped. That lasts until it ends, if it's the command or an
