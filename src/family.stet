@@ -116,6 +116,17 @@ fn Family.inspect(self, traced: Traced) -> Inspection {
 // Every member descends from a child of the watcher, and one that has ended has no descendants.
 fn Family.has_died_out(self) -> Bool { Kernel.has_command_ended() and own_children() == [@command] }
 
+// Whether anyone in the run is still alive. A scan can't tell while members come and go: it may
+// count one that has since left, or miss a whole relay. But whoever is alive descends from a child
+// of the watcher that hasn't finished. The children are listed last, so that the list has all that
+// the finished ones left behind.
+pub fn Family.is_anyone_left(self) -> Bool {
+  if not Kernel.has_command_ended() { return true }
+  finished = Set.of(Kernel.finished_orphans())
+  children = own_children() else return true
+  children.any(pid => pid != @command and not finished.has(pid))
+}
+
 // A scan takes time, so it can count both a member and the one that took its place. This looks at
 // them again, and counts those whose status hasn't changed. They all had it at once, between the
 // two looks.

@@ -170,3 +170,14 @@ test "whatever happens during scans, the family is the run" (events: List<Event>
   expect last.live == Kernel.living().size
   expect last.uncollected == real.count(process => process.state == :zombie)
 }
+
+test "whether anyone is left is told rightly, whatever happens meanwhile" (events: List<Event>) {
+  Kernel.fork(Kernel.fork(command))
+  Kernel.exit(command)
+  family = Family.new(command)
+  Kernel.events = events
+  while not Kernel.events.is_empty() {
+    was_alive = not Kernel.living().is_empty()
+    if family.is_anyone_left() { expect was_alive } else { expect Kernel.living().is_empty() }
+  }
+}

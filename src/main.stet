@@ -12,6 +12,7 @@ import ./kernel { Kernel }
 import ./linux { CantRun, Linux }
 import ./options { Options }
 import ./report
+import ./time_limits { TimeLimits }
 import ./watch { Alarm }
 
 // Otherwise the exit code is the command's own, or 126 or 127 if it can't be run.
@@ -31,8 +32,16 @@ claim never uses Exec.signal except [Kernel.signal_group, fresh_start.run_copy]
 
 type Outcome = finished(exit_code: u8) | stopped(Alarm, Halt)
 
-fn supervise(command: Command, budgets: Budgets, signals: sockets.SignalQueue) -> Outcome {
-  claim before watch.watch(_, given, _) { given == budgets }
+fn supervise(
+  command: Command,
+  budgets: Budgets,
+  limits: TimeLimits,
+  signals: sockets.SignalQueue,
+) -> Outcome {
+  claim before watch.watch(_, given, given_limits, _) {
+    given == budgets and given_limits == limits
+  }
+
   claim after watch.watch returned some(_) { halt.halt called }
   claim every halt.halt returned halted {
     succeeds and result is :stopped(_, kept) and kept == halted
@@ -42,7 +51,7 @@ fn supervise(command: Command, budgets: Budgets, signals: sockets.SignalQueue) -
   var system = Linux.start(command)
   var family = Family.new(system.command_pid())
   with Kernel = edit system {
-    if watch.watch(edit family, budgets, signals) is some(alarm) {
+    if watch.watch(edit family, budgets, limits, signals) is some(alarm) {
       return :stopped(alarm, halt.halt(edit family))
     }
   }
@@ -64,7 +73,7 @@ fn main() -> u8 {
   command = exec.any_program(options.command.setting(), options.arguments.texts())
   outcome = sockets.receive_signals(
     watch.caught_signals,
-    signals => supervise(command, options.budgets(), signals),
+    signals => supervise(command, options.budgets(), options.time_limits(), signals),
   ) catch e {
     return match e {
       CantRun(why) => {

@@ -1,8 +1,10 @@
 // The command line.
 import cli
 import ./budget { Allowance, Budget, Budgets, Factor }
+import ./time_limits { TimeLimits }
 
-type BurstTime = Duration where it >= 0s, "can't be negative"
+type Time = Duration where it >= 0s, "can't be negative"
+type PositiveTime = Duration where it > 0s, "has to be above zero"
 
 // Runs a command, and stops it if it creates processes out of control.
 pub data Options {
@@ -11,8 +13,10 @@ pub data Options {
   max_uncollected: Budget = 30,  // finished children that nobody has waited for
   max_rate: Budget = 100,        // new processes a second
   burst_factor: Factor = 2,      // a burst may reach N times the first three budgets
-  burst_time: BurstTime = 1s,    // and stay over them for this long
+  burst_time: Time = 1s,         // and stay over them for this long
   burst_births: Budget = 1000,   // how many births a burst may run ahead of --max-rate
+  max_time: PositiveTime?,       // stop a run that isn't over this long after it started
+  linger: Time?,                 // stop a run that isn't over this long after the command exited
   record: cli.File?,             // if the run is stopped, save every recorded process here
   command: cli.Setting,
   arguments: cli.Rest,
@@ -28,4 +32,8 @@ pub fn Options.budgets(self) -> Budgets {
     births_per_second: @max_rate,
     allowance: Allowance { factor: @burst_factor, time: @burst_time, births: @burst_births },
   }
+}
+
+pub fn Options.time_limits(self) -> TimeLimits {
+  TimeLimits { max_time: @max_time, linger: @linger }
 }

@@ -27,3 +27,14 @@ test "each option sets its own budget" {
     allowance: Allowance { factor: 5, time: 6s, births: 7 },
   }
 }
+
+fn time_limits_for(line: Str) -> TimeLimits {
+  Env.arguments = line.words().map(word => copy word)
+  cli.given<Options>().time_limits()
+}
+
+test "the time limits are off unless they're given" {
+  expect time_limits_for("make --max-time 1s") == TimeLimits { max_time: none, linger: none }
+  expect time_limits_for("--max-time 1m --linger 0s make")
+    == TimeLimits { max_time: 60s, linger: 0s }
+}

@@ -31,6 +31,9 @@ pub fn lines(budgets: Budgets, alarm: Alarm, halt: Halt) -> List<Text> {
   lines.push("forkwatch: stopped the run after {seconds(alarm.at)}.")
   lines.push(match alarm.reason {
     :broke(breach) => describe_breach(budgets, breach)
+    :overran(:time(limit)) => "It ran out of time. --max-time is {limit}."
+    :overran(:linger(limit)) =>
+      "The command exited, but left processes running. --linger is {limit}."
     :interrupted(signal) =>
       "The watcher received SIG{signal.name.upper_ascii()}. No budget was broken."
   })

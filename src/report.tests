@@ -46,6 +46,14 @@ test "a whole report" {
     """
 }
 
+test "a time limit is reported with its option, and with no pattern" {
+  out_of_time = report(:overran(:time(500ms)))
+  lingered = report(:overran(:linger(200ms)))
+  expect out_of_time[1] == "It ran out of time. --max-time is 500ms."
+  expect lingered[1] == "The command exited, but left processes running. --linger is 200ms."
+  expect each(out_of_time, lingered)[2..] == report(:interrupted(:int))[2..]
+}
+
 test "a breach names its option and its allowance" {
   expect describe_breach(budgets, :too_high(:depth, 7))
     == "It reached 7 generations. --max-depth is 3, and a burst may reach 6."

@@ -4,12 +4,13 @@ import unix
 import ./budget { Breach, Budgets, Meter, Sample }
 import ./family { Census, Family, Status }
 import ./kernel { Kernel }
+import ./time_limits { Overrun, TimeLimits }
 
 // Samples come quickly while members are being born, to see short-lived ones and their parents.
 const shortest_pause = 1ms
 const longest_pause = 20ms
 
-pub type Reason = broke(Breach) | interrupted(unix.SignalKind)
+pub type Reason = broke(Breach) | overran(Overrun) | interrupted(unix.SignalKind)
 pub data Alarm { reason: Reason, at: Duration }
 
 // Any of these would end or suspend the watcher, and the run would go on with nobody watching.
@@ -19,11 +20,17 @@ pub const caught_signals: List<unix.SignalKind> = unix.SignalKind.all.filter(
 )
 
 // Returns none once every member has finished by itself.
-pub fn watch(edit family: Family, budgets: Budgets, signals: sockets.SignalQueue) -> Alarm? {
+pub fn watch(
+  edit family: Family,
+  budgets: Budgets,
+  limits: TimeLimits,
+  signals: sockets.SignalQueue,
+) -> Alarm? {
   // Watching leaves the run alone.
   claim Kernel.signal never called and Kernel.signal_group never called
 
-  // It stops at the first breach, and otherwise only for a signal or once the run is over.
+  // It stops at the first breach, and otherwise only for a time limit, a signal or once the run is
+  // over.
   claim before Meter.judge(meter, _) { meter.budgets == budgets }
   claim before Family.scan(_, _) {
     every Meter.judge returned verdict { verdict is none }
@@ -31,6 +38,7 @@ pub fn watch(edit family: Family, budgets: Budgets, signals: sockets.SignalQueue
 
   claim match result?.reason {
     some(:broke(breach)) => last Meter.judge returned verdict and verdict == breach
+    some(:overran(overrun)) => last TimeLimits.overrun returned passed and passed == overrun
     some(:interrupted(signal)) => last sockets.SignalQueue.next returned got and got == signal
     none => last Family.scan returned census and census.is_over()
   }
@@ -49,7 +57,7 @@ pub fn watch(edit family: Family, budgets: Budgets, signals: sockets.SignalQueue
 
   started = Clock.monotonic()
   var meter = Meter.new(budgets), pause = shortest_pause, scan_limit = budgets.ceiling(:live)
-  var scan_began = 0s
+  var scan_began = 0s, command_exited: Duration? = none
   loop {
     // A child that was born during the last scan is missed by this one too, if its parent exits.
     last_began = replace(edit scan_began, Clock.monotonic() - started)
@@ -62,9 +70,17 @@ pub fn watch(edit family: Family, budgets: Budgets, signals: sockets.SignalQueue
     })
 
     if census.is_over() { return none }
+
+    // This is asked before the clock is read, so that --linger never counts from before the exit.
+    has_just_exited =
+      limits.linger is not none and command_exited is none and Kernel.has_command_ended()
     at = Clock.monotonic() - started
+    if has_just_exited { command_exited = at }
     sample = sample_of(census, family, budgets, at, lag: at - last_began)
     if meter.judge(sample) is some(breach) { return Alarm { reason: :broke(breach), at } }
+    if limits.overrun(at, command_exited) is some(overrun) and family.is_anyone_left() {
+      return Alarm { reason: :overran(overrun), at }
+    }
 
     // Too few of them lasted until the recount, so it takes more to show a crowd like this one.
     if live > scan_limit { scan_limit *= 2 }

@@ -15,11 +15,15 @@ const small = Budgets {
 }
 
 // Watches while `script` plays the command.
-fn watch_while(script: concurrent fn(), budgets: Budgets = small) -> Alarm? {
+fn watch_while(
+  script: concurrent fn(),
+  budgets: Budgets = small,
+  limits: TimeLimits = TimeLimits {},
+) -> Alarm? {
   var family = Family.new(command)
   (alarm, _) = sockets.receive_signals(
     caught_signals,
-    signals => tasks.all(() => watch(edit family, budgets, signals), script),
+    signals => tasks.all(() => watch(edit family, budgets, limits, signals), script),
   )
   expect Kernel.signaled.is_empty()
   alarm
@@ -171,4 +175,88 @@ test "Ctrl-C ends the watch, and neither Ctrl-Z nor a harmless signal does" {
   Signals.after(1s, each(:tstp, :winch, :chld, :cont))
   Signals.after(2s, :int)
   expect watch_while(() => {})?.reason == :interrupted(:int)
+}
+
+test "a run that hangs is stopped at the first sample after --max-time" {
+  sim.set_max_delay(0ms)
+  alarm = watch_while(() => {}, limits: TimeLimits { max_time: 500ms, linger: 0s })
+  expect alarm is some(Alarm { reason: :overran(:time(500ms)), at }) and 500ms <= at <= 520ms
+}
+
+test "--linger counts from the command's exit, even if what's left is hidden" {
+  sim.set_max_delay(0ms)
+  Kernel.hide(Kernel.fork(command), each(:shown, :denied, :left_out))
+  alarm = watch_while(
+    () => {
+      sleep(2s)
+      Kernel.exit(command)
+    },
+    limits: TimeLimits { max_time: 5s, linger: 200ms },
+  )
+
+  expect alarm is some(Alarm { reason: :overran(:linger(200ms)), at }) and 2.2s <= at <= 2.24s
+}
+
+test "what the command leaves behind may finish within --linger" {
+  sim.set_max_delay(0ms)
+  alarm = watch_while(
+    () => {
+      sleep(1.5s)
+      Kernel.fork(command)
+      Kernel.exit(command)
+      sleep(999ms)
+      finish_run()
+    },
+    limits: TimeLimits { linger: 1s },
+  )
+
+  expect alarm is none
+}
+
+test "a command that leaves nothing alive is left alone, wherever in a scan it exits" {
+  child = Kernel.fork(command)
+  last_steps: List<Event> = each([:exit(child)], [:exit(child), :wait(command)])
+  Kernel.events = List.filled(each(0..30), Event.idle) + last_steps + [:exit(command)]
+  expect watch_while(() => {}, limits: TimeLimits { linger: 0s }) is none
+}
+
+test "a run that ends in time is left alone, though the scan that sees it end is late" {
+  sim.set_max_delay(0ms)
+  Kernel.fork(command)
+  Kernel.delay = 1s
+  ends_after = each(0ms, 500ms, 1.5s, 2.5s)
+  alarm = watch_while(
+    () => {
+      sleep(ends_after)
+      finish_run()
+    },
+    limits: TimeLimits { max_time: ends_after + 1ms },
+  )
+
+  expect alarm is none
+}
+
+test "a relay is stopped for a time limit, though no scan finds any of it alive" {
+  sim.set_max_delay(0ms)
+  Kernel.delay = 10ms
+  roomy = Budgets { ..small, depth: 1000, births_per_second: 1000 }
+  limits = each(TimeLimits { max_time: 50ms }, TimeLimits { linger: 50ms })
+  alarm = watch_while(() => {
+    var runner = command
+    for _ in 0..200 {
+      Kernel.exit(replace(edit runner, Kernel.fork(runner)))
+      sleep(3ms)
+    }
+
+    finish_run()
+  }, roomy, limits)
+
+  expect alarm is some(Alarm { reason: :overran(_), at }) and at < 300ms
+}
+
+test "a broken budget comes before a time limit" {
+  for _ in 0..100 { Kernel.fork(command) }
+  Kernel.delay = 1ms
+  expect watch_while(() => {}, limits: TimeLimits { max_time: 1us })?.reason
+    == :broke(:too_high(:live, 9))
 }

@@ -1,0 +1,74 @@
+#!/usr/bin/env python3
+"""A run that outlasts a time limit is stopped, and one that doesn't is left alone."""
+import os
+import signal
+import time
+from pathlib import Path
+
+from harness import FAILED, STOPPED, finish, run, script, start, state_of
+
+OUT_OF_TIME = "It ran out of time. --max-time is 500ms."
+LINGERED = "The command exited, but left processes running. --linger is 200ms."
+
+
+def stopped(second_line, *arguments):
+    """Returns the run's output."""
+    output, report = run(STOPPED, *arguments)
+    assert report.splitlines()[1] == second_line and "Pattern" not in report, report
+    return output
+
+
+for wrong in ["--max-time=0s", "--max-time=-1s", "--linger=-1ms", "--linger=soon"]:
+    assert wrong.partition("=")[0] in run(FAILED, wrong, "true")[1]
+
+stuck = "echo started; sleep 30; echo never"
+assert stopped(OUT_OF_TIME, "--max-time", "500ms", "--record", "run.tsv", "sh", "-c", stuck) == "started\n"
+assert len(Path("run.tsv").read_text().splitlines()) == 3
+stopped(LINGERED, "--max-time", "20s", "--linger", "200ms", "sh", "-c", "sleep 30 & exit 3")
+stopped(OUT_OF_TIME, "--max-time", "500ms", "--linger", "20s", "sh", "-c", "sleep 30 & exit 3")
+
+# --linger counts from the command's exit, and not from its start.
+late = "sleep 1.5; (sleep 0.3; echo saved) & exit 4"
+assert run(4, "--linger", "1s", "sh", "-c", late) == ("saved\n", "")
+
+# It never stops a command that leaves nothing alive, whether or not that waited for its children.
+unwaited = """
+import os
+if (child := os.fork()) == 0:
+    os._exit(0)
+os.waitid(os.P_PID, child, os.WEXITED | os.WNOWAIT)
+os._exit(0)
+"""
+for _ in range(30):
+    for command in [["true"], ["sh", "-c", "sleep 0.01 | cat"], ["python3", "-c", unwaited]]:
+        assert run(0, "--linger", "0s", *command) == ("", "")
+
+# A run that ended in time is left alone, though the watcher only looks after the limit.
+process = start("--max-time", "2s", "sh", "-c", "echo $$; read line; exit 5")
+command = int(process.stdout.readline())
+process.send_signal(signal.SIGSTOP)
+os.write(process.stdin.fileno(), b"\n")
+time.sleep(2)
+assert state_of(command) == "Z"
+process.send_signal(signal.SIGCONT)
+assert finish(process, 5) == ("", "")
+
+# A run is stopped however busy it is. Each of this relay's members is gone almost at once.
+ROOMY = ["--max-depth", 1000000, "--max-rate", 1000000]
+relay = script("relay.py", """
+import os, time
+deadline = time.monotonic() + 30
+while time.monotonic() < deadline and os.fork() == 0:
+    pass
+os._exit(0)
+""")
+stopped(OUT_OF_TIME, *ROOMY, "--max-time", "500ms", "python3", relay)
+stopped(LINGERED, *ROOMY, "--linger", "200ms", "python3", relay)
+
+# An orphan whose first thread has exited looks finished in /proc, but isn't.
+stopped(LINGERED, "--linger", "200ms", "python3", "-c", """
+import ctypes, os, threading, time
+if os.fork() == 0:
+    threading.Thread(target=time.sleep, args=[30]).start()
+    ctypes.CDLL(None).pthread_exit(None)
+""")
