@@ -87,6 +87,20 @@ fn Bucket.overflows(edit self, budgets: Budgets, sample: Sample) -> Bool {
   @backlog > budgets.allowance.births * micros_per_second
 }
 
+// The highest counts that any sample had, and the furthest that births ran ahead of their rate.
+pub data Peaks { depth: Size = 0, live: Size = 0, uncollected: Size = 0, births_ahead: Size = 0 }
+
+fn Peaks.raise(edit self, sample: Sample, backlog: i128) {
+  @depth = max(@depth, sample.depth)
+  @live = max(@live, sample.live)
+  @uncollected = max(@uncollected, sample.uncollected)
+
+  // Part of a birth takes a whole one's allowance.
+  if backlog > i128(@births_ahead) * micros_per_second {
+    @births_ahead = Size((backlog + micros_per_second - 1) / micros_per_second)
+  }
+}
+
 // Judges the samples of one run, which it has to be given in order.
 pub type Meter {
   pub readonly budgets: Budgets,
@@ -94,6 +108,7 @@ pub type Meter {
   live: Gauge = Gauge {},
   uncollected: Gauge = Gauge {},
   births: Bucket = Bucket {},
+  pub readonly peaks: Peaks = Peaks {},
   pub readonly samples: ProofOnly<List<Sample>> = proof_only([]),
 }
   claim @depth.over_since == streak_start(@samples, :depth, @budgets.depth)
@@ -133,6 +148,7 @@ pub fn Meter.judge(edit self, sample: Sample) -> Breach? {
   uncollected = @uncollected.update(@budgets, :uncollected, sample.uncollected, sample.at)
   live = @live.update(@budgets, :live, sample.live, sample.at)
   is_too_fast = @births.overflows(@budgets, sample)
+  @peaks.raise(sample, @births.backlog)
   depth else uncollected else live else if is_too_fast { :too_fast } else { none }
 }
 

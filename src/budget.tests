@@ -8,8 +8,8 @@ const small = Budgets {
 
 const calm = Sample { at: 0s, lag: 0s, depth: 1, live: 1, uncollected: 0, births: 0 }
 
-fn first_breach(samples: [Sample]) -> Breach? {
-  var meter = Meter.new(small)
+fn first_breach(samples: [Sample], budgets: Budgets = small) -> Breach? {
+  var meter = Meter.new(budgets)
   for sample in samples {
     if meter.judge(sample) is some(breach) { return breach }
   }
@@ -103,5 +103,59 @@ test "the meter agrees with a model that keeps every sample" (steps: List<Step>)
       or is_count_broken(samples, 2, each_one => each_one.uncollected)
       or is_rate_broken(samples)
     expect (meter.judge(sample) is not none) == is_broken
+  }
+}
+
+fn peaks_of(samples: [Sample]) -> Peaks {
+  var meter = Meter.new(small)
+  for sample in samples { _ = meter.judge(sample) }
+  meter.peaks
+}
+
+test "the peaks are the highest counts, whichever samples had them" {
+  expect peaks_of([]) == Peaks { depth: 0, live: 0, uncollected: 0, births_ahead: 0 }
+  expect peaks_of([Sample { ..calm, depth: 3, uncollected: 2 }, live_at(1s, 9), live_at(2s, 1)])
+    == Peaks { depth: 3, live: 9, uncollected: 2, births_ahead: 0 }
+}
+
+test "how far births ran ahead is rounded up, and is never below 0" {
+  expect peaks_of([births_at(100ms, 4), births_at(1h, 0)]).births_ahead == 3
+  expect peaks_of([births_at(100ms - 1us, 4)]).births_ahead == 4
+  expect peaks_of([Sample { ..births_at(1s, 1), lag: 1s }]).births_ahead == 0
+}
+
+type Millis = Int where 0 <= it <= 400
+
+// No budget can be 0, so the least that can be given for such a peak is 1.
+fn budgets_at(peaks: Peaks) -> Budgets {
+  Budgets {
+    ..small,
+    depth: max(peaks.depth, 1),
+    live: max(peaks.live, 1),
+    uncollected: max(peaks.uncollected, 1),
+    allowance: Allowance { ..small.allowance, factor: 1, births: max(peaks.births_ahead, 1) },
+  }
+}
+
+test "budgets at the peaks leave the same samples alone, and any lower don't" (
+  steps: List<(Step, Millis)>,
+) {
+  var samples = List<Sample>(), at = 0s
+  for (Step { lag, depth, live, uncollected, births, .. }, wait) in steps {
+    at += 1ms * wait
+    samples.push(Sample { at, lag: 100ms * lag, depth, live, uncollected, births })
+  }
+
+  peaks = peaks_of(samples)
+  expect first_breach(samples, budgets_at(peaks)) is none
+  lower = each(
+    Peaks { ..peaks, depth: max(peaks.depth - 1, 0) },
+    Peaks { ..peaks, live: max(peaks.live - 1, 0) },
+    Peaks { ..peaks, uncollected: max(peaks.uncollected - 1, 0) },
+    Peaks { ..peaks, births_ahead: max(peaks.births_ahead - 1, 0) },
+  )
+
+  if budgets_at(lower) != budgets_at(peaks) {
+    expect first_breach(samples, budgets_at(lower)) is not none
   }
 }

@@ -21,8 +21,13 @@ const survivors_code: u8 = 124
 const failure_code: u8 = 125
 
 // No member gets a signal unless the watch has raised an alarm.
-claim before Kernel.signal(_, _) { last watch.watch returned some(_) }
-claim before Kernel.signal_group(_) { last watch.watch returned some(_) }
+claim before Kernel.signal(_, _) {
+  last watch.watch returned watched and watched.alarm is not none
+}
+
+claim before Kernel.signal_group(_) {
+  last watch.watch returned watched and watched.alarm is not none
+}
 
 // Until it's collected, the command keeps its pid, so no stranger's group can have that number.
 claim before Kernel.signal_group(_) { Linux.exit_code never called }
@@ -42,7 +47,7 @@ fn supervise(
     given == budgets and given_limits == limits
   }
 
-  claim after watch.watch returned some(_) { halt.halt called }
+  claim after watch.watch returned watched { watched.alarm is none or halt.halt called }
   claim every halt.halt returned halted {
     succeeds and result is :stopped(_, kept) and kept == halted
   }
@@ -51,7 +56,7 @@ fn supervise(
   var system = Linux.start(command)
   var family = Family.new(system.command_pid())
   with Kernel = edit system {
-    if watch.watch(edit family, budgets, limits, signals) is some(alarm) {
+    if watch.watch(edit family, budgets, limits, signals).alarm is some(alarm) {
       return :stopped(alarm, halt.halt(edit family))
     }
   }

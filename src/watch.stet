@@ -1,7 +1,7 @@
 // Samples a run until it finishes or has to be stopped.
 import sockets
 import unix
-import ./budget { Breach, Budgets, Meter, Sample }
+import ./budget { Breach, Budgets, Meter, Peaks, Sample }
 import ./family { Census, Family, Status }
 import ./kernel { Kernel }
 import ./time_limits { Overrun, TimeLimits }
@@ -13,19 +13,25 @@ const longest_pause = 20ms
 pub type Reason = broke(Breach) | overran(Overrun) | interrupted(unix.SignalKind)
 pub data Alarm { reason: Reason, at: Duration }
 
+// There's no alarm if the run finished by itself. `lasted` is the time until that, or the alarm.
+pub data Watched { alarm: Alarm?, lasted: Duration, peaks: Peaks }
+
+fn Watched.until(alarm: Alarm, peaks: Peaks) -> Watched {
+  Watched { alarm, lasted: alarm.at, peaks }
+}
+
 // Any of these would end or suspend the watcher, and the run would go on with nobody watching.
 // Ctrl-Z is ignored, and the rest stop the run.
 pub const caught_signals: List<unix.SignalKind> = unix.SignalKind.all.filter(
   signal => signal.can_be_received and signal is not :winch | :chld | :cont
 )
 
-// Returns none once every member has finished by itself.
 pub fn watch(
   edit family: Family,
   budgets: Budgets,
   limits: TimeLimits,
   signals: sockets.SignalQueue,
-) -> Alarm? {
+) -> Watched {
   // Watching leaves the run alone.
   claim Kernel.signal never called and Kernel.signal_group never called
 
@@ -36,7 +42,7 @@ pub fn watch(
     every Meter.judge returned verdict { verdict is none }
   }
 
-  claim match result?.reason {
+  claim match result.alarm?.reason {
     some(:broke(breach)) => last Meter.judge returned verdict and verdict == breach
     some(:overran(overrun)) => last TimeLimits.overrun returned passed and passed == overrun
     some(:interrupted(signal)) => last sockets.SignalQueue.next returned got and got == signal
@@ -44,7 +50,7 @@ pub fn watch(
   }
 
   // Nobody who's known to be alive is left unwatched.
-  claim if result is none { family.count(:live) == 0 }
+  claim if result.alarm is none { family.count(:live) == 0 }
 
   // The meter is given what the latest scan found, once its counts have been confirmed.
   claim before Meter.judge(_, sample) {
@@ -53,7 +59,7 @@ pub fn watch(
       and sample == confirmed
   }
 
-  claim Meter.judge.calls.size == Family.scan.calls.size - if result is none { 1 } else { 0 }
+  claim Meter.judge.calls.size == Family.scan.calls.size - if result.alarm is none { 1 } else { 0 }
 
   started = Clock.monotonic()
   var meter = Meter.new(budgets), pause = shortest_pause, scan_limit = budgets.ceiling(:live)
@@ -69,24 +75,30 @@ pub fn watch(
       live <= scan_limit
     })
 
-    if census.is_over() { return none }
-
     // This is asked before the clock is read, so that --linger never counts from before the exit.
     has_just_exited =
       limits.linger is not none and command_exited is none and Kernel.has_command_ended()
     at = Clock.monotonic() - started
     if has_just_exited { command_exited = at }
+    if census.is_over() {
+      return Watched { alarm: none, lasted: at, peaks: meter.peaks }
+    }
+
     sample = sample_of(census, family, budgets, at, lag: at - last_began)
-    if meter.judge(sample) is some(breach) { return Alarm { reason: :broke(breach), at } }
+    if meter.judge(sample) is some(breach) {
+      return Watched.until(Alarm { reason: :broke(breach), at }, meter.peaks)
+    }
+
     if limits.overrun(at, command_exited) is some(overrun) and family.is_anyone_left() {
-      return Alarm { reason: :overran(overrun), at }
+      return Watched.until(Alarm { reason: :overran(overrun), at }, meter.peaks)
     }
 
     // Too few of them lasted until the recount, so it takes more to show a crowd like this one.
     if live > scan_limit { scan_limit *= 2 }
     pause = if census.is_quiet() { min(pause * 2, longest_pause) } else { shortest_pause }
     if signals.next(wait: pause) is some(signal) and signal != :tstp {
-      return Alarm { reason: :interrupted(signal), at: Clock.monotonic() - started }
+      alarm = Alarm { reason: :interrupted(signal), at: Clock.monotonic() - started }
+      return Watched.until(alarm, meter.peaks)
     }
   }
 }

@@ -15,18 +15,26 @@ const small = Budgets {
 }
 
 // Watches while `script` plays the command.
+fn watched_while(
+  script: concurrent fn(),
+  budgets: Budgets = small,
+  limits: TimeLimits = TimeLimits {},
+) -> Watched {
+  var family = Family.new(command)
+  (watched, _) = sockets.receive_signals(
+    caught_signals,
+    signals => tasks.all(() => watch(edit family, budgets, limits, signals), script),
+  )
+  expect Kernel.signaled.is_empty()
+  watched
+}
+
 fn watch_while(
   script: concurrent fn(),
   budgets: Budgets = small,
   limits: TimeLimits = TimeLimits {},
 ) -> Alarm? {
-  var family = Family.new(command)
-  (alarm, _) = sockets.receive_signals(
-    caught_signals,
-    signals => tasks.all(() => watch(edit family, budgets, limits, signals), script),
-  )
-  expect Kernel.signaled.is_empty()
-  alarm
+  watched_while(script, budgets, limits).alarm
 }
 
 fn sleep(time: Duration) { _ = tasks.sleep(time) }
@@ -259,4 +267,32 @@ test "a broken budget comes before a time limit" {
   Kernel.delay = 1ms
   expect watch_while(() => {}, limits: TimeLimits { max_time: 1us })?.reason
     == :broke(:too_high(:live, 9))
+}
+
+test "a run that finishes has its peaks, and how long it lasted" {
+  sim.set_max_delay(0ms)
+  Kernel.exit(Kernel.fork(Kernel.fork(command)))
+  watched = watched_while(() => {
+    sleep(1s)
+    for _ in 0..3 { Kernel.fork(command) }
+    sleep(500ms)
+    finish_run()
+  })
+
+  expect watched.alarm is none and 1.5s <= watched.lasted <= 1.53s
+  expect watched.peaks == Peaks { depth: 3, live: 5, uncollected: 1, births_ahead: 3 }
+}
+
+test "the peaks of a run that's stopped include its last sample" {
+  for _ in 0..5 { Kernel.fork(command) }
+  Kernel.delay = 1ms
+  budgets = each(small, Budgets { ..small, allowance: Allowance { ..small.allowance, births: 1 } })
+  watched = watched_while(() => {}, budgets, TimeLimits { max_time: 1us })
+  expect watched.alarm?.at == watched.lasted and watched.peaks.live == 6
+}
+
+test "a count that the recount doesn't confirm is no peak" {
+  for _ in 0..7 { Kernel.fork(command) }
+  Kernel.events = List.filled(each(0..60), Event.idle) + [:exit(5), :fork(command)]
+  expect watched_while(() => {}, limits: TimeLimits { max_time: 500ms }).peaks.live == 8
 }
