@@ -147,6 +147,12 @@ pub type Survivor =
   | still_there(pid: Pid, name: Text)
   | hidden(pid: Pid)
 
+pub fn Survivor.pid(self) -> Pid {
+  match self {
+    :refused(pid, _) | :still_there(pid, _) | :hidden(pid) => pid
+  }
+}
+
 pub spec fn pid_of(survivor: Survivor) -> Pid {
   match survivor {
     :refused(pid, _) | :still_there(pid, _) | :hidden(pid) => pid

@@ -51,6 +51,13 @@ pub fn lines(budgets: Budgets, alarm: Alarm, halt: Halt) -> List<Text> {
   lines
 }
 
+// The words after "Pattern: " in the report, if it has any.
+pub fn pattern_name(alarm: Alarm, halt: Halt) -> Text? {
+  :broke(breach) = alarm.reason else return none
+  heading = explain(pattern.diagnose(halt.record, breach), breach)[0]
+  heading.trim_prefix("Pattern: ")
+}
+
 // The whole record, unfolded, as tab-separated values.
 pub fn unfolded(entries: [Entry]) -> Text {
   claim result == columns + entries.flat_map(entry => unfolded_line(entry, entries).bytes)

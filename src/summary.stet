@@ -1,0 +1,70 @@
+// The line that --summary adds for a run.
+import json { Json }
+import time
+import ./budget { Peaks }
+import ./halt { Halt }
+import ./kernel { Pid }
+import ./report
+import ./watch { Alarm, Reason, Watched }
+
+pub type Outcome = finished | depth | live | uncollected | rate | time | linger | signal | unstarted
+
+pub data Summary {
+  command: List<Text>,
+  outcome: Outcome,
+  command_exit: u8? = none,
+  pattern: Text? = none,
+  seconds: time.Seconds = 0s,
+  peaks: Peaks = Peaks {},
+  survivors: List<Pid> = [],
+  all_ended: Bool = true,
+}
+
+Summary is Json { writes_null = true }
+
+pub fn Summary.unstarted(command: [Text]) -> Summary { Summary { command, outcome: :unstarted } }
+
+pub fn Summary.finished(command: [Text], watched: Watched, command_exit: u8) -> Summary {
+  Summary {
+    command,
+    outcome: :finished,
+    command_exit,
+    seconds: watched.lasted,
+    peaks: watched.peaks,
+  }
+}
+
+pub fn Summary.stopped(
+  command: [Text],
+  alarm: Alarm,
+  halt: Halt,
+  peaks: Peaks,
+  command_exit: u8?,
+) -> Summary {
+  Summary {
+    command,
+    outcome: outcome_of(alarm.reason),
+    command_exit,
+    pattern: report.pattern_name(alarm, halt),
+    seconds: alarm.at,
+    peaks,
+    survivors: halt.aftermath.survivors.map(survivor => survivor.pid()),
+    all_ended: halt.aftermath.is_clean(),
+  }
+}
+
+fn outcome_of(reason: Reason) -> Outcome {
+  match reason {
+    :broke(breach) => match breach.count() {
+      some(:depth) => :depth
+      some(:live) => :live
+      some(:uncollected) => :uncollected
+      none => :rate
+    }
+    :overran(:time(_)) => :time
+    :overran(:linger(_)) => :linger
+    :interrupted(_) => :signal
+  }
+}
+
+pub fn Summary.line(self) -> Text { "{json.encode(self)}\n" }
