@@ -4,7 +4,7 @@ stet 55 sha384:26ddffcae810c9e652173bd82c143449b901fbec22662ef3d37be99e9c436ea6b
 limits src/main.stet
   may run $1 *, /proc/self/exe *
   may read /proc
-  may edit $--record
+  may edit $--record, $--summary
   only src/main, src/fresh_start may use exec.any_program
   only src/linux may use ProcessControl
   only src/linux, src/fresh_start may use Exec.signal

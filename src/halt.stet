@@ -20,7 +20,12 @@ fn Patience.has_run_out(edit self, left: Int) -> Bool {
   now - @since > time_without_progress
 }
 
-pub data Halt { held_still: Bool, record: Record, aftermath: Aftermath }
+pub data Halt {
+  held_still: Bool,
+  record: Record,
+  aftermath: Aftermath,
+  command_had_ended: Bool = false,  // It ended by itself, before anything was killed.
+}
 
 pub fn halt(edit family: Family) -> Halt {
   // Nobody is killed until the tree has been frozen, and then recorded.
@@ -42,7 +47,8 @@ pub fn halt(edit family: Family) -> Halt {
 
   held_still = freeze(edit family)
   record = Record.of(family)
-  Halt { held_still, record, aftermath: end(edit family) }
+  command_had_ended = Kernel.has_command_ended()
+  Halt { held_still, record, command_had_ended, aftermath: end(edit family) }
 }
 
 spec fn was_sent(id: Id, signal: Signal) -> Bool {

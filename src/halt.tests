@@ -175,3 +175,13 @@ test "a watcher that's starved of CPU time still sees the freeze through" {
   halted = halt_run()
   expect halted.held_still and halted.aftermath.is_clean()
 }
+
+test "the command ended by itself exactly if the record says that it had exited" (
+  events: List<Event>,
+) {
+  populate()
+  Kernel.events = events.filter(event => event is not :thaw(_))
+  halted = halt_run()
+  expect halted.command_had_ended
+    == halted.record.entries.any(entry => entry.origin is :command and entry.status == :exited)
+}

@@ -4,7 +4,7 @@ import error
 import exec
 import io
 import sockets
-import ./budget { Budgets }
+import ./budget { Budgets, Peaks }
 import ./family { Family }
 import ./fresh_start
 import ./halt { Halt }
@@ -12,8 +12,9 @@ import ./kernel { Kernel }
 import ./linux { CantRun, Linux }
 import ./options { Options }
 import ./report
+import ./summary { Summary }
 import ./time_limits { TimeLimits }
-import ./watch { Alarm }
+import ./watch { Alarm, Watched }
 
 // Otherwise the exit code is the command's own, or 126 or 127 if it can't be run.
 const stopped_code: u8 = 123
@@ -35,7 +36,13 @@ claim before Kernel.signal_group(_) { Linux.exit_code never called }
 claim never uses ProcessControl except [Kernel.signal]
 claim never uses Exec.signal except [Kernel.signal_group, fresh_start.run_copy]
 
-type Outcome = finished(exit_code: u8) | stopped(Alarm, Halt)
+type Outcome =
+  | finished(Watched, exit_code: u8)
+  | stopped(Alarm, Halt, Peaks, command_exit: u8?)
+  | left_to_copy(exit_code: u8)
+  // In these two, the command never started.
+  | cant_run(CantRun)
+  | failed(error.Error)
 
 fn supervise(
   command: Command,
@@ -49,25 +56,23 @@ fn supervise(
 
   claim after watch.watch returned watched { watched.alarm is none or halt.halt called }
   claim every halt.halt returned halted {
-    succeeds and result is :stopped(_, kept) and kept == halted
+    succeeds and result is :stopped(_, kept, _, _) and kept == halted
   }
 
-  if fresh_start.is_needed() { return :finished(fresh_start.run_copy(signals)) }
+  if fresh_start.is_needed() { return :left_to_copy(fresh_start.run_copy(signals)) }
   var system = Linux.start(command)
   var family = Family.new(system.command_pid())
-  with Kernel = edit system {
-    if watch.watch(edit family, budgets, limits, signals).alarm is some(alarm) {
-      return :stopped(alarm, halt.halt(edit family))
-    }
-  }
-
-  :finished(system.exit_code())
+  watched = with Kernel = edit system { watch.watch(edit family, budgets, limits, signals) }
+  alarm = watched.alarm else return :finished(watched, system.exit_code())
+  halted = with Kernel = edit system { halt.halt(edit family) }
+  command_exit: u8? = if halted.command_had_ended { system.exit_code() } else { none }
+  :stopped(alarm, halted, watched.peaks, command_exit)
 }
 
 fn main() -> u8 {
   // A run that was stopped is always reported, and the report's exit code is the program's.
-  claim after supervise returned :stopped(alarm, halted) {
-    last conclude(_, alarm, halted) returned code and result == code
+  claim after supervise returned :stopped(alarm, halted, _, _) {
+    last conclude(_, alarm, halted, _) returned code and result == code
   }
 
   options = cli.read<Options>("forkwatch") catch e {
@@ -76,36 +81,63 @@ fn main() -> u8 {
   }
 
   command = exec.any_program(options.command.setting(), options.arguments.texts())
-  outcome = sockets.receive_signals(
-    watch.caught_signals,
-    signals => supervise(command, options.budgets(), options.time_limits(), signals),
-  ) catch e {
-    return match e {
-      CantRun(why) => {
-        io.print_error("forkwatch: can't run {options.command.text()}: {why.message}")
-        why.exit_code
+
+  // The summary is saved while signals are still caught, so that a late one can't lose its line.
+  (outcome, is_summary_saved) = sockets.receive_signals(watch.caught_signals, signals => {
+    ended = supervise(command, options.budgets(), options.time_limits(), signals) catch e {
+      match e {
+        CantRun(why) => :cant_run(why)
+        error.Error(cause) => :failed(cause)
       }
-      error.Error(cause) => io.report(failure_code, "forkwatch: {cause}")
     }
+
+    (ended, save_summary(options, ended, signals))
+  })
+
+  exit_code = match outcome {
+    :stopped(alarm, halted, _, _) => return conclude(options, alarm, halted, is_summary_saved)
+    :finished(_, code) | :left_to_copy(code) => code
+    :cant_run(why) => {
+      io.print_error("forkwatch: can't run {options.command.text()}: {why.message}")
+      why.exit_code
+    }
+    :failed(cause) => io.report(failure_code, "forkwatch: {cause}")
   }
 
-  match outcome {
-    :finished(exit_code) => exit_code
-    :stopped(alarm, halted) => conclude(options, alarm, halted)
+  if is_summary_saved { exit_code } else { failure_code }
+}
+
+// This comes before anything is printed, so that trouble with standard error can't lose the line.
+fn save_summary(options: Options, outcome: Outcome, signals: sockets.SignalQueue) -> Bool {
+  path = options.summary?.path() else return true
+  command = options.command_words()
+  run = match outcome {
+    :finished(watched, exit_code) => Summary.finished(command, watched, exit_code)
+    :stopped(alarm, halted, peaks, command_exit) =>
+      Summary.stopped(command, alarm, halted, peaks, command_exit)
+    :cant_run(_) | :failed(_) => Summary.unstarted(command)
+    :left_to_copy(_) => return true  // The copy has added the line.
   }
+
+  run.append_to(path, signals) catch e {
+    Log.line("forkwatch: the summary wasn't saved: {e}")
+    return false
+  }
+
+  true
 }
 
 // Reports on a run that was stopped, and returns the exit code.
-fn conclude(options: Options, alarm: Alarm, halted: Halt) -> u8 {
+fn conclude(options: Options, alarm: Alarm, halted: Halt, is_summary_saved: Bool) -> u8 {
   claim last report.lines(_, _, halted) returned lines
     and last io.print_error(printed) returned _
     and printed == lines.join("\n")
   claim (result == 124) == (halted.aftermath.survivors.size > 0 or not halted.aftermath.is_complete)
 
-  is_saved = save_record(options.record?.path(), halted)
+  is_record_saved = save_record(options.record?.path(), halted)
   io.print_error(report.lines(options.budgets(), alarm, halted).join("\n"))
   if not halted.aftermath.is_clean() { return survivors_code }
-  if not is_saved { return failure_code }
+  if not is_record_saved or not is_summary_saved { return failure_code }
   if alarm.reason is :interrupted(signal) { Signals.exit_with_signal(signal) }
   stopped_code
 }

@@ -18,6 +18,7 @@ pub data Options {
   max_time: PositiveTime?,       // stop a run that isn't over this long after it started
   linger: Time?,                 // stop a run that isn't over this long after the command exited
   record: cli.File?,             // if the run is stopped, save every recorded process here
+  summary: cli.File?,            // add a line of JSON about the run to this file
   command: cli.Setting,
   arguments: cli.Rest,
 }
@@ -36,4 +37,9 @@ pub fn Options.budgets(self) -> Budgets {
 
 pub fn Options.time_limits(self) -> TimeLimits {
   TimeLimits { max_time: @max_time, linger: @linger }
+}
+
+// The command and its arguments, with U+FFFD in place of any bytes that aren't UTF-8.
+pub fn Options.command_words(self) -> List<Text> {
+  ([@command.setting()] + @arguments.settings()).map(word => word.exact_bytes().utf8_lossy())
 }

@@ -1,11 +1,16 @@
 // The line that --summary adds for a run.
+import io
 import json { Json }
+import sockets
+import tasks
 import time
 import ./budget { Peaks }
 import ./halt { Halt }
 import ./kernel { Pid }
 import ./report
 import ./watch { Alarm, Reason, Watched }
+
+const time_after_signal = 3s
 
 pub type Outcome = finished | depth | live | uncollected | rate | time | linger | signal | unstarted
 
@@ -68,3 +73,15 @@ fn outcome_of(reason: Reason) -> Outcome {
 }
 
 pub fn Summary.line(self) -> Text { "{json.encode(self)}\n" }
+
+// Watchers take turns at the file. One that's sent a signal still adds its line, unless its turn is
+// so long in coming that it would seem not to stop.
+pub fn Summary.append_to(self, path: Path, signals: sockets.SignalQueue) {
+  tasks.cancel_when(
+    () => io.append_lines(path, @line()),
+    () => {
+      while signals.next() == :tstp {}
+      _ = tasks.sleep(time_after_signal)
+    },
+  )
+}

@@ -1,5 +1,6 @@
 #!/usr/bin/env python3
 """Real processes that outlive the kill are named, and the watcher doesn't wait for them."""
+import json
 import os
 import re
 import signal
@@ -40,12 +41,12 @@ def prefix_for(restriction):
 
 
 @contextmanager
-def watched_family(restriction=None, command=(sys.executable, FAMILY)):
+def watched_family(restriction=None, command=(sys.executable, FAMILY), summary="runs.jsonl"):
     """Yields the watcher and the members' pids, the command's first. It ends them afterwards."""
     prefix = prefix_for(restriction)
     with open("report.txt", "w") as report:  # The survivors would hold a pipe open.
         watcher = subprocess.Popen(
-            [*prefix, PROGRAM, "--record", "record.tsv", *command],
+            [*prefix, PROGRAM, "--record", "record.tsv", "--summary", summary, *command],
             stdout=subprocess.PIPE, stderr=report,
         )
     pids = [int(watcher.stdout.readline()) for _ in range(4)]
@@ -66,6 +67,9 @@ def stop(watcher):
     report = Path("report.txt").read_text()
     assert code == SURVIVED and "Every process of the run has ended" not in report, (code, report)
     named = re.findall(r"^SURVIVED: pid (\d+), .*which (.*)$", report, re.M)
+    line = json.loads(Path("runs.jsonl").read_text().splitlines()[-1])
+    assert line["survivors"] == [int(pid) for pid, _ in named], (line, report)
+    assert (line["outcome"], line["command_exit"], line["all_ended"]) == ("signal", None, False), line
     return report, {int(pid): why for pid, why in named}
 
 
@@ -121,6 +125,13 @@ def a_hidden_member_outside_the_group_is_named():
         assert list(named) == [leader], report
 
 
+def survivors_come_before_a_lost_summary():
+    with watched_family("refused-signals", summary="no_folder/runs.jsonl") as (watcher, _):
+        watcher.terminate()
+        assert watcher.wait(timeout=30) == SURVIVED
+        assert "the summary wasn't saved" in Path("report.txt").read_text()
+
+
 def a_hidden_run_is_over_once_it_has_finished():
     command = [PROGRAM, "sh", "-c", "(sleep 0.3; echo late > late.txt) & exit 7"]
     assert subprocess.run([*prefix_for("hidden-processes"), *command], timeout=15).returncode == 7
@@ -134,6 +145,7 @@ for case in [
     members_whose_kills_are_lost_were_frozen_and_recorded,
     only_the_member_that_a_debugger_holds_is_named,
     a_hidden_member_outside_the_group_is_named,
+    survivors_come_before_a_lost_summary,
     a_hidden_run_is_over_once_it_has_finished,
 ]:
     try:
