@@ -116,6 +116,7 @@ pub type Meter {
   claim @uncollected.over_since == streak_start(@samples, :uncollected, @budgets.uncollected)
   claim @births.backlog == worst_excess(@samples, @budgets.births_per_second)
   claim @births.at.micros() == time_after(@samples, @samples.size)
+  claim @peaks.are_of(@samples, @budgets.births_per_second)
 
 pub fn Meter.new(budgets: Budgets) -> Meter { Meter { budgets } }
 
@@ -220,6 +221,59 @@ pub spec fn is_in_order(samples: [Sample]) -> Bool {
       and samples[at].lag >= 0s
       and every earlier in 0..at { samples[earlier].at <= samples[at].at }
   }
+}
+
+pub spec fn Peaks.are_of(self, samples: [Sample], rate: Int) -> Bool {
+  @depth == highest(samples, :depth)
+    and @live == highest(samples, :live)
+    and @uncollected == highest(samples, :uncollected)
+    and (@births_ahead - 1) * 1_000_000 < furthest_ahead(samples, rate) <= @births_ahead * 1_000_000
+}
+
+spec fn highest(samples: [Sample], count: Count) -> Int {
+  claim every sample in samples { level(sample, count) <= result }
+  claim result == 0 or any sample in samples { level(sample, count) == result }
+
+  last = samples.last() else return 0
+  max(highest(samples[..samples.size - 1], count), level(last, count))
+}
+
+// The most that births were ever ahead of their rate, in millionths of a birth.
+spec fn furthest_ahead(samples: [Sample], rate: Int) -> Int {
+  claim result >= 0
+
+  if samples.is_empty() { return 0 }
+  max(furthest_ahead(samples[..samples.size - 1], rate), worst_excess(samples, rate))
+}
+
+// Whether the run broke a budget at any of these samples.
+spec fn was_ever_broken(budgets: Budgets, samples: [Sample]) -> Bool {
+  not samples.is_empty()
+    and (is_broken(budgets, samples) or was_ever_broken(budgets, samples[..samples.size - 1]))
+}
+
+// With no room for a burst, budgets leave the samples alone exactly if none is below its peak.
+pub proof fn peaks_are_least(peaks: Peaks, samples: [Sample], budgets: Budgets) {
+  require is_in_order(samples) and budgets.allowance.factor == 1
+  require peaks.are_of(samples, budgets.births_per_second)
+  claim was_ever_broken(budgets, samples)
+    == (budgets.depth < peaks.depth
+      or budgets.live < peaks.live
+      or budgets.uncollected < peaks.uncollected
+      or budgets.allowance.births < peaks.births_ahead)
+
+  broken_only_above(samples, budgets)
+}
+
+proof fn broken_only_above(samples: [Sample], budgets: Budgets) {
+  require is_in_order(samples) and budgets.allowance.factor == 1
+  claim was_ever_broken(budgets, samples)
+    == (budgets.depth < highest(samples, :depth)
+      or budgets.live < highest(samples, :live)
+      or budgets.uncollected < highest(samples, :uncollected)
+      or budgets.allowance.births * 1_000_000 < furthest_ahead(samples, budgets.births_per_second))
+
+  if not samples.is_empty() { broken_only_above(samples[..samples.size - 1], budgets) }
 }
 
 // What a Gauge remembers.

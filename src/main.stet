@@ -75,6 +75,18 @@ fn main() -> u8 {
     last conclude(_, alarm, halted, _) returned code and result == code
   }
 
+  // Every run is summarized once, and before it gets any record or report.
+  claim save_summary.calls.size == supervise.calls.size and supervise.calls.size <= 1
+  claim before save_summary(_, saved, _) {
+    every supervise returned ended { ended == saved }
+  }
+
+  claim before conclude(_, _, _, is_saved) {
+    last save_summary returned answer and answer == is_saved
+  }
+
+  claim if save_summary returned false { result == 124 or result == 125 }
+
   options = cli.read<Options>("forkwatch") catch e {
     _ = cli.report(e)
     return failure_code
@@ -109,6 +121,15 @@ fn main() -> u8 {
 
 // This comes before anything is printed, so that trouble with standard error can't lose the line.
 fn save_summary(options: Options, outcome: Outcome, signals: sockets.SignalQueue) -> Bool {
+  claim Summary.append_to.calls.size
+    == if options.summary is none or outcome is :left_to_copy(_) { 0 } else { 1 }
+  claim result == not (Summary.append_to failed)
+  claim before Summary.append_to(run, _, _) {
+    if outcome is :stopped(alarm, halted, peaks, _) {
+      last Summary.stopped(_, alarm, halted, peaks, _) returned made and made == run
+    }
+  }
+
   path = options.summary?.path() else return true
   command = options.command_words()
   run = match outcome {

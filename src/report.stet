@@ -53,6 +53,14 @@ pub fn lines(budgets: Budgets, alarm: Alarm, halt: Halt) -> List<Text> {
 
 // The words after "Pattern: " in the report, if it has any.
 pub fn pattern_name(alarm: Alarm, halt: Halt) -> Text? {
+  claim if alarm.reason is :broke(breach) {
+    last pattern.diagnose(halt.record, breach) returned found
+      and result is some(words)
+      and "Pattern: {words}" == heading_of(found)
+  } else {
+    result is none
+  }
+
   :broke(breach) = alarm.reason else return none
   heading = explain(pattern.diagnose(halt.record, breach), breach)[0]
   heading.trim_prefix("Pattern: ")

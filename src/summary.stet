@@ -5,7 +5,7 @@ import sockets
 import tasks
 import time
 import ./budget { Peaks }
-import ./halt { Halt }
+import ./halt { Halt, pid_of }
 import ./kernel { Pid }
 import ./report
 import ./watch { Alarm, Reason, Watched }
@@ -46,6 +46,11 @@ pub fn Summary.stopped(
   peaks: Peaks,
   command_exit: u8?,
 ) -> Summary {
+  claim result.survivors == halt.aftermath.survivors.map(survivor => pid_of(survivor))
+  claim result.all_ended == (halt.aftermath.survivors.is_empty() and halt.aftermath.is_complete)
+  claim last report.pattern_name(alarm, halt) returned words and result.pattern == words
+  claim result.seconds == alarm.at and result.peaks == peaks
+
   Summary {
     command,
     outcome: outcome_of(alarm.reason),
@@ -77,6 +82,13 @@ pub fn Summary.line(self) -> Text { "{json.encode(self)}\n" }
 // Watchers take turns at the file. One that's sent a signal still adds its line, unless its turn is
 // so long in coming that it would seem not to stop.
 pub fn Summary.append_to(self, path: Path, signals: sockets.SignalQueue) {
+  claim io.append_lines.calls.size == 1
+  claim before io.append_lines(_, added, _, _) {
+    last Summary.line(self) returned line and added == line.bytes
+  }
+
+  claim if succeeds { io.append_lines returned _ }
+
   tasks.cancel_when(
     () => io.append_lines(path, @line()),
     () => {

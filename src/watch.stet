@@ -49,6 +49,37 @@ pub fn watch(
     none => last Family.scan returned census and census.is_over()
   }
 
+  // Each sample that's within its budgets is held against the time limits. The run is stopped
+  // exactly if one has passed and somebody is left.
+  claim before TimeLimits.overrun(asked, at, exited) {
+    asked == limits
+      and (last Meter.judge(_, sample) returned none and sample.at == at)
+      and if limits.linger is not none { exited is none or Kernel.has_command_ended returned true }
+  }
+
+  claim before Family.scan(_, _) {
+    TimeLimits.overrun.calls.size == Family.scan.calls.size
+      and (TimeLimits.overrun never called
+        or last TimeLimits.overrun returned none
+        or last Family.is_anyone_left returned false)
+  }
+
+  claim if result.alarm is some(Alarm { reason: :overran(_), at }) {
+    (last TimeLimits.overrun(_, asked, _) returned _ and asked == at)
+      and last Family.is_anyone_left returned true
+  }
+
+  claim if result.alarm is some(alarm) { result.lasted == alarm.at }
+
+  // The peaks are those of the samples that were judged.
+  claim if Meter.judge called {
+    last Meter.judge(meter, _) returned _
+      and result.peaks == meter.peaks
+      and meter.samples.size == Meter.judge.calls.size
+  } else {
+    result.peaks == Peaks {}
+  }
+
   // Nobody who's known to be alive is left unwatched.
   claim if result.alarm is none { family.count(:live) == 0 }
 
@@ -65,6 +96,15 @@ pub fn watch(
   var meter = Meter.new(budgets), pause = shortest_pause, scan_limit = budgets.ceiling(:live)
   var scan_began = 0s, command_exited: Duration? = none
   loop {
+    invariant meter.samples.size == Meter.judge.calls.size
+    invariant if Meter.judge called {
+      last Meter.judge(judged, _) returned _
+        and judged.peaks == meter.peaks
+        and judged.samples.size == meter.samples.size
+    } else {
+      meter.peaks == Peaks {}
+    }
+
     // A child that was born during the last scan is missed by this one too, if its parent exits.
     last_began = replace(edit scan_began, Clock.monotonic() - started)
 
