@@ -54,6 +54,22 @@ def a_class_is_graded():
     assert f"after {lines[3]['seconds']:.2f}s." in report and "Pattern: launching loop" in report
 
 
+def a_models_peaks_are_the_least_budgets_that_it_passes():
+    model = ["sh", "-c", "for i in 1 2 3 4 5 6; do sleep 0.5 & done; wait"]
+    run(0, *SUMMARY, "--max-rate", 1, *model)
+    [peaks] = take("peaks")
+    assert (peaks["depth"], peaks["live"]) == (2, 7) and 2 < peaks["births_ahead"] <= 6, peaks
+    for depth, live, births, code, outcome in [
+        (2, 7, 6, 0, "finished"),
+        (1, 7, 6, STOPPED, "depth"),
+        (2, 6, 6, STOPPED, "live"),
+        (2, 7, 2, STOPPED, "rate"),
+    ]:
+        run(code, *SUMMARY, "--max-rate", 1, "--burst-factor", 1, "--max-depth", depth,
+            "--max-live", live, "--burst-births", births, *model)
+        assert take("outcome") == (outcome,)
+
+
 def only_the_commands_own_ending_is_its_exit_code():
     run(137, *SUMMARY, "sh", "-c", "kill -9 $$")
     assert take("outcome", "command_exit") == ("finished", 137)
@@ -156,6 +172,7 @@ def a_late_signal_loses_no_line_unless_the_file_stays_locked():
 
 for case in [
     a_class_is_graded,
+    a_models_peaks_are_the_least_budgets_that_it_passes,
     only_the_commands_own_ending_is_its_exit_code,
     a_command_that_cant_be_run_has_a_line_and_wrong_options_dont,
     a_watcher_that_starts_a_copy_adds_one_line_with_the_same_words,
