@@ -2,7 +2,8 @@
 
 Runs a student's command and watches its process tree. If the tree breaks a budget, forkwatch
 freezes it, records it, ends it, and explains whether it saw recursion, a launching loop or missing
-waits. It needs Linux, with `/proc/PID/task/PID/children`, and no special privileges.
+waits. It can also limit a run's time and add it to a summary, to grade a class unattended. It needs
+Linux, with `/proc/PID/task/PID/children`, and no special privileges.
 
 ```sh
 stet build
@@ -33,6 +34,73 @@ tmp/main examples/loop.sh                           # a launching loop
 tmp/main --record tmp/run.tsv examples/no_waits.py  # missing waits, with every process saved
 tmp/main examples/burst.sh                          # a brief burst, which is left alone
 tmp/main --max-live 20 examples/burst.sh            # the same burst, on a tighter budget
+```
+
+## Grading a class
+This runs every submission in a folder, and then says how each one ended:
+
+```sh
+for file in submissions/*.sh; do
+  tmp/main --max-time 30s --linger 2s --summary class.jsonl \
+    sh "$file" </dev/null >"$file.out" 2>"$file.err"
+done
+
+python3 -c '
+import json
+for run in map(json.loads, open("class.jsonl")):
+    print(run["command"][-1], run["outcome"], run["command_exit"], run["pattern"])'
+```
+
+`--max-time` stops a submission that hangs, and `--linger` one that exits and leaves a server behind.
+A limit has no burst allowance, and acts at the first sample after it passes, unless the run is over
+by then. The run is frozen, recorded, ended and reported as for a breach, but with no pattern. A
+broken budget comes before either limit. If both have passed, the earlier is named, or `--max-time`
+on a tie.
+
+`--summary` adds one line of JSON once the run is over or has been ended, and keeps earlier lines.
+Many watchers may share the file at once. Give `--record` another file, since it replaces what's
+there. Go by `outcome` and not by the exit code, since a student's script can exit with 123 too.
+
+| Key | Value |
+|-|-|
+| `command` | The command and its arguments, as a list. Bytes that aren't UTF-8 become U+FFFD |
+| `outcome` | `finished`; the broken budget (`depth`, `live`, `uncollected` or `rate`); `time`; `linger`; `signal`, if forkwatch received one; or `unstarted`, if the command couldn't be run or wasn't found |
+| `command_exit` | The command's own exit code if it ended by itself, even in a run that was stopped later. Otherwise null |
+| `pattern` | The words after "Pattern: " in the report, or null |
+| `seconds` | How long the run lasted until it finished or was stopped |
+| `peaks` | The highest `depth`, `live` and `uncollected` that a sample was judged on, and `births_ahead`, the furthest that births ran ahead of `--max-rate`, rounded up |
+| `survivors` | The pids of the report's survivors |
+| `all_ended` | false if anything survived or may have |
+
+An `unstarted` run's seconds and peaks are 0. Wrong options add no line.
+
+### Choosing budgets
+Run a model solution several times, with budgets so high that it isn't stopped, and with the
+`--max-rate` that you'll grade with. Then take the highest of each peak:
+
+```sh
+for try in 1 2 3 4 5; do
+  tmp/main --max-depth 1000 --max-live 10000 --max-uncollected 10000 --burst-births 1000000 \
+    --summary model.jsonl sh model.sh
+done
+
+python3 -c '
+import json
+runs = [json.loads(line) for line in open("model.jsonl")]
+for key in runs[0]["peaks"]:
+    print(key, max(run["peaks"][key] for run in runs))
+print("seconds", max(run["seconds"] for run in runs))'
+```
+
+With `--burst-factor 1`, the peaks are the least `--max-depth`, `--max-live`, `--max-uncollected` and
+`--burst-births` that would have left those samples alone, except that none of these can be set
+below 1. **Leave room to spare.** Samples vary from run to run and miss short-lived processes, and a
+correct submission may need more than the model. Doubling each peak and adding 5 is a fair start, as
+is several times the model's seconds for `--max-time`. So for a depth of 3, 40 live, 0 uncollected
+and 35 births ahead:
+
+```sh
+tmp/main --max-depth 11 --max-live 85 --max-uncollected 5 --burst-births 75 sh submission.sh
 ```
 
 ## Patterns
@@ -82,14 +150,17 @@ Options go before the command, and whatever follows the command is passed to it.
 | `--burst-factor N` | 2 | A burst may reach N times the first three budgets, |
 | `--burst-time TIME` | 1s | and stay over them for this long |
 | `--burst-births N` | 1000 | How many births a burst may run ahead of `--max-rate` |
+| `--max-time TIME` | | Stop a run that isn't over this long after the command started. It has to be above zero |
+| `--linger TIME` | | Stop a run that isn't over this long after the command was first seen to have exited. It may be `0s` |
 | `--record PATH` | | If the run is stopped, save every recorded process here, as tab-separated values |
+| `--summary PATH` | | Add a line of JSON about the run to this file |
 
 | Exit code | Meaning |
 |-|-|
 | The command's own | The run finished by itself |
 | 123 | The run was stopped, and all of it has ended |
 | 124 | The run was stopped, but some of it survived, or may have |
-| 125 | An option was wrong, forkwatch failed, or the record wasn't saved |
+| 125 | An option was wrong, forkwatch failed, or the record or the summary wasn't saved. 124 comes first |
 | 126, 127 | The command couldn't be run, or wasn't found |
 
 forkwatch catches mistakes, and isn't a sandbox. A run can kill the watcher, or have another service
@@ -120,8 +191,16 @@ answers and end with what's asked of it. They don't show that forkwatch finishes
   member is known to be alive. That a recount gives a number that the run really had at one moment
   is only tested. So are the samples' times, reading the options, and that a scan is cut short only
   above the ceiling.
-- **Leaving a run alone.** No member is frozen or killed unless a budget was broken or forkwatch
-  itself was sent a signal.
+- **Peaks.** A watch's peaks are the highest counts in the samples that it judged, and the furthest
+  that their births ran ahead, rounded up. With `--burst-factor 1` and the same rate, budgets leave
+  those samples alone exactly when none is below its peak, given samples in order of time.
+- **Time limits.** Each sample that's judged and breaks no budget is held against the limits. The
+  watch stops for one only if it has passed and somebody is then found to be left, and takes no
+  further sample if that's so. The limit that it gives is the earlier, or `--max-time` on a tie. The
+  times themselves, including when the command is seen to exit, are only tested. So are finding
+  whether anybody is left, and the report's words.
+- **Leaving a run alone.** No member is frozen or killed unless a budget was broken, a time limit had
+  passed or forkwatch itself was sent a signal.
 - **Freezing.** Each member that's live when the freeze begins or ends is sent the stop, except for
   a newcomer that's found already stopped. The freeze succeeds exactly when its last three scans
   each read everything, noted no change, and saw every live member stopped or blocked in the kernel.
@@ -149,6 +228,11 @@ answers and end with what's asked of it. They don't show that forkwatch finishes
   unsettled, and closes with "Every process of the run has ended" exactly when it was settled and
   nobody is listed. That the scan finds them all is only tested, and it can't see below a process
   that `/proc` hides.
+- **The summary.** With `--summary`, a watcher makes exactly one attempt to add its run's line, before
+  any record or report, unless it left the watching to a copy of itself. If that fails, the exit code
+  is 124 or 125. A stopped run's summary has the survivors, pattern and time that the report is made
+  from, and `all_ended` is true exactly when the report says so. The other keys, the JSON itself, and
+  that the line stays whole among many watchers or when it doesn't fit are only tested.
 
 ## What else is only tested
 - Scanning, freezing and ending run against a simulated kernel, in which processes fork, exit, thaw,
@@ -158,6 +242,9 @@ answers and end with what's asked of it. They don't show that forkwatch finishes
 - Naming the pattern under the other budgets is tested on made-up and real trees.
 - The scripts in test/ run the built program on real runaways: with bystanders, with members that
   leave their session or fork from a thread, and with a tree of over 2,000 processes.
+- test/time_limits.py runs real commands that hang, linger, relay or end just in time. test/summary.py
+  has 40 watchers share a file, and tries a closed standard error, a late signal and a line that
+  doesn't fit.
 - test/survivors.py leaves real survivors, by having the kernel refuse the watcher's signals, lose
   its kills, hold a member for a debugger, or deny it `/proc`. With the kills lost, it also sees that
   every member really was frozen. It needs seccomp, ptrace and Landlock, and says if it lacked one.
