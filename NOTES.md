@@ -1,8 +1,7 @@
 # Notes
 
 ## Open questions
-- Should a budget of 0 be accepted? A summary's peak can be 0, as `uncollected` usually is, but the
-  budgets and `--burst-births` still start at 1. So a peak of 0 has to be given as 1 (rule 12).
+None.
 
 ## Rules that must always hold
 1. Only processes traced to this run are frozen or killed.
@@ -25,6 +24,7 @@
     the report.
 12. The peaks are the least that would do. With `--burst-factor 1` and the same `--max-rate`, budgets
     and `--burst-births` set to them would have left the same samples alone, and any lower wouldn't.
+    Budgets and `--burst-births` start at 1, so a peak of 0 is given to them as 1.
 
 ## Other rules that a user would notice
 - In a burst, depth, live members and uncollected children may each pass their budget by a set
