@@ -1,7 +1,9 @@
 # Notes
 
 ## Open questions
-None.
+- Should survivors share lines when a report can't otherwise fit `--report-lines`? Each has a line
+  of its own, and only the tree may lose rows. Rule 6 comes first, so for now such a report names
+  them all and runs over the limit (rule 13).
 
 ## Rules that must always hold
 1. Only processes traced to this run are frozen or killed.
@@ -25,6 +27,13 @@ None.
 12. The peaks are the least that would do. With `--burst-factor 1` and the same `--max-rate`, budgets
     and `--burst-births` set to them would have left the same samples alone, and any lower wouldn't.
     Budgets and `--burst-births` start at 1, so a peak of 0 is given to them as 1.
+13. A report has at most `--report-lines` lines, blank ones included, whatever the run was stopped
+    for. A longer one loses as few rows as will do from the bottom of its tree, and one row that
+    counts their processes takes their place. Every other line reads as it would without the option.
+    The one exception is a report whose survivors leave no room: its tree is cut to one row, and it
+    runs over.
+14. A report that already fits `--report-lines` is printed exactly as it is without the option.
+15. `--report-lines` changes only the report, and not the saved record, the summary or the exit code.
 
 ## Other rules that a user would notice
 - In a burst, depth, live members and uncollected children may each pass their budget by a set
@@ -67,6 +76,9 @@ None.
   suggests that they only launched it. So a recursion's levels may be out by a few. Rule 7 goes by
   the recorded names alone.
 - The pattern is reported as "unclear" if the tree shows none of the three.
+- Under `--report-lines`, even the command's own row may go. A tree of just one row keeps it, since
+  replacing it would save nothing. The line `(parents that exited before they were seen)` is a row
+  with no processes, and may be the last that stays.
 - In a summary, the command ended by itself if it had ended before the watcher began to kill the run.
   One that refuses the kill and exits afterwards has no `command_exit`.
 - A run is also `unstarted` if forkwatch itself failed before it could start the command.
