@@ -5,10 +5,17 @@ import printf
 import ./fold { Branch, Tally, is_tree }
 import ./record { Entry, Origin }
 
-// `at` is the branch's position, and `lead` draws the lines that join it to the tree.
-type Row = branch(at: Size, lead: Text) | unseen_parents
+type Row =
+  // `at` is the branch's position, and `lead` draws the lines that join it to the tree.
+  | branch(at: Size, lead: Text)
+  | unseen_parents
+  // This stands for the rows that there was no room for.
+  | left_out(processes: Int, rows: Size)
 
-pub fn draw(entries: [Entry]) -> List<Text> {
+const lines_below_rows = 2  // the rule and the total
+
+// One row and the lines below it are drawn even if `max_lines` leaves no room for them.
+pub fn draw(entries: [Entry], max_lines: Int? = none) -> List<Text> {
   // Each row has a line that begins with its count, and those add up to the total on the last line.
   claim last fold.fold(entries) returned branches
     and last lay_out(branches) returned rows
@@ -21,8 +28,10 @@ pub fn draw(entries: [Entry]) -> List<Text> {
   total = whole.total().with_commas()
 
   branches = fold.fold(entries)
+  max_rows = max_lines.map(limit => limit - lines_below_rows)
+  shown = shorten(lay_out(branches), branches, max_rows)
   var lines = List<Text>()
-  for row in lay_out(branches) { lines.push(draw_row(row, branches, total.size)) }
+  for row in shown { lines.push(draw_row(row, branches, total.size)) }
   lines.push(line_of("─".repeat(total.size), "", total.size))
   lines.push(line_of(total, "recorded: {describe_tally(whole)}", total.size))
   lines
@@ -35,6 +44,8 @@ fn draw_row(row: Row, branches: [Branch], width: Size) -> Text {
     :branch(at, lead) =>
       line_of(branches[at].tally.total().with_commas(), "{lead}{describe(branches[at])}", width)
     :unseen_parents => line_of("", "(parents that exited before they were seen)", width)
+    :left_out(processes, rows) =>
+      line_of(processes.with_commas(), "(in {rows.with_commas()} more rows)", width)
   }
 }
 
@@ -42,6 +53,24 @@ fn line_of(count: Str, text: Str, width: Size) -> Text {
   claim if is_number(count) { begins_with_word(result, count) }
 
   copy "  {count.pad_start(width)}  {text}".trim_end()
+}
+
+// Puts one row in place of the fewest from the bottom that will do, or else of all of them.
+fn shorten(take rows: List<Row>, branches: [Branch], max_rows: Int?) -> List<Row> {
+  limit = max_rows else return rows
+  room = max(limit, 1)  // With no row at all, the counts wouldn't add up to the total.
+  if rows.size <= room { return rows }
+  gone = rows.split_off(room - 1)
+  rows.push(:left_out(gone.sum(row => processes_in(row, branches)), gone.size))
+  rows
+}
+
+fn processes_in(row: Row, branches: [Branch]) -> Int {
+  match row {
+    :branch(at, _) => branches[at].tally.total()
+    :unseen_parents => 0
+    :left_out(processes, _) => processes
+  }
 }
 
 // Puts the branches in the order in which they're drawn.

@@ -35,6 +35,46 @@ test "a chain folds, even when two programs take turns" {
     """
 }
 
+test "one row stands for those that don't fit, with commas in both of its numbers" {
+  var tree = Tree.of("all.sh")
+  for number in 1..=600 {
+    script = tree.add(:child(0), "t{number}.sh")
+    for _ in 0..3 { tree.add(script, "sleep") }
+  }
+
+  expect draw(tree.entries, max_lines: 5).join("\n") == """
+          1  all.sh, pid 100
+          1  ├─ t1.sh, pid 101
+      2,399  (in 1,199 more rows)
+      ─────
+      2,401  recorded: 2,401 live
+    """
+}
+
+test "the line for unseen parents is a row like any other, with no processes" {
+  var tree = Tree.of("run.sh")
+  tree.add(tree.add(:orphan, "server", :exited), "job", :uncollected)
+  whole = draw(tree.entries)
+  expect whole[1] == "     (parents that exited before they were seen)"
+  expect draw(tree.entries, max_lines: 6) == whole
+  expect draw(tree.entries, max_lines: 5)[..3] == [whole[0], whole[1], "  2  (in 2 more rows)"]
+  expect draw(tree.entries, max_lines: 4)[..2] == [whole[0], "  2  (in 3 more rows)"]
+}
+
+test "a drawing that has no room keeps one row, which is its own if it has only one" {
+  var tree = Tree.of("run.sh")
+  max_lines = each(-1..=3)
+  expect draw(tree.entries, max_lines) == draw(tree.entries)
+  tree.add(:child(0), "sleep")
+  expect draw(tree.entries, max_lines) == ["  2  (in 2 more rows)", "  ─", "  2  recorded: 2 live"]
+}
+
+test "the printed counts add up, however few rows there's room for" (births: List<Birth>) {
+  entries = Tree.grown(births).entries
+  lines = draw(entries, max_lines: each(3, 4, 9))
+  expect lines[..lines.size - 2].sum(count_on) == entries.size
+}
+
 test "a name can't add a line or an escape" {
   row = draw(Tree.of("a\n 9  b\u{1b}[2J\r\t").entries)[0]
   expect row.bytes.all(byte => byte >= ' ')
