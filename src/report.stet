@@ -6,11 +6,20 @@ import ./pattern { Parents, Pattern }
 import ./record { Entry }
 import ./watch { Alarm }
 
+pub type MaxLines = Int where it >= 16, "has to be at least 16"
+
 const never_still = "The tree never held still, so this record may be incomplete."
 const all_ended = "Every process of the run has ended."
 const unsettled = "The last scan was unsettled, so there may be survivors that it didn't see."
 
-pub fn lines(budgets: Budgets, alarm: Alarm, halt: Halt) -> List<Text> {
+// Only the tree gives way to `max_lines`. Every survivor has to be named, so their lines may take
+// the report over it.
+pub fn lines(
+  budgets: Budgets,
+  alarm: Alarm,
+  halt: Halt,
+  max_lines: MaxLines? = none,
+) -> List<Text> {
   claim every survivor in halt.aftermath.survivors { result.has(survivor_line(survivor)) }
 
   // The whole drawing of the record comes after the heading.
@@ -27,6 +36,13 @@ pub fn lines(budgets: Budgets, alarm: Alarm, halt: Halt) -> List<Text> {
   claim (result.last() == all_ended)
     == (halt.aftermath.survivors.is_empty() and halt.aftermath.is_complete)
 
+  opening = opening_lines(budgets, alarm)
+  closing = closing_lines(alarm, halt)
+  room = max_lines.map(limit => limit - opening.size - closing.size)
+  opening + drawing.draw(halt.record.entries, room) + closing
+}
+
+fn opening_lines(budgets: Budgets, alarm: Alarm) -> List<Text> {
   var lines = List<Text>()
   lines.push("forkwatch: stopped the run after {seconds(alarm.at)}.")
   lines.push(match alarm.reason {
@@ -39,7 +55,11 @@ pub fn lines(budgets: Budgets, alarm: Alarm, halt: Halt) -> List<Text> {
   })
 
   lines.push("")
-  lines.append(drawing.draw(halt.record.entries))
+  lines
+}
+
+fn closing_lines(alarm: Alarm, halt: Halt) -> List<Text> {
+  var lines = List<Text>()
   lines.push("")
   if alarm.reason is :broke(breach) {
     lines.append(explain(pattern.diagnose(halt.record, breach), breach))

@@ -15,8 +15,7 @@ fn report(
   aftermath: Aftermath = Aftermath {},
   held_still: Bool = true,
 ) -> List<Text> {
-  record = Record { entries: Tree.of("run.sh").entries }
-  lines(budgets, Alarm { reason, at: 1.5s }, Halt { held_still, record, aftermath })
+  Tree.of("run.sh").report(reason, none, aftermath, held_still)
 }
 
 // The paragraph of the report that begins with the pattern.
@@ -216,6 +215,104 @@ test "survivors and doubts are reported, and then nothing says that all have end
     "SURVIVED: pid 9, which couldn't be inspected, and so wasn't signaled by itself",
     "The last scan was unsettled, so there may be survivors that it didn't see.",
   ]
+}
+
+// A loop's differently named scripts, each with three children. It has two rows for each script.
+fn Tree.add_scripts(edit self, count: Int) {
+  for number in 1..=count {
+    script = @add(:child(0), "sh t{number}.sh")
+    for _ in 0..3 { @add(script, "sleep") }
+  }
+}
+
+fn Tree.report(
+  self,
+  reason: watch.Reason,
+  max_lines: MaxLines?,
+  aftermath: Aftermath = Aftermath {},
+  held_still: Bool = true,
+) -> List<Text> {
+  halt = Halt { held_still, record: Record { entries: @entries }, aftermath }
+  lines(budgets, Alarm { reason, at: 1.5s }, halt, max_lines)
+}
+
+test "a report that's too long loses the bottom of its tree" {
+  var tree = Tree.of("sh all.sh")
+  tree.add_scripts(20)
+  expect tree.report(:broke(:too_high(:live, 81)), 16).join("\n") == """
+    forkwatch: stopped the run after 1.50s.
+    It reached 81 live processes. --max-live is 4, and a burst may reach 8.
+
+       1  sh all.sh, pid 100
+       1  ├─ sh t1.sh, pid 101
+       3  │  └─ sleep
+       1  ├─ sh t2.sh, pid 105
+      75  (in 37 more rows)
+      ──
+      81  recorded: 81 live
+
+    Pattern: launching loop
+      sh all.sh (pid 100) was seen to launch 20 processes.
+      Check that the loop ends, and have it wait for some children before it launches more.
+
+    Every process of the run has ended.
+    """
+}
+
+test "a report that just fits is unchanged, and one that's a line over loses two rows" {
+  var tree = Tree.of("sh all.sh")
+  tree.add_scripts(20)
+  whole = tree.report(:overran(:time(1s)), none)
+  expect whole.size == 48
+  expect tree.report(:overran(:time(1s)), each(48, 49, Int.max_value())) == whole
+  expect tree.report(:overran(:time(1s)), 47)
+    == whole[..42] + ["   4  (in 2 more rows)"] + whole[44..]
+}
+
+test "every survivor is named, even if the report then runs over its limit" {
+  var tree = Tree.of("sh all.sh")
+  tree.add_scripts(20)
+  aftermath = Aftermath { survivors: List.filled_by(20, at => Survivor.refused(100 + at, "sh")) }
+  whole = tree.report(:interrupted(:term), none, aftermath)
+  short = tree.report(:interrupted(:term), 16, aftermath)
+  expect short == whole[..3] + ["  81  (in 41 more rows)"] + whole[44..]
+  expect short.count(line => line.starts_with("SURVIVED: ")) == 20
+}
+
+// A slow model, which takes rows out of a whole report's text, one by one, until it fits.
+fn cut_by_hand(whole: [Text], max_lines: Int) -> List<Text> {
+  rule = whole.find_where(line => line.starts_with("  ─")) else panic("a report has a rule")
+  width = whole[rule].char_count()
+  var best = copy whole, processes = 0
+  for first_gone in reverse 3..rule {
+    if best.size <= max_lines { break }
+    count = whole[first_gone].first_bytes(width).trim().replace(",", "")
+    if not count.is_empty() {
+      processes += count.to_int() else panic("the column has counts")
+    }
+
+    row = "{processes.with_commas().pad_start(width)}  (in {(rule - first_gone).with_commas()} more rows)"
+    shorter = whole[..first_gone] + [row] + whole[rule..]
+    if shorter.size < best.size { best = shorter }
+  }
+
+  best
+}
+
+test "any report is shortened as it would be by hand" (
+  births: List<Birth>,
+  reason: watch.Reason,
+  aftermath: Aftermath,
+  held_still: Bool,
+) {
+  var tree = Tree.grown(births)
+  tree.add_scripts(each(0, 5))
+  whole = tree.report(reason, none, aftermath, held_still)
+  for max_lines in 16..=max(16, whole.size + 1) {
+    printed = tree.report(reason, max_lines, aftermath, held_still).join("\n")
+    expect printed == cut_by_hand(whole, max_lines).join("\n")
+    expect printed.lines().size <= max_lines or aftermath.survivors.size > 1
+  }
 }
 
 test "the unfolded record has a line for each process, whatever its name" {
