@@ -150,13 +150,13 @@ fn save_summary(options: Options, outcome: Outcome, signals: sockets.SignalQueue
 
 // Reports on a run that was stopped, and returns the exit code.
 fn conclude(options: Options, alarm: Alarm, halted: Halt, is_summary_saved: Bool) -> u8 {
-  claim last report.lines(_, _, halted) returned lines
+  claim last report.lines(_, _, halted, options.report_lines) returned lines
     and last io.print_error(printed) returned _
     and printed == lines.join("\n")
   claim (result == 124) == (halted.aftermath.survivors.size > 0 or not halted.aftermath.is_complete)
 
   is_record_saved = save_record(options.record?.path(), halted)
-  io.print_error(report.lines(options.budgets(), alarm, halted).join("\n"))
+  io.print_error(report.lines(options.budgets(), alarm, halted, options.report_lines).join("\n"))
   if not halted.aftermath.is_clean() { return survivors_code }
   if not is_record_saved or not is_summary_saved { return failure_code }
   if alarm.reason is :interrupted(signal) { Signals.exit_with_signal(signal) }

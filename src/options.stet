@@ -1,6 +1,7 @@
 // The command line.
 import cli
 import ./budget { Allowance, Budget, Budgets, Factor }
+import ./report { MaxLines }
 import ./time_limits { TimeLimits }
 
 type Time = Duration where it >= 0s, "can't be negative"
@@ -17,6 +18,7 @@ pub data Options {
   burst_births: Budget = 1000,   // how many births a burst may run ahead of --max-rate
   max_time: PositiveTime?,       // stop a run that isn't over this long after it started
   linger: Time?,                 // stop a run that isn't over this long after the command exited
+  report_lines: MaxLines?,       // keep the report to N lines, from 16 up, by shortening its tree
   record: cli.File?,             // if the run is stopped, save every recorded process here
   summary: cli.File?,            // add a line of JSON about the run to this file
   command: cli.Setting,

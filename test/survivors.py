@@ -41,15 +41,17 @@ def prefix_for(restriction):
 
 
 @contextmanager
-def watched_family(restriction=None, command=(sys.executable, FAMILY), summary="runs.jsonl"):
+def watched_family(
+    restriction=None, command=(sys.executable, FAMILY), summary="runs.jsonl", options=(), members=4,
+):
     """Yields the watcher and the members' pids, the command's first. It ends them afterwards."""
     prefix = prefix_for(restriction)
     with open("report.txt", "w") as report:  # The survivors would hold a pipe open.
         watcher = subprocess.Popen(
-            [*prefix, PROGRAM, "--record", "record.tsv", "--summary", summary, *command],
+            [*prefix, PROGRAM, "--record", "record.tsv", "--summary", summary, *options, *command],
             stdout=subprocess.PIPE, stderr=report,
         )
-    pids = [int(watcher.stdout.readline()) for _ in range(4)]
+    pids = [int(watcher.stdout.readline()) for _ in range(members)]
     handles = [os.pidfd_open(pid) for pid in pids]
     try:
         yield watcher, pids
@@ -132,6 +134,15 @@ def survivors_come_before_a_lost_summary():
         assert "the summary wasn't saved" in Path("report.txt").read_text()
 
 
+def survivors_come_before_the_limit_on_lines():
+    crowd = ["sh", "-c", "echo $$; for i in $(seq 19); do sleep 30 & echo $!; done; wait"]
+    limit = ["--report-lines", "16"]
+    with watched_family("refused-signals", crowd, options=limit, members=20) as (watcher, pids):
+        report, named = stop(watcher)
+        assert sorted(named) == sorted(pids), report
+        assert re.search(r"\n\n  20  \(in \d more rows\)\n  ──\n", report), report
+
+
 def a_hidden_run_is_over_once_it_has_finished():
     command = [PROGRAM, "sh", "-c", "(sleep 0.3; echo late > late.txt) & exit 7"]
     assert subprocess.run([*prefix_for("hidden-processes"), *command], timeout=15).returncode == 7
@@ -146,6 +157,7 @@ for case in [
     only_the_member_that_a_debugger_holds_is_named,
     a_hidden_member_outside_the_group_is_named,
     survivors_come_before_a_lost_summary,
+    survivors_come_before_the_limit_on_lines,
     a_hidden_run_is_over_once_it_has_finished,
 ]:
     try:
