@@ -16,9 +16,12 @@ const lines_below_rows = 2  // the rule and the total
 
 // One row and the lines below it are drawn even if `max_lines` leaves no room for them.
 pub fn draw(entries: [Entry], max_lines: Int? = none) -> List<Text> {
-  // Each row has a line that begins with its count, and those add up to the total on the last line.
+  // The rows are fitted to the limit. Each has a line that begins with its count, and those add up
+  // to the total on the last line.
   claim last fold.fold(entries) returned branches
-    and last lay_out(branches) returned rows
+    and last lay_out(branches) returned all_rows
+    and last shorten returned rows
+    and is_fitted(rows, all_rows, if max_lines is some(limit) { limit - 2 } else { all_rows.size })
     and result.size == rows.size + 2
     and (every position, row in rows { shows(result[position], row, branches) })
     and rows.sum(row => count_in(row, branches)) == entries.size
@@ -57,6 +60,9 @@ fn line_of(count: Str, text: Str, width: Size) -> Text {
 
 // Puts one row in place of the fewest from the bottom that will do, or else of all of them.
 fn shorten(take rows: List<Row>, branches: [Branch], max_rows: Int?) -> List<Row> {
+  claim is_fitted(result, old rows, max_rows else (old rows).size)
+  claim result.sum(row => count_in(row, branches)) == (old rows).sum(row => count_in(row, branches))
+
   limit = max_rows else return rows
   room = max(limit, 1)  // With no row at all, the counts wouldn't add up to the total.
   if rows.size <= room { return rows }
@@ -66,6 +72,8 @@ fn shorten(take rows: List<Row>, branches: [Branch], max_rows: Int?) -> List<Row
 }
 
 fn processes_in(row: Row, branches: [Branch]) -> Int {
+  claim result == count_in(row, branches)
+
   match row {
     :branch(at, _) => branches[at].tally.total()
     :unseen_parents => 0
@@ -77,6 +85,7 @@ fn processes_in(row: Row, branches: [Branch]) -> Int {
 fn lay_out(branches: [Branch]) -> List<Row> {
   proved require is_tree(branches)
   claim every at in 0..branches.size { times_drawn(result, at) == 1 }
+  claim is_whole(result)
   claim result.sum(row => count_in(row, branches)) == branches.sum(branch => branch.tally.total())
 
   below = group_by_origin(branches)
@@ -114,6 +123,7 @@ fn add_children(
   indent: Str,
 ) {
   proved require is_tree(branches) and is_grouped(below, branches)
+  claim if is_whole(old rows) { is_whole(rows) }
   claim every at in 0..branches.size {
     times_drawn(rows, at)
       == times_drawn(old rows, at) + Int(way_down(branches, origin, at) is not none)
@@ -175,7 +185,23 @@ spec fn times_drawn(rows: [Row], branch: Int) -> Int {
 }
 
 spec fn count_in(row: Row, branches: [Branch]) -> Int {
+  if row is :left_out(processes, _) { return processes }
   if row is :branch(at, _) and at < branches.size { branches[at].tally.total() } else { 0 }
+}
+
+spec fn is_whole(rows: [Row]) -> Bool {
+  every row in rows { row is not :left_out(_, _) }
+}
+
+// Rows that fit are all shown, and so is a lone one. Otherwise the top ones fill the room, but for
+// a last row that says how many went.
+spec fn is_fitted(shown: [Row], rows: [Row], room: Int) -> Bool {
+  if rows.size <= room or rows.size <= 1 { return shown == rows }
+  kept = max(room - 1, 0)
+  shown.size == kept + 1
+    and shown[..kept] == rows[..kept]
+    and shown[kept] is :left_out(_, gone)
+    and kept + gone == rows.size
 }
 
 spec fn shows(line: [u8], row: Row, branches: [Branch]) -> Bool {

@@ -22,8 +22,20 @@ pub fn lines(
 ) -> List<Text> {
   claim every survivor in halt.aftermath.survivors { result.has(survivor_line(survivor)) }
 
-  // The whole drawing of the record comes after the heading.
-  claim last drawing.draw(halt.record.entries) returned drawn and drawn.is_prefix_of(result[3..])
+  // The whole drawing of the record comes after the heading, and has all the room that's left.
+  claim last drawing.draw(halt.record.entries, room) returned drawn
+    and drawn.is_prefix_of(result[3..])
+    and if max_lines is some(limit) {
+      room is some(given) and given + result.size - drawn.size == limit
+    } else {
+      room is none
+    }
+
+  // It runs over only to name several survivors, and then with at most a row, the rule and the
+  // total.
+  claim if max_lines is some(limit) and result.size > limit {
+    halt.aftermath.survivors.size > 1 and last drawing.draw returned drawn and drawn.size <= 3
+  }
 
   // A breach gets the heading of the pattern that was found in this record, for this breach.
   claim if alarm.reason is :broke(breach) {
@@ -59,6 +71,11 @@ fn opening_lines(budgets: Budgets, alarm: Alarm) -> List<Text> {
 }
 
 fn closing_lines(alarm: Alarm, halt: Halt) -> List<Text> {
+  claim every survivor in halt.aftermath.survivors { result.has(survivor_line(survivor)) }
+  claim if alarm.reason is :broke(breach) {
+    last pattern.diagnose(halt.record, breach) returned found and result.has(heading_of(found))
+  }
+
   var lines = List<Text>()
   lines.push("")
   if alarm.reason is :broke(breach) {

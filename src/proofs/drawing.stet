@@ -62,7 +62,7 @@ spec fn is_reached_through(branches: [Branch], origin: Origin, child: Size, at: 
 }
 
 proof fn adds_up(rows: [Row], branches: [Branch]) {
-  require every at in 0..branches.size { times_drawn(rows, at) == 1 }
+  require is_whole(rows), every at in 0..branches.size { times_drawn(rows, at) == 1 }
   decreases branches.size
   claim rows.sum(row => count_in(row, branches)) == branches.sum(branch => branch.tally.total())
 
