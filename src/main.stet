@@ -155,6 +155,12 @@ fn conclude(options: Options, alarm: Alarm, halted: Halt, is_summary_saved: Bool
     and printed == lines.join("\n")
   claim (result == 124) == (halted.aftermath.survivors.size > 0 or not halted.aftermath.is_complete)
 
+  // Otherwise only the files decide the exit code, so the report's length can't.
+  claim if result != 124 {
+    last save_record(_, halted) returned is_saved
+      and result == if is_saved and is_summary_saved { 123 } else { 125 }
+  }
+
   is_record_saved = save_record(options.record?.path(), halted)
   io.print_error(report.lines(options.budgets(), alarm, halted, options.report_lines).join("\n"))
   if not halted.aftermath.is_clean() { return survivors_code }
