@@ -76,6 +76,7 @@
   suggests that they only launched it. So a recursion's levels may be out by a few. Rule 7 goes by
   the recorded names alone.
 - The pattern is reported as "unclear" if the tree shows none of the three.
+- A `--report-lines` above 2^63 - 1 is refused as out of range.
 - Under `--report-lines`, even the command's own row may go. A tree of just one row keeps it, since
   replacing it would save nothing. The line `(parents that exited before they were seen)` is a row
   with no processes, and may be the last that stays.

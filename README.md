@@ -36,6 +36,24 @@ tmp/main examples/burst.sh                          # a brief burst, which is le
 tmp/main --max-live 20 examples/burst.sh            # the same burst, on a tighter budget
 ```
 
+## Fitting the report on one screen
+A loop that launches many differently named scripts hardly folds. `--report-lines N` keeps the report
+to N lines, blank ones included, whatever the run was stopped for. A longer report loses as few rows
+as will do from the bottom of its tree, and one row counts the processes that were in them:
+
+```
+   1  ├─ sh t6.sh, pid 4107
+  59  (in 29 more rows)
+  ──
+  81  recorded: 81 live
+```
+
+Nothing else changes, so `--record` still saves every process. The command's own output doesn't count
+toward N, and nor does a message that a file wasn't saved.
+
+**Every survivor is still named,** on a line of its own. If those lines leave no room, the tree is
+cut to one row and the report runs over N.
+
 ## Grading a class
 This runs every submission in a folder, and then says how each one ended:
 
@@ -152,6 +170,7 @@ Options go before the command, and whatever follows the command is passed to it.
 | `--burst-births N` | 1000 | How many births a burst may run ahead of `--max-rate` |
 | `--max-time TIME` | | Stop a run that isn't over this long after the command started. It has to be above zero |
 | `--linger TIME` | | Stop a run that isn't over this long after the command was first seen to have exited. It may be `0s` |
+| `--report-lines N` | | Keep the report to N lines by shortening its tree. N is a whole number from 16 up |
 | `--record PATH` | | If the run is stopped, save every recorded process here, as tab-separated values |
 | `--summary PATH` | | Add a line of JSON about the run to this file |
 
@@ -214,9 +233,15 @@ answers and end with what's asked of it. They don't show that forkwatch finishes
   The other columns, the rest of a long name, and the script that follows an interpreter's name,
   are only tested.
 - **Folding and drawing.** The branches' counts add up to the record, in all and for each program
-  and status. The printed report has exactly one row for each branch, which begins with its count,
-  and those counts add up to the printed total, which is the record's. The names, notes and joining
-  lines that follow the counts are only tested.
+  and status. Unless `--report-lines` shortens it, the printed report has exactly one row for each
+  branch, which begins with its count. Either way, the rows' counts add up to the printed total,
+  which is the record's. The names, notes and joining lines that follow the counts are only tested.
+- **The report's length.** A report keeps to `--report-lines`, unless it names two or more survivors
+  and its tree is down to one row. A report that fits loses no row. Any other keeps as many of its
+  top rows as there's room for, and then has one whose count is that of the rest. The rules below
+  hold with any limit. That the lines which stay read exactly as they would without the option is
+  only tested. So are the words "(in 29 more rows)", that no name can add a line break, and that the
+  saved files are the same with the option and without it.
 - **Missing waits.** A run that's stopped for uncollected children, and has any in its record, gets
   the pattern that the rule above gives for the recorded names, and the report has that pattern's
   heading. Under any budget, missing waits pick the parent that has the most, the earliest on a tie,
@@ -245,6 +270,8 @@ answers and end with what's asked of it. They don't show that forkwatch finishes
 - test/time_limits.py runs real commands that hang, linger, relay or end just in time. test/summary.py
   has 40 watchers share a file, and tries a closed standard error, a late signal and a line that
   doesn't fit.
+- Shortened reports are compared with a slow model that cuts the whole report's text, at every limit.
+  test/report_lines.py shortens those of real runs.
 - test/survivors.py leaves real survivors, by having the kernel refuse the watcher's signals, lose
   its kills, hold a member for a debugger, or deny it `/proc`. With the kills lost, it also sees that
   every member really was frozen. It needs seccomp, ptrace and Landlock, and says if it lacked one.
