@@ -189,14 +189,19 @@ start processes for it. A fast fork bomb can fill the user's process limit befor
 ends the whole run. SIGKILL ends only the command, and leaves the rest going with nobody watching.
 
 ## What's proved
-A *member* is a process that forkwatch has traced to the run. The proofs begin with the kernel's
-answers and end with what's asked of it. They don't show that forkwatch finishes, or never crashes.
+A *member* is a process that forkwatch has traced to the run. A *scan* is one pass over the tree, and
+a *sample* is what it counted. The proofs begin with the kernel's answers and end with what's asked
+of it. They don't show that forkwatch finishes, or never crashes.
+
+Several rules rely on reading `/proc` and the options, which is only tested. That includes which file
+the record and the summary go to. If forkwatch is stopped by a signal, the exit codes below are only
+tested too.
 
 - **Tracing.** A process is traced only if the kernel named the watcher as its parent, or named a
   traced process that still had its pid afterwards. A signal to a single process can only be aimed
   at a traced one, by both its pid and its start time. The command's process group is also signaled.
   The command starts in a session of its own, and its exit code isn't collected before any such
-  signal. Reading `/proc` is only tested, and so is that the group holds no strangers.
+  signal. That the group holds no strangers is only tested.
 - **Counting.** No scan counts more members as live or uncollected than were last seen to be so, or
   a generation that none of them has. A scan that read everything counts just those. Each new member
   but the command is one birth. A process that's seen to have several threads is never read as
@@ -207,9 +212,9 @@ answers and end with what's asked of it. They don't show that forkwatch finishes
   births is further ahead of the rate than a burst may be. The breach is of a budget that was
   broken. The watch judges what each scan found, after recounting any live or uncollected members
   that seem to be over budget. It stops at the first breach, and never calls the run over while a
-  member is known to be alive. That a recount gives a number that the run really had at one moment
-  is only tested. So are the samples' times, reading the options, and that a scan is cut short only
-  above the ceiling.
+  member is known to be alive. A recount never exceeds the members that were seen. That it gives a
+  number that the run really had, and isn't so low that a runaway goes on, is only tested. So are
+  the samples' times, and that a scan is cut short only above the ceiling.
 - **Peaks.** A watch's peaks are the highest counts in the samples that it judged, and the furthest
   that their births ran ahead, rounded up. With `--burst-factor 1` and the same rate, budgets leave
   those samples alone exactly when none is below its peak, given samples in order of time.
@@ -226,16 +231,17 @@ answers and end with what's asked of it. They don't show that forkwatch finishes
   Otherwise the report says that the tree never held still. That a scan notes every change is only
   tested, and so is how long the freeze keeps trying.
 - **Ending.** Nothing is killed until the freeze has finished or given up, and the tree has been
-  recorded. Each member that's live then, or after the last scan, is sent the kill.
+  recorded in memory. Each member that's live then, or after the last scan, is sent the kill.
 - **Recording.** The record has one entry for each member as the freeze left it, with its pid,
-  parent, generation and status, and a name that begins with the one that Linux kept, less any
-  letter that was cut in two. `--record` writes a line for each entry, which begins with its pid.
-  The other columns, the rest of a long name, and the script that follows an interpreter's name,
-  are only tested.
+  parent, generation and status, and a name that begins with the one that Linux kept. For a name of
+  15 bytes or more, that last part is only tested, as is completing it. `--record` writes a line for
+  each entry, which begins with its pid. The other columns, and the script that follows an
+  interpreter's name, are only tested.
 - **Folding and drawing.** The branches' counts add up to the record, in all and for each program
   and status. Unless `--report-lines` shortens it, the printed report has exactly one row for each
   branch, which begins with its count. Either way, the rows' counts add up to the printed total,
-  which is the record's. The names, notes and joining lines that follow the counts are only tested.
+  which is the record's. That each process is drawn below the right ancestors is only tested. So are
+  the names and notes that follow the counts.
 - **The report's length.** A report keeps to `--report-lines`, unless it names two or more survivors
   and its tree is down to one row. A report that fits loses no row. Any other keeps as many of its
   top rows as there's room for, and then has one whose count is that of the rest. The rules below
@@ -243,21 +249,23 @@ answers and end with what's asked of it. They don't show that forkwatch finishes
   only tested. So are the words "(in 29 more rows)", that no name can add a line break, and that the
   saved files are the same with the option and without it.
 - **Missing waits.** A run that's stopped for uncollected children, and has any in its record, gets
-  the pattern that the rule above gives for the recorded names, and the report has that pattern's
-  heading. Under any budget, missing waits pick the parent that has the most, the earliest on a tie,
-  and their counts of finished children add up to the record's uncollected children. The number of
-  other parents, and the words below the heading, are only tested.
+  the pattern that the rule under "Patterns" gives, and the report has that pattern's heading. The
+  rule goes by the recorded names, so it can be misled: different scripts that have exited may all
+  be recorded as `sh`, and be called recursion. Under any budget, missing waits pick the parent that
+  has the most, the earliest on a tie, and their counts of finished children add up to the record's
+  uncollected children. The number of other parents, and the words below the heading, are only tested.
 - **Survivors.** Every member that's still known to be alive after the last scan, and every child
   that this scan found hidden, is listed as a survivor. Each survivor that's listed has a line with
-  its pid in the printed report, and the exit code is then 124. The report says so if that scan was
-  unsettled, and closes with "Every process of the run has ended" exactly when it was settled and
-  nobody is listed. That the scan finds them all is only tested, and it can't see below a process
-  that `/proc` hides.
+  its pid in the printed report, and the exit code is then 124. If that scan couldn't read
+  everything, or saw a change, the report calls it unsettled. The report closes with "Every process
+  of the run has ended" exactly when the scan was settled and nobody is listed. That the scan finds
+  them all is only tested, and it can't see below a process that `/proc` hides.
 - **The summary.** With `--summary`, a watcher makes exactly one attempt to add its run's line, before
   any record or report, unless it left the watching to a copy of itself. If that fails, the exit code
   is 124 or 125. A stopped run's summary has the survivors, pattern and time that the report is made
-  from, and `all_ended` is true exactly when the report says so. The other keys, the JSON itself, and
-  that the line stays whole among many watchers or when it doesn't fit are only tested.
+  from, and `all_ended` is true exactly when the report says so. The other keys are only tested,
+  including `outcome`, `command_exit`, and that `peaks` holds the watch's peaks. So are the JSON
+  itself, and that the line stays whole among many watchers or when it doesn't fit.
 
 ## What else is only tested
 - Scanning, freezing and ending run against a simulated kernel, in which processes fork, exit, thaw,
