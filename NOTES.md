@@ -1,9 +1,7 @@
 # Notes
 
 ## Open questions
-- Should survivors share lines when a report can't otherwise fit `--report-lines`? Each has a line
-  of its own, and only the tree may lose rows. Rule 6 comes first, so for now such a report names
-  them all and runs over the limit (rule 13).
+None.
 
 ## Rules that must always hold
 1. Only processes traced to this run are frozen or killed.
@@ -12,7 +10,7 @@
 3. A run that is seen to outgrow its allowance is stopped.
 4. The tree is frozen and recorded before any of it is killed.
 5. The counts in the folded tree add up to the recorded tree.
-6. Any process that survives is named in the report.
+6. Any process that survives is named in the report, on a line of its own.
 7. A run that's stopped for uncollected children, and has any in its record, is explained as missing
    waits, however many parents share them. The one exception is recursion: no parent has more than
    half of them, and some program is nested in itself five or more levels deep without them.
