@@ -43,6 +43,12 @@ for _ in range(30):
     for command in [["true"], ["sh", "-c", "sleep 0.01 | cat"], ["python3", "-c", unwaited]]:
         assert run(0, "--linger", "0s", *command) == ("", "")
 
+# A helper that waits for the command to exit sees it go.
+for helper in ["while kill -0 $$ 2>/dev/null; do sleep 0.1; done", "tail -s 0.1 --pid=$$ -f spin.sh"]:
+    spin = script("spin.sh", f"({helper} >/dev/null; echo gone) &\nsleep 0.3\nexit 7\n")
+    assert run(7, "--max-time", "6s", "--linger", "2s", "sh", spin) == ("gone\n", "")
+    assert run(7, "sh", spin) == ("gone\n", "")
+
 # A run that ended in time is left alone, though the watcher only looks after the limit.
 process = start("--max-time", "2s", "sh", "-c", "echo $$; read line; exit 5")
 command = int(process.stdout.readline())
