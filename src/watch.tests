@@ -1,7 +1,7 @@
 import sim
 import tasks
 import ./budget { Allowance }
-import ./fake { Event, FakeKernel, command, stranger }
+import ./fake { Event, FakeKernel, Mishap, command, stranger, watcher }
 import ./kernel { Kernel }
 
 with Kernel = FakeKernel.new(), Signals = sockets.FakeSignals.new()
@@ -177,6 +177,34 @@ test "what the command leaves behind is still watched" {
   })
 
   expect alarm?.reason == :broke(:too_high(:uncollected, 5))
+}
+
+const boundless = Budgets { ..small, depth: 1000, live: 1000, uncollected: 1000 }
+
+fn expect_collected_soon() {
+  sleep(100ms)
+  expect Kernel.living().is_empty()
+    or Kernel.processes.all((_, process) => process.parent != watcher or process.state != :zombie)
+}
+
+test "nobody is kept waiting for a finished process that the watcher has to collect" (
+  steps: List<(Event, Mishap)>,
+) {
+  sim.set_max_delay(0ms)
+  Kernel.fork(Kernel.fork(command))
+  alarm = watch_while(() => {
+    for step in steps {
+      Kernel.schedule([step])
+      expect_collected_soon()
+    }
+
+    for process in Kernel.living() {
+      Kernel.exit(process.id.pid)
+      expect_collected_soon()
+    }
+  }, boundless)
+
+  expect alarm is none
 }
 
 test "Ctrl-C ends the watch, and neither Ctrl-Z nor a harmless signal does" {
