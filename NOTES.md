@@ -4,7 +4,8 @@
 None.
 
 ## Rules that must always hold
-1. Only processes traced to this run are frozen or killed.
+1. Only processes traced to this run are frozen or killed, even if the command has gone and a
+   stranger has its pid.
 2. A run that keeps to its budgets, or bursts briefly within its allowance, is left alone until a
    time limit passes.
 3. A run that is seen to outgrow its allowance is stopped.
@@ -51,6 +52,7 @@ None.
   the birth rate.
 - An orphan whose parent was never seen gets the lowest generation that it could have.
 - The watcher collects finished orphans itself, and they don't count as uncollected unless it can't.
+  It collects the command within a sample or two as well, so a helper that waits for it sees it go.
 - An uncollected child with no recorded parent, such as an orphan that a debugger holds, is no
   parent's, but counts toward the total that a parent needs over half of. Missing waits give it a
   line of its own, and name no parent if no parent has any.

@@ -199,9 +199,13 @@ tested too.
 
 - **Tracing.** A process is traced only if the kernel named the watcher as its parent, or named a
   traced process that still had its pid afterwards. A signal to a single process can only be aimed
-  at a traced one, by both its pid and its start time. The command's process group is also signaled.
-  The command starts in a session of its own, and its exit code isn't collected before any such
-  signal. That the group holds no strangers is only tested.
+  at a traced one, by both its pid and its start time. The exception is a signal that's meant for
+  the command's group.
+- **The command's group.** The command starts in a session of its own, and its process group is
+  signaled too. Once the command has been collected, that's only done after a child of the watcher
+  was sent the stop, or had finished, and was then seen in the group, which keeps its number from
+  strangers. That the child is still there for the signal, and that the group holds no strangers, is
+  only tested. So is that, with no such child, just the watcher's own children get the signal.
 - **Counting.** No scan counts more members as live or uncollected than were last seen to be so, or
   a generation that none of them has. A scan that read everything counts just those. Each new member
   but the command is one birth. A process that's seen to have several threads is never read as

@@ -6,6 +6,8 @@ limits src/main.stet
   may read /proc
   may edit $--record, $--summary
   only src/main, src/fresh_start may use exec.any_program
-  only src/linux may use ProcessControl
+  only src/linux may use ProcessControl, Exec.signal_adopted
   only src/linux, src/fresh_start may use Exec.signal
   only src/halt may use src/kernel.Kernel.signal, src/kernel.Kernel.signal_group
+  only src/halt may use src/kernel.Kernel.signal_orphans
+  only src/family may use src/kernel.Kernel.collect_command

@@ -14,6 +14,7 @@ pub type Visibility = shown | denied | left_out
 pub data Process {
   id: Id,
   parent: Int,
+  group: Int,
   is_member: Bool,
   generation: Int = 1,
   name: Text = "script",
@@ -22,7 +23,6 @@ pub data Process {
   is_fork: Bool = false,
   state: State = :running,
   visibility: Visibility = :shown,
-  has_left_group: Bool = false,
   is_protected: Bool = false,  // Signals are refused, as they are under sudo.
   is_stuck: Bool = false,      // Signals are accepted and have no effect, as on a hung disk.
 }
@@ -38,21 +38,39 @@ pub shared type FakeKernel {
   pub signaled: List<(Process, Signal)> = [],
   pub delay: Duration = 0s,  // how long each inspection takes
   pub hang: Duration = 0s,   // how long it takes to read the command line of a stuck process
+  is_command_collected: Bool = false,
   ticks: Int = 0,
 }
 
 pub fn FakeKernel.new() -> FakeKernel {
   FakeKernel {
     processes: Map.of_pairs([
-      (3, Process { id: Id { pid: command, start_time: 0 }, parent: watcher, is_member: true }),
-      (4, Process { id: Id { pid: stranger, start_time: 0 }, parent: 1, is_member: false }),
+      (
+        3,
+        Process {
+          id: Id { pid: command, start_time: 0 },
+          parent: watcher,
+          group: command,
+          is_member: true,
+        },
+      ),
+      (
+        4,
+        Process {
+          id: Id { pid: stranger, start_time: 0 },
+          parent: 1,
+          group: stranger,
+          is_member: false,
+        },
+      ),
     ]),
   }
 }
 
 pub fn FakeKernel.fork(edit self, parent: Int) -> ignorable Pid {
+  groups = Set.of(@processes.map((_, process) => process.group))
   var pid: Pid = command
-  while @processes.has(pid) { pid += 1 }
+  while @processes.has(pid) or groups.has(pid) { pid += 1 }
   @ticks += 1
   @processes[pid] = Process {
     ..@processes[parent],
@@ -111,7 +129,9 @@ pub fn FakeKernel.hide(edit self, pid: Int, visibility: Visibility = :denied) {
 
 pub fn FakeKernel.protect(edit self, pid: Int) { @processes[pid].is_protected = true }
 pub fn FakeKernel.jam(edit self, pid: Int) { @processes[pid].is_stuck = true }
-pub fn FakeKernel.leave_group(edit self, pid: Int) { @processes[pid].has_left_group = true }
+
+// As with setsid, the new group has the process's pid for its number.
+pub fn FakeKernel.leave_group(edit self, pid: Int) { @processes[pid].group = pid }
 
 pub fn FakeKernel.schedule(edit self, steps: [(Event, Mishap)]) {
   @events = steps.map(step => step.0)
@@ -142,6 +162,8 @@ fn FakeKernel.deliver(edit self, pid: Int, signal: Signal) -> ignorable Delivery
 fn FakeKernel.children_of(self, pid: Int) -> List<Pid> {
   @processes.values().filter(process => process.parent == pid).map(process => process.id.pid)
 }
+
+fn FakeKernel.is_command(self, pid: Int) -> Bool { pid == command and not @is_command_collected }
 
 fn FakeKernel.is_running(self, pid: Int) -> Bool {
   @processes.get(pid) is some(process) and process.state == :running
@@ -190,6 +212,7 @@ pub FakeKernel is Kernel {
     :found(Sighting {
       id: process.id,
       parent: process.parent,
+      group: process.group,
       name: process.name,
       state: process.state,
       has_threads: false,
@@ -197,7 +220,9 @@ pub FakeKernel is Kernel {
     })
   }
 
-  fn has_command_ended(self) -> Bool { @processes[command].state == :zombie }
+  fn has_command_ended(self) -> Bool {
+    @is_command_collected or @processes[command].state == :zombie
+  }
 
   fn own_children(edit self) -> Kernel.own_children {
     @step()
@@ -226,14 +251,23 @@ pub FakeKernel is Kernel {
 
   fn finished_orphans(edit self) -> List<Pid> {
     @step()
-    @children_of(watcher).filter(pid => pid != command and @processes[pid].state == :zombie)
+    @children_of(watcher).filter(pid => not @is_command(pid) and @processes[pid].state == :zombie)
   }
 
   fn collect(edit self, orphan: Pid) -> Kernel.collect {
     @step()
     process = @processes[orphan]
-    expect process.parent == watcher and process.state == :zombie and process.id.pid != command
+    expect process.parent == watcher and process.state == :zombie and not @is_command(orphan)
     @processes.swap_remove(orphan)
+    :collected
+  }
+
+  fn collect_command(edit self) -> Kernel.collect_command {
+    @step()
+    expect not @is_command_collected
+    if @processes[command].state != :zombie { return :not_yet }
+    @processes.swap_remove(command)
+    @is_command_collected = true
     :collected
   }
 
@@ -245,10 +279,18 @@ pub FakeKernel is Kernel {
     @deliver(member.id.pid, signal)
   }
 
+  // This goes by the group's number, whoever has it now.
   fn signal_group(edit self, signal: Signal) {
     @step()
-    for process in @living() {
-      if not process.has_left_group { @deliver(process.id.pid, signal) }
+    for process in @processes.values() {
+      if process.group == command and process.state != :zombie { @deliver(process.id.pid, signal) }
+    }
+  }
+
+  fn signal_orphans(edit self, signal: Signal) {
+    @step()
+    for pid in @children_of(watcher) {
+      if not @is_command(pid) { @deliver(pid, signal) }
     }
   }
 }

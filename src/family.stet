@@ -14,6 +14,7 @@ pub data Member {
   generation: Int,  // This may be too low for an orphan and its descendants, but never too high.
   name: Text,
   is_fork: Bool,
+  is_command: Bool,
   status: Status = :live,
   launched: Size = 0,  // how many children it has ever been seen to start
 }
@@ -40,9 +41,10 @@ pub fn Census.is_still(self) -> Bool { @is_quiet() and @running == 0 }
 pub fn Census.is_over(self) -> Bool { @is_quiet() and @live == 0 and @hidden.is_empty() }
 
 pub type Family {
-  pub readonly command: Pid,
+  pub readonly command: Pid?,  // This is none once it's collected, and its pid may be another's.
+  pub readonly group: Pid,  // the command's process group
   pub readonly members: Map<Id, Member> = Map(),  // A parent comes before its children.
-  pub readonly orphans_born: Size = 0,            // how many members were first seen as orphans
+  pub readonly orphans_born: Size = 0,  // how many members were first seen as orphans
 
   // Whoever hasn't been seen yet descends from a member of this generation or a later one.
   oldest_generation: Int = 1,
@@ -59,9 +61,17 @@ spec fn is_before(members: Map<Id, Member>, first: Id, second: Id) -> Bool {
     and earlier < later
 }
 
-pub fn Family.new(command: Pid) -> Family { Family { command } }
+pub fn Family.new(command: Pid) -> Family { Family { command, group: command } }
 
-pub fn Family.is_command(self, member: Member) -> Bool { member.traced.id.pid == @command }
+// Until it's collected, a command that has ended still seems to be there to a member that's waiting
+// for it, as with `kill -0`. Call this after a scan that didn't end early, and so has seen it.
+pub fn Family.collect_command(edit self) {
+  claim @command == if Kernel.collect_command returned :collected { none } else { old @command }
+
+  if @command is none or not Kernel.has_command_ended() { return }
+  if @members.any((_, member) => member.is_command and member.status != :exited) { return }
+  if @is_anyone_left() and Kernel.collect_command() is :collected { @command = none }
+}
 
 // A process to look at. A `listed` one with no parent is a child of the watcher.
 type Lead = known(Traced) | listed(parent: Traced?, pid: Pid)
@@ -114,7 +124,9 @@ fn Family.inspect(self, traced: Traced) -> Inspection {
 }
 
 // Every member descends from a child of the watcher, and one that has ended has no descendants.
-fn Family.has_died_out(self) -> Bool { Kernel.has_command_ended() and own_children() == [@command] }
+fn Family.has_died_out(self) -> Bool {
+  Kernel.has_command_ended() and own_children() is some(pids) and pids.all(pid => pid == @command)
+}
 
 // Whether anyone in the run is still alive. A scan can't tell while members come and go: it may
 // count one that has since left, or miss a whole relay. But whoever is alive descends from a child
@@ -184,9 +196,7 @@ pub spec fn was_visited(id: Id) -> Bool {
   any note_visit(member, _, _) returned _ { member.id == id }
 }
 
-spec fn Family.offspring(self) -> Int {
-  @members.values().count(member => member.traced.id.pid != @command)
-}
+spec fn Family.offspring(self) -> Int { @members.values().count(member => not member.is_command) }
 
 // Looks once at each member that was still there, and at each child that's listed on the way.
 fn Family.walk(edit self, on_live: fn(Traced, State) -> Bool) -> Census {
@@ -270,7 +280,7 @@ fn Family.known_pids(self) -> Set<Pid> {
 
   var pids = Set<Pid>()
   for id, member in @members {
-    if member.status != :exited or @is_command(member) { pids.add(id.pid) }
+    if member.status != :exited or id.pid == @command { pids.add(id.pid) }
   }
 
   pids
@@ -388,6 +398,7 @@ fn Family.add(edit self, traced: Traced, parent: Id?, seen: Sighting, edit censu
     generation,
     name: seen.name,
     is_fork: seen.is_fork,
+    is_command,
   }
 }
 
@@ -433,7 +444,7 @@ fn Family.forget_the_gone(edit self) {
     }
 
     member = @members.value_at(position)
-    if member.status != :exited or @is_command(member) or kept.has(member.traced.id) {
+    if member.status != :exited or member.is_command or kept.has(member.traced.id) {
       kept.add(member.traced.id)
       if member.parent is some(parent) { kept.add(parent) }
     }

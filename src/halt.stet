@@ -3,6 +3,7 @@ import tasks
 import ./family { Census, Family, note_visit, was_visited }
 import ./kernel { Id, Kernel, Pid, Signal }
 import ./record { Record }
+import ./trace
 
 const still_scans_needed = 3
 const pause = 2ms  // A process needs a turn on a CPU before it acts on a signal.
@@ -38,6 +39,10 @@ pub fn halt(edit family: Family) -> Halt {
     if signal == :kill { Record.of returned _ }
   }
 
+  claim before Kernel.signal_orphans(signal) {
+    if signal == :kill { Record.of returned _ }
+  }
+
   // The record is of the family as the freeze left it.
   claim every freeze(frozen) returned _ { result.record.is_of(frozen) }
 
@@ -59,6 +64,41 @@ spec fn were_all_sent(family: Family, signal: Signal) -> Bool {
   every id, member in family.members { member.status != :live or was_sent(id, signal) }
 }
 
+// The group's number is the run's only while somebody is in it, as the command is until it's
+// collected. If nobody can be seen in it, the orphans are signaled instead, in case they're hidden.
+pub fn signal_group(family: Family, signal: Signal) {
+  claim before Kernel.signal_group(_) {
+    family.command is not none or last hold_group(family.group) returned true
+  }
+
+  if family.command is not none or hold_group(family.group) {
+    Kernel.signal_group(signal)
+  } else {
+    Kernel.signal_orphans(signal)
+  }
+}
+
+// Finds a child of the watcher that will stay in the group. Nobody else can collect it, and it's
+// stopped first, so that it doesn't go on to leave.
+fn hold_group(group: Pid) -> Bool {
+  claim if result {
+    last trace.own_child returned :traced(child, _)
+      and (last Kernel.signal(child, :stop) returned delivery and delivery != :refused)
+      and (last Kernel.inspect returned :found(seen)
+        and seen.id == child.id
+        and seen.group == group)
+  }
+
+  :listed(pids) = Kernel.own_children() else return false
+  for pid in pids {
+    :traced(child, seen) = trace.own_child(pid) else continue
+    if seen.group != group or Kernel.signal(child, :stop) == :refused { continue }
+    if child.inspect() is :found(held) and held.group == group { return true }
+  }
+
+  false
+}
+
 // This is much quicker than a scan, and the scans that follow deal with any refusal. Children go
 // first, since the kernel may wake stopped children when their parent dies.
 fn signal_known(family: Family, signal: Signal) {
@@ -78,14 +118,14 @@ pub fn freeze(edit family: Family) -> Bool {
   claim if result { family.were_all_seen_still() }
   claim were_all_sent(old family, :stop) and were_all_told_to_stop(family)
 
-  Kernel.signal_group(:stop)
+  signal_group(family, :stop)
   signal_known(family, :stop)
   var patience = Patience.new(), settled_scans = 0, still_scans = 0
   loop {
     invariant 0 <= still_scans < 3
     invariant ends_with_still_scans(still_scans) and not ends_with_still_scans(still_scans + 1)
 
-    Kernel.signal_group(:stop)
+    signal_group(family, :stop)
     (census, moving) = scan_and_stop(edit family)
     still_scans = if census.is_still() { still_scans + 1 } else { 0 }
     if still_scans == still_scans_needed { return true }
@@ -191,7 +231,7 @@ fn end(edit family: Family) -> Aftermath {
   signal_known(family, :kill)
   var patience = Patience.new()
   loop {
-    Kernel.signal_group(:kill)
+    signal_group(family, :kill)
     (census, refusers) = scan_and_kill(edit family)
     if census.is_over() or patience.has_run_out(census.live) {
       return Aftermath {

@@ -185,3 +185,68 @@ test "the command ended by itself exactly if the record says that it had exited"
   expect halted.command_had_ended
     == halted.record.entries.any(entry => entry.origin is :command and entry.status == :exited)
 }
+
+fn outlive_command() -> Family {
+  var family = Family.new(command)
+  _ = family.scan((_, _) => true)
+  Kernel.exit(command)
+  _ = family.scan((_, _) => true)
+  family.collect_command()
+  expect not Kernel.processes.has(command)
+  family
+}
+
+test "a run whose command is gone is ended, and no stranger is touched, whoever gets its pid" (
+  before: List<Event>,
+  during: List<Event>,
+) {
+  Kernel.fork(command)
+  Kernel.leave_group(Kernel.fork(command))
+  var family = outlive_command()
+  Kernel.events = before
+  while not Kernel.events.is_empty() { _ = family.scan((_, _) => true) }
+  Kernel.events = during
+  halted = halt(edit family)
+  expect halted.held_still and halted.aftermath == Aftermath {} and Kernel.living().is_empty()
+  expect halted.record.entries.count(entry => entry.origin is :command) == 1
+  expect Kernel.signaled.all(((process, _)) => process.is_member)
+}
+
+test "a stranger who leads a group with the command's number is spared, whenever it gets it" {
+  last_in_group = Kernel.fork(command)
+  var family = outlive_command()
+  Kernel.events = List.filled(each(0..60), Event.idle)
+    + [:leave_group(last_in_group), :fork(stranger), :leave_group(command)]
+  expect halt(edit family).aftermath == Aftermath {} and Kernel.living().is_empty()
+  expect Kernel.signaled.all(((process, _)) => process.is_member)
+}
+
+test "a member that gets the command's pid isn't taken for the command" {
+  helper = Kernel.fork(command)
+  Kernel.leave_group(helper)
+  var family = outlive_command()
+  expect Kernel.fork(helper) == command
+  Kernel.exit(helper)
+  expect family.is_anyone_left() and family.scan((_, _) => true).births == 1
+  halted = halt(edit family)
+  expect halted.record.entries.map(entry => (entry.pid, entry.origin, entry.status))
+    == [(command, :command, :exited), (command, :orphan, :live)]
+  expect halted.aftermath == Aftermath {} and not Kernel.processes.has(command)
+}
+
+test "the group is still frozen all at once after the command is gone" {
+  helper = Kernel.fork(command)
+  family = outlive_command()
+  Kernel.fork(Kernel.fork(helper))
+  if each(true, false) { Kernel.exit(helper) }
+  signal_group(family, :stop)
+  expect Kernel.living().all(process => process.state == :stopped)
+}
+
+test "hidden members are still ended after the command is gone" {
+  helper = Kernel.fork(command)
+  Kernel.hide(helper, each(:denied, :left_out))
+  Kernel.fork(helper)
+  var family = outlive_command()
+  expect halt(edit family).aftermath == Aftermath {} and Kernel.living().is_empty()
+}

@@ -12,6 +12,7 @@ pub type State = running | blocked | stopped | zombie
 pub data Sighting {
   id: Id,
   parent: Int,
+  group: Int,
   name: Text,  // at most the first 15 bytes (see names.stet)
   state: State,
   has_threads: Bool,
@@ -49,13 +50,17 @@ pub port Kernel {
   // known even if `inspect` can't see them.
   finished_orphans() -> List<Pid>
 
-  // Collects a finished child of the watcher. The command itself is left until the end, so that its
-  // pid goes on naming its process group.
+  // Collects a finished child of the watcher, whose pid may then be given out again.
   collect(orphan: Pid) within forever -> collected | not_yet
+  collect_command() within forever -> collected | not_yet
 
   signal(member: Traced, signal: Signal) -> Delivery
 
   // Signals the command's process group, all at once, which no fork can outrun. The command has a
-  // session of its own, so nobody from outside the run can join that group.
+  // session of its own, so nobody from outside the run can join that group. But if the group is
+  // empty, a stranger's may have its number.
   signal_group(signal: Signal)
+
+  // Signals the watcher's children, other than the command, even if `inspect` can't see them.
+  signal_orphans(signal: Signal)
 }

@@ -14,6 +14,8 @@ const highest_niceness = 19
 
 pub type Linux {
   command: exec.Child,
+  pub readonly command_pid: Pid,  // This is also the number of its process group.
+  command_exit: u8? = none,       // once it's been collected
   own_pid: Int,
   held: Map<Int, exec.Child> = Map(),  // finished orphans that a debugger hasn't let go of yet
 }
@@ -45,7 +47,11 @@ pub fn Linux.start(command: Command) -> Linux {
   }
 
   match exec.start(command, options) {
-    :started(child) => Linux { command: child, own_pid: Process.pid() }
+    :started(child) => Linux {
+      command_pid: Pid.of(Exec.pid(child)) else panic("a child has its pid until it's collected"),
+      command: child,
+      own_pid: Process.pid(),
+    }
     :not_runnable => fail CantRun.not_a_program
     :failed(:missing) => fail CantRun.not_found
     :failed(:denied) => fail CantRun.denied
@@ -55,12 +61,10 @@ pub fn Linux.start(command: Command) -> Linux {
   }
 }
 
-pub fn Linux.command_pid(self) -> Pid {
-  Pid.of(Exec.pid(@command)) else panic("the command is collected last")
+// Returns the command's exit code, once the run is over, and collects it if the watch didn't.
+pub fn Linux.exit_code(take self) -> u8 {
+  @command_exit else exit_code_of(exec.wait_for_end(@command))
 }
-
-// Collects the command, once the run is over, and returns its exit code.
-pub fn Linux.exit_code(take self) -> u8 { exit_code_of(exec.wait_for_end(@command)) }
 
 // Returns the exit code as a shell would.
 pub fn exit_code_of(ending: exec.StopResult) -> u8 {
@@ -188,6 +192,12 @@ pub Linux is Kernel {
     :collected
   }
 
+  fn collect_command(edit self) -> Kernel.collect_command {
+    if not Exec.has_ended(@command) { return :not_yet }
+    @command_exit = exit_code_of(exec.wait_for_end(@command))
+    :collected
+  }
+
   fn signal(self, member: Traced, signal: Signal) -> Delivery {
     claim before ProcessControl.signal_exact(pid, start_time, kind) {
       pid == member.id.pid and start_time == member.id.start_time and kind == kind_of(signal)
@@ -205,8 +215,17 @@ pub Linux is Kernel {
 
   // This is only a head start. Each member is signaled by itself too, which shows any refusal.
   fn signal_group(self, signal: Signal) {
-    claim before Exec.signal(_, kind, group) { kind == kind_of(signal) and group }
+    claim before ProcessControl.signal_group(group, kind) {
+      group == @command_pid and kind == kind_of(signal)
+    }
 
-    _ = Exec.signal(@command, kind_of(signal), group: true)
+    _ = ProcessControl.signal_group(@command_pid, kind_of(signal))
+  }
+
+  fn signal_orphans(self, signal: Signal) {
+    claim before Exec.signal_adopted(_, kind) { kind == kind_of(signal) }
+
+    :ok(pids) = Exec.adopted() else return
+    for pid in pids { _ = Exec.signal_adopted(pid, kind_of(signal)) }
   }
 }

@@ -30,11 +30,17 @@ claim before Kernel.signal_group(_) {
   last watch.watch returned watched and watched.alarm is not none
 }
 
-// Until it's collected, the command keeps its pid, so no stranger's group can have that number.
+claim before Kernel.signal_orphans(_) {
+  last watch.watch returned watched and watched.alarm is not none
+}
+
+// `exit_code` collects the command, and the family would go on taking its pid for the run's.
 claim before Kernel.signal_group(_) { Linux.exit_code never called }
 
-claim never uses ProcessControl except [Kernel.signal]
-claim never uses Exec.signal except [Kernel.signal_group, fresh_start.run_copy]
+claim never uses ProcessControl except [Kernel.signal, Kernel.signal_group]
+claim never uses Exec.signal_adopted except [Kernel.signal_orphans]
+claim never uses Exec.signal except [fresh_start.run_copy]
+claim never uses Kernel.signal_group except [halt.signal_group]
 
 type Outcome =
   | finished(Watched, exit_code: u8)
@@ -61,7 +67,7 @@ fn supervise(
 
   if fresh_start.is_needed() { return :left_to_copy(fresh_start.run_copy(signals)) }
   var system = Linux.start(command)
-  var family = Family.new(system.command_pid())
+  var family = Family.new(system.command_pid)
   watched = with Kernel = edit system { watch.watch(edit family, budgets, limits, signals) }
   alarm = watched.alarm else return :finished(watched, system.exit_code())
   halted = with Kernel = edit system { halt.halt(edit family) }

@@ -18,15 +18,17 @@ pub fn parse_stat(line: [u8]) -> Sighting? {
   after_name = (try tail).words().list()
   if after_name.size < 20 { return none }
 
-  // These are fields 3, 4, 9, 20 and 22.
+  // These are fields 3, 4, 5, 9, 20 and 22.
   state = state_of(try after_name[0].first())
   parent = try after_name[1].to_int()
+  group = try after_name[2].to_int()
   flags = try after_name[6].to_int()
   threads = try after_name[17].to_int()
   start_time = try after_name[19].to_int()
   Sighting {
     id: Id { pid: try Pid.of(try pid.to_int()), start_time },
     parent,
+    group,
     name: (try name).utf8_lossy(),
     state,
     has_threads: threads > 1,

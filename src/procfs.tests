@@ -1,9 +1,10 @@
-const fields = "2523 2525 2525 0 -1 4194368 99 0 1 0 0 0 0 0 30 10 3 0 25558 2990080 424 0 20480\n"
+const fields = "2523 2525 2520 0 -1 4194368 99 0 1 0 0 0 0 0 30 10 3 0 25558 2990080 424 0 20480\n"
 
 test "a stat line is parsed" {
   expect parse_stat("2530 (sleep) T {fields}") == Sighting {
     id: Id { pid: 2530, start_time: 25558 },
     parent: 2523,
+    group: 2525,
     name: "sleep",
     state: :stopped,
     has_threads: true,

@@ -68,8 +68,8 @@ pub spec fn Record.is_of(self, family: Family) -> Bool {
 
 spec fn Entry.stands_for(self, member: Member, family: Family) -> Bool {
   has_its_origin = match @origin {
-    :command => member.parent is none and @pid == family.command
-    :orphan => member.parent is none and @pid != family.command
+    :command => member.parent is none and member.is_command
+    :orphan => member.parent is none and not member.is_command
     :child(at) => member.parent is some(parent) and family.members.position(parent) == at
   }
 
@@ -82,7 +82,7 @@ spec fn Entry.stands_for(self, member: Member, family: Family) -> Bool {
 }
 
 fn origin_of(family: Family, member: Member) -> Origin {
-  parent = member.parent else return if family.is_command(member) { :command } else { :orphan }
+  parent = member.parent else return if member.is_command { :command } else { :orphan }
   :child(family.members.position(parent) else panic("a family keeps its members' ancestors"))
 }
 

@@ -34,6 +34,7 @@ pub fn watch(
 ) -> Watched {
   // Watching leaves the run alone.
   claim Kernel.signal never called and Kernel.signal_group never called
+  claim Kernel.signal_orphans never called
 
   // It stops at the first breach, and otherwise only for a time limit, a signal or once the run is
   // over.
@@ -129,6 +130,7 @@ pub fn watch(
       return Watched.until(Alarm { reason: :broke(breach), at }, meter.peaks)
     }
 
+    if live <= scan_limit { family.collect_command() }
     if limits.overrun(at, command_exited) is some(overrun) and family.is_anyone_left() {
       return Watched.until(Alarm { reason: :overran(overrun), at }, meter.peaks)
     }

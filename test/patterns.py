@@ -45,6 +45,18 @@ for _ in range(9):
 time.sleep(30)
 """))
 
+# One that only begins once the command is gone.
+check("recursion", "python3", script("late_bomb.py", """
+import os, time
+command = os.getpid()
+if os.fork() == 0:
+    while os.path.exists(f"/proc/{command}"):
+        time.sleep(0.01)
+    for _ in range(9):
+        os.fork()
+    time.sleep(30)
+"""))
+
 # A relay that changes its pid and its session as fast as it can.
 check("recursion", "python3", script("hop.py", """
 import os, time

@@ -10,7 +10,7 @@ from contextlib import contextmanager, suppress
 from pathlib import Path
 
 import restricted
-from harness import PROGRAM, SURVIVED, script, state_of
+from harness import PROGRAM, STOPPED, SURVIVED, finish, script, start, state_of
 
 # The command, a child, and a child and grandchild in a session of their own each print their pid.
 FAMILY = script("family.py", """
@@ -149,6 +149,11 @@ def a_hidden_run_is_over_once_it_has_finished():
     assert Path("late.txt").exists()
 
 
+def a_hidden_run_is_ended_after_its_command_has_gone():
+    command = ["--linger", "200ms", "sh", "-c", "(sleep 30; true) & exit 7"]
+    finish(start(*command, prefix=prefix_for("hidden-processes")), STOPPED)
+
+
 unsupported = []
 for case in [
     members_that_refuse_signals_run_on,
@@ -159,6 +164,7 @@ for case in [
     survivors_come_before_a_lost_summary,
     survivors_come_before_the_limit_on_lines,
     a_hidden_run_is_over_once_it_has_finished,
+    a_hidden_run_is_ended_after_its_command_has_gone,
 ]:
     try:
         case()
