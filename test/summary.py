@@ -12,6 +12,8 @@ from harness import FAILED, PROGRAM, STOPPED, finish, run, script, start
 
 FILE = Path("class.jsonl")
 SUMMARY = ["--summary", FILE]
+EARLIER = '{"earlier": true}\n'
+STOPPED_RUN = ["--linger", "0s", "sh", "-c", "echo started; sleep 30 &"]
 NO_PEAKS = {"depth": 0, "live": 0, "uncollected": 0, "births_ahead": 0}
 
 
@@ -118,9 +120,16 @@ def a_line_that_cant_be_saved_is_a_failure():
 
 
 def a_line_that_only_partly_fits_is_taken_back():
-    FILE.write_text('{"earlier": true}\n')
+    FILE.write_text(EARLIER)
     process = start(*SUMMARY, "true", "x" * 5000, prefix=["sh", "-c", 'ulimit -f 1; exec "$@"', "sh"])
     assert "the summary wasn't saved" in finish(process, FAILED)[1]
+    assert take_lines() == [{"earlier": True}]
+
+
+def the_summarys_file_is_refused_for_the_record():
+    FILE.write_text(EARLIER)
+    output, errors = run(FAILED, *SUMMARY, "--record", f"./{FILE}", *STOPPED_RUN)
+    assert output == "" and "--record" in errors and "--summary" in errors, errors
     assert take_lines() == [{"earlier": True}]
 
 
@@ -179,6 +188,7 @@ for case in [
     a_signal_is_an_outcome,
     a_line_that_cant_be_saved_is_a_failure,
     a_line_that_only_partly_fits_is_taken_back,
+    the_summarys_file_is_refused_for_the_record,
     a_closed_standard_error_loses_no_line,
     many_watchers_share_a_file,
     a_late_signal_loses_no_line_unless_the_file_stays_locked,
