@@ -1,6 +1,7 @@
 #!/usr/bin/env python3
 """Each run adds one whole line to the summary, which says how it ended."""
 import fcntl
+import itertools
 import json
 import os
 import signal
@@ -133,6 +134,52 @@ def the_summarys_file_is_refused_for_the_record():
     assert take_lines() == [{"earlier": True}]
 
 
+def no_two_names_for_one_file_lose_a_line():
+    """Each name has the command that makes it lead to the file, before the run or during it."""
+    names = {
+        "class.jsonl": "true",
+        f"{Path.cwd()}//class.jsonl": "true",
+        "other/../class.jsonl": "mkdir other",
+        "other/class.jsonl": "ln -s . other",
+        "other": "ln -s class.jsonl other",
+        "other/b": "mkdir other; ln -s ../class.jsonl other/a; ln -s a other/b",
+        "./other": "touch class.jsonl; ln class.jsonl other",
+    }
+    for (name, making), earlier, is_made_by_run, is_records in itertools.product(
+        names.items(), ["", EARLIER], [False, True], [False, True],
+    ):
+        subprocess.run(["rm", "-rf", "other", FILE], check=True)
+        if earlier:
+            FILE.write_text(earlier)
+        if not is_made_by_run:
+            subprocess.run(making, shell=True, check=True)
+        existed = FILE.exists()
+        summary, record = (FILE, name) if is_records else (name, FILE)
+        output, errors = run(FAILED, "--summary", summary, "--record", record, *STOPPED_RUN[:-1],
+                             f"{making}; {STOPPED_RUN[-1]}")
+        text = FILE.read_text() if FILE.exists() else ""
+        case = (summary, record, earlier, is_made_by_run, errors, text)
+        if output == "":
+            assert "--record" in errors and "--summary" in errors, case
+            assert (text, FILE.exists()) == (earlier, existed), case
+        else:
+            assert is_made_by_run and text.startswith(earlier), case
+            added = [json.loads(line)["outcome"] for line in text[len(earlier):].splitlines()]
+            assert added == ([] if "the summary wasn't saved" in errors else ["linger"]), case
+    FILE.unlink()
+
+
+def a_place_where_nothing_is_erased_may_have_both():
+    for path in ["/dev/null", os.ttyname(os.openpty()[1])]:
+        run(STOPPED, "--summary", path, "--record", path, *STOPPED_RUN)
+    for record in ["/dev/stdout", "/dev/stderr"]:
+        redirect = ["sh", "-c", 'exec "$@" >log.txt 2>&1', "sh"]
+        both = ["--summary", "/dev/stdout", "--record", record]
+        finish(start(*both, *STOPPED_RUN, prefix=redirect), STOPPED)
+        _, line, columns, *_ = Path("log.txt").read_text().splitlines()
+        assert json.loads(line)["outcome"] == "linger" and columns.startswith("pid\t")
+
+
 def a_closed_standard_error_loses_no_line():
     reader, writer = os.pipe()
     os.close(reader)
@@ -189,6 +236,8 @@ for case in [
     a_line_that_cant_be_saved_is_a_failure,
     a_line_that_only_partly_fits_is_taken_back,
     the_summarys_file_is_refused_for_the_record,
+    no_two_names_for_one_file_lose_a_line,
+    a_place_where_nothing_is_erased_may_have_both,
     a_closed_standard_error_loses_no_line,
     many_watchers_share_a_file,
     a_late_signal_loses_no_line_unless_the_file_stays_locked,
