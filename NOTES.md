@@ -33,6 +33,7 @@ None.
     runs over.
 14. A report that already fits `--report-lines` is printed exactly as it is without the option.
 15. `--report-lines` changes only the report, and not the saved record, the summary or the exit code.
+16. A run never loses a summary's lines by being given that file for its record too.
 
 ## Other rules that a user would notice
 - In a burst, depth, live members and uncollected children may each pass their budget by a set
@@ -88,6 +89,9 @@ None.
 - The summary's line is saved before the record and the report. A watcher waits for as long as
   another holds the file's lock. A signal that comes then doesn't change the outcome, and limits the
   wait to 3 more seconds.
+- If `--record` only comes to name the summary's file during the run, as by a new link, the record
+  isn't saved. Standard output or error may take both, even if it goes to a file, but only if both
+  options name it as /dev/stdout, /dev/stderr, /dev/fd/1 or /dev/fd/2.
 - The command runs in a session of its own, at 10 more niceness. It can read a terminal on its
   standard input, but can't open /dev/tty, as a password prompt would. It doesn't get the
   environment variables whose names begin with `STET_`.

@@ -76,8 +76,11 @@ broken budget comes before either limit. If both have passed, the earlier is nam
 on a tie.
 
 `--summary` adds one line of JSON once the run is over or has been ended, and keeps earlier lines.
-Many watchers may share the file at once. Give `--record` another file, since it replaces what's
-there. Go by `outcome` and not by the exit code, since a student's script can exit with 123 too.
+Many watchers may share the file at once. Go by `outcome` and not by the exit code, since a student's
+script can exit with 123 too.
+
+`--record` replaces what's in its file, so giving it the summary's, by any spelling or link, is
+refused as a wrong option. Both may go where nothing can be erased, such as /dev/null or a terminal.
 
 | Key | Value |
 |-|-|
@@ -270,6 +273,9 @@ tested too.
   from, and `all_ended` is true exactly when the report says so. The other keys are only tested,
   including `outcome`, `command_exit`, and that `peaks` holds the watch's peaks. So are the JSON
   itself, and that the line stays whole among many watchers or when it doesn't fit.
+- **Keeping the summary's lines.** Before the command is started, and again before the record is
+  saved, forkwatch asks whether the record would replace the summary, and goes on only if it
+  wouldn't. Telling that from the two paths is only tested.
 
 ## What else is only tested
 - Scanning, freezing and ending run against a simulated kernel, in which processes fork, exit, thaw,

@@ -42,6 +42,9 @@ claim never uses Exec.signal_adopted except [Kernel.signal_orphans]
 claim never uses Exec.signal except [fresh_start.run_copy]
 claim never uses Kernel.signal_group except [halt.signal_group]
 
+// No file is replaced without asking whether it's the summary's.
+claim before io.save(_, _, _) { last Options.would_erase_summary returned false }
+
 type Outcome =
   | finished(Watched, exit_code: u8)
   | stopped(Alarm, Halt, Peaks, command_exit: u8?)
@@ -93,8 +96,17 @@ fn main() -> u8 {
 
   claim if save_summary returned false { result == 124 or result == 125 }
 
+  // Nothing is started if the record would replace the summary.
+  claim if Options.would_erase_summary returned true and supervise never called { result == 125 }
+  claim before supervise(_, _, _, _) { last Options.would_erase_summary returned false }
+
   options = cli.read<Options>("forkwatch") catch e {
     _ = cli.report(e)
+    return failure_code
+  }
+
+  if options.would_erase_summary() {
+    _ = cli.report(cli.invalid("forkwatch", "--record and --summary can't be the same file"))
     return failure_code
   }
 
@@ -167,7 +179,7 @@ fn conclude(options: Options, alarm: Alarm, halted: Halt, is_summary_saved: Bool
       and result == if is_saved and is_summary_saved { 123 } else { 125 }
   }
 
-  is_record_saved = save_record(options.record?.path(), halted)
+  is_record_saved = save_record(options, halted)
   io.print_error(report.lines(options.budgets(), alarm, halted, options.report_lines).join("\n"))
   if not halted.aftermath.is_clean() { return survivors_code }
   if not is_record_saved or not is_summary_saved { return failure_code }
@@ -177,11 +189,18 @@ fn conclude(options: Options, alarm: Alarm, halted: Halt, is_summary_saved: Bool
 
 // This comes after the run has been ended, so that a slow disk can't leave it frozen, and before
 // the report, since writing to a closed pipe ends the watcher.
-fn save_record(file: Path?, halted: Halt) -> Bool {
+fn save_record(options: Options, halted: Halt) -> Bool {
   claim before io.save(_, contents, _) { contents == report.unfolded(halted.record.entries) }
-  claim if result and file is not none { io.save returned _ }
+  claim if result and options.record is not none { io.save returned _ }
 
-  path = file else return true
+  path = options.record?.path() else return true
+
+  // The run may have made a link or a folder since the options were checked.
+  if options.would_erase_summary() {
+    Log.line("forkwatch: the record wasn't saved: --record and --summary are now the same file")
+    return false
+  }
+
   io.save(path, report.unfolded(halted.record.entries)) catch e {
     Log.line("forkwatch: the record wasn't saved: {e}")
     return false

@@ -1,5 +1,7 @@
 // The command line.
 import cli
+import file_details
+import io
 import ./budget { Allowance, Budget, Budgets, Factor }
 import ./report { MaxLines }
 import ./time_limits { TimeLimits }
@@ -44,4 +46,26 @@ pub fn Options.time_limits(self) -> TimeLimits {
 // The command and its arguments, with U+FFFD in place of any bytes that aren't UTF-8.
 pub fn Options.command_words(self) -> List<Text> {
   ([@command.setting()] + @arguments.settings()).map(word => word.exact_bytes().utf8_lossy())
+}
+
+const output_streams: List<Text> = ["/dev/stdout", "/dev/stderr", "/dev/fd/1", "/dev/fd/2"]
+
+// Whether saving the record would replace the summary's file, which needn't exist yet.
+pub fn Options.would_erase_summary(self) -> Bool {
+  (some(record), some(summary)) = (@record, @summary) else return false
+
+  // These are only ever added to, even if they lead to a file.
+  if output_streams.has(record.text()) and output_streams.has(summary.text()) { return false }
+
+  // A path that can't be followed can't be written either, and that's reported when it's tried.
+  is_one_file(record.path(), summary.path()) catch _ { false }
+}
+
+fn is_one_file(first: Path, second: Path) -> Bool {
+  if io.stat(first) is some(found) {
+    return found.kind == :file and io.is_same_file(first, second)
+  }
+
+  (one, other) = (file_details.resolve_link(first), file_details.resolve_link(second))
+  io.is_within(one, other) and io.is_within(other, one)
 }
