@@ -74,6 +74,25 @@ check("launching loop", "sh", "-c", "for i in $(seq 500); do (sh -c 'sleep 30; :
 check("launching loop", "--max-rate", 1, "--burst-births", 20,
       "sh", "-c", "for i in $(seq 500); do (sleep 30 &); done; sleep 30")
 
+# A loop is a loop whatever is nested in its jobs.
+report = check("launching loop", "bash", script("loop.sh", """
+get() { sleep 30; }
+seq 300 | while read i; do echo "$(get | wc -c)" & sleep 0.02; done
+"""))
+assert "\n  bash loop.sh (pid " in report, report
+report = check("launching loop", "--max-live", 215, "python3", script("jobs.py", """
+import os, time
+for _ in range(20):
+    if os.fork() == 0:
+        for _ in range(10):
+            if os.fork():
+                break
+        time.sleep(30)
+        os._exit(0)
+time.sleep(30)
+"""))
+assert "was seen to launch 20 processes." in report, report
+
 # A loop that only ever has one child breaks the birth rate.
 report = check("launching loop", "--max-rate", 1, "--burst-births", 20,
                "sh", "-c", "for i in $(seq 1000); do sleep 0.01; done")
