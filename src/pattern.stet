@@ -2,7 +2,7 @@
 // how many processes it accounts for, and the heaviest is the answer. But when the broken budget is
 // uncollected children, a fixed rule says whether missing waits are to blame.
 import ./budget { Breach }
-import ./record { Entry, Record }
+import ./record { Entry, Origin, Record }
 
 pub type Pattern =
   | recursion(program: Text, levels: Int)
@@ -50,6 +50,10 @@ pub fn diagnose(record: Record, breach: Breach) -> Pattern? {
   claim if result is some(:missing_waits(parents, orphans)) {
     counted(parents) + orphans == total_uncollected(record.entries)
       and are_parents_in(record.entries, parents)
+  }
+
+  claim if breach.count() == :live and has_plain_loop(record.entries) {
+    result is some(found) and names_plain_loop(found, record.entries)
   }
 
   is_littered = breach.count() == :uncollected
@@ -345,6 +349,48 @@ fn is_fresh_start_of(entry: Entry, original: Entry, starts: Map<Text, Int>) -> B
 fn fits_a_loop(entry: Entry, starts: Int) -> Bool {
   entry.launched >= fewest_launches_of_helpers
     or (starts >= fewest_launches and entry.generation < recursive_forks)
+}
+
+spec fn has_plain_loop(entries: [Entry]) -> Bool {
+  any at in 0..entries.size { launches_the_crowd(entries, at) }
+}
+
+spec fn names_plain_loop(found: Pattern, entries: [Entry]) -> Bool {
+  :launching_loop(launcher, launched) = found else return false
+  any at in 0..entries.size {
+    launches_the_crowd(entries, at) and launcher == entries[at] and launched == jobs_of(entries, at)
+  }
+}
+
+// It has 20 children, none has over 10 descendants, and most live processes descend from it.
+spec fn launches_the_crowd(entries: [Entry], at: Int) -> Bool {
+  jobs_of(entries, at) >= 20
+    and (every child, entry in entries {
+      if entry.origin is :child(parent) and parent == at {
+        entries.count(other => descends(entries, other.origin, child)) <= 10
+      }
+    })
+    and 2 * entries.count(entry => descends(entries, entry.origin, at) and entry.status == :live)
+      > entries.count(entry => entry.status == :live)
+}
+
+spec fn jobs_of(entries: [Entry], parent: Int) -> Int {
+  entries.count(
+    entry => entry.origin is :child(at) and at == parent and entry.status != :uncollected
+  )
+}
+
+spec fn descends(entries: [Entry], origin: Origin, ancestor: Int) -> Bool {
+  origin is :child(parent) and is_at_or_below(entries, parent, ancestor)
+}
+
+spec fn is_at_or_below(entries: [Entry], at: Int, ancestor: Int) -> Bool {
+  claim if result { ancestor <= at }
+  decreases at
+
+  if at == ancestor { return true }
+  entry = entries.get(at) else return false
+  entry.origin is :child(parent) and parent < at and is_at_or_below(entries, parent, ancestor)
 }
 
 spec fn total_uncollected(entries: [Entry]) -> Int {

@@ -1,3 +1,4 @@
+import ./family { Status }
 import ./record { Origin }
 import ./trees { Birth, Tree }
 
@@ -64,6 +65,37 @@ test "forks that carry on their parent's loop are recursion" {
   // A loop of long pipelines has the same shape, until their stages start their programs.
   tree.add(:child(1), "grep")
   expect tree.pattern(crowded) is some(:launching_loop(Entry { pid: 100, .. }, 30))
+}
+
+type Descendants = List<Birth> where it.size <= 10
+data Job { first: Birth, descendants: Descendants }
+
+fn Tree.add_job(edit self, launcher: Origin, job: Job) {
+  start = @entries.size
+  status: Status = if job.first.status == :exited { :exited } else { :live }
+  @add(launcher, job.first.program.name, status, job.first.is_fork)
+  for older, birth in job.descendants {
+    parent = start + older - (birth.parent else 0) % (older + 1)
+    @add(:child(parent), birth.program.name, birth.status, birth.is_fork)
+  }
+}
+
+test "20 small jobs with most of a crowd are a loop, whatever is in them or around them" (
+  around: List<Birth>,
+  jobs: [Job; 20],
+  more_jobs: List<Job>,
+  uncollected: u8,
+) {
+  var tree = Tree.grown(around, trunk: each(1, 6))
+  at = tree.entries.size - 1
+  for job in jobs { tree.add_job(:child(at), job) }
+  for job in more_jobs { tree.add_job(:child(at), job) }
+  for _ in 0..uncollected { tree.add(:child(at), "date", :uncollected) }
+  (others, launched) = (tree.entries[..at + 1], tree.entries[at + 1..])
+  if launched.count(entry => entry.status == :live) > others.count(entry => entry.status == :live) {
+    expect tree.pattern(each(crowded, :too_long(:live, 101, 2s)))
+      == :launching_loop(tree.entries[at], 20 + more_jobs.size)
+  }
 }
 
 test "a loop at the bottom of a modest recursion is a loop" {
