@@ -34,6 +34,9 @@ None.
 14. A report that already fits `--report-lines` is printed exactly as it is without the option.
 15. `--report-lines` changes only the report, and not the saved record, the summary or the exit code.
 16. A run never loses a summary's lines by being given that file for its record too.
+17. A run that's stopped for live processes is a launching loop, whatever is nested in it, if some
+    recorded process has 20 or more children besides uncollected ones, has no child with more than
+    10 descendants, and has more than half of the live processes among its own descendants.
 
 ## Other rules that a user would notice
 - In a burst, depth, live members and uncollected children may each pass their budget by a set
@@ -76,6 +79,7 @@ None.
 - Finished ancestors whose cut names fit a script's count as its earlier copies, unless the tree
   suggests that they only launched it. So a recursion's levels may be out by a few. Rule 7 goes by
   the recorded names alone.
+- In rule 17, a child's 10 descendants include those that have exited or are uncollected.
 - The pattern is reported as "unclear" if the tree shows none of the three.
 - A `--report-lines` above 2^63 - 1 is refused as out of range.
 - Under `--report-lines`, even the command's own row may go. A tree of just one row keeps it, since

@@ -139,11 +139,19 @@ Pattern: missing waits
   A finished child stays as a zombie until its parent calls wait, waitpid or join.
 ```
 
+A run that's stopped for live processes is a launching loop, whatever is nested in it, if some
+recorded process meets all three of these:
+- It has 20 or more recorded children, leaving out uncollected ones.
+- None of its children has more than 10 recorded descendants.
+- More than half of the record's live processes descend from it.
+
+The explanation names that process and counts those children. The rule has a limit: a loop that
+launches many young recursions is called a loop.
+
 A launching loop that broke the birth rate is told to start fewer commands or raise `--max-rate`,
 since it may already wait for every child. Any other is told to wait for some of its children.
 
-Under the budgets for depth, live processes and birth rate, the pattern is a judgment from the
-tree's shape, and that has limits:
+In any other run, the pattern is a judgment from the tree's shape, and that has limits too:
 - A few forked workers that each fork many *live* jobs look like a young fork bomb, and are called
   recursion.
 - With `--burst-births` below about 500, too few parents may be seen to tell a loop that detaches
@@ -261,6 +269,10 @@ tested too.
   be recorded as `sh`, and be called recursion. Under any budget, missing waits pick the parent that
   has the most, the earliest on a tie, and their counts of finished children add up to the record's
   uncollected children. The number of other parents, and the words below the heading, are only tested.
+- **Plain loops.** A run that's stopped for live processes, and whose record meets the three
+  conditions under "Patterns", is explained as a launching loop, with a process that meets them and
+  its count of children. That other runs aren't called loops by this rule is only tested, and so are
+  the words below the heading.
 - **Survivors.** Every member that's still known to be alive after the last scan, and every child
   that this scan found hidden, is listed as a survivor. Each survivor that's listed has a line with
   its pid in the printed report, and the exit code is then 124. If that scan couldn't read
@@ -282,7 +294,7 @@ tested too.
   reuse pids, refuse signals, hang and hide between any two calls. A member that hides after it was
   traced is tested only there.
 - That live programs whose names begin alike are told apart is tested on drawn and real trees.
-- Naming the pattern under the other budgets is tested on made-up and real trees.
+- Naming the pattern where neither fixed rule applies is tested on made-up and real trees.
 - The scripts in test/ run the built program on real runaways: with bystanders, with members that
   leave their session or fork from a thread, and with a tree of over 2,000 processes.
 - test/time_limits.py runs real commands that hang, linger, relay or end just in time. test/summary.py

@@ -1,6 +1,7 @@
 // Works out which pattern caused a run's growth. Each pattern that the record shows is weighed by
-// how many processes it accounts for, and the heaviest is the answer. But when the broken budget is
-// uncollected children, a fixed rule says whether missing waits are to blame.
+// how many processes it accounts for, and the heaviest is the answer. But fixed rules come first:
+// one says whether missing waits are to blame for uncollected children, and one finds a plain loop
+// behind a crowd of live processes.
 import ./budget { Breach }
 import ./record { Entry, Origin, Record }
 
@@ -30,6 +31,9 @@ const fewest_launches = 3
 const fewest_launches_of_helpers = 10  // A loop that makes a flood of orphans is seen this often.
 const flood_of_orphans = 500
 
+const fewest_plain_jobs = 20
+const most_in_plain_job = 10  // descendants
+
 data Suspect { pattern: Pattern, weight: Int }
 
 // Returns none if the record shows no pattern clearly.
@@ -55,6 +59,8 @@ pub fn diagnose(record: Record, breach: Breach) -> Pattern? {
   claim if breach.count() == :live and has_plain_loop(record.entries) {
     result is some(found) and names_plain_loop(found, record.entries)
   }
+
+  if breach.count() == :live and find_plain_loop(record.entries) is some(found) { return found }
 
   is_littered = breach.count() == :uncollected
   nested = nestings(record.entries, skips_uncollected: is_littered)
@@ -219,6 +225,41 @@ fn has_breeding_forks(entries: [Entry]) -> Bool {
   broods >= recursive_broods
 }
 
+// Many small jobs that have most of the live processes are a loop's, whatever is nested in them. No
+// two processes can meet this, since one would be in the other's job, which wouldn't be small.
+fn find_plain_loop(entries: [Entry]) -> Pattern? {
+  require every at, entry in entries {
+    if entry.origin is :child(parent) { parent < at }
+  }
+
+  claim if result is some(found) {
+    names_plain_loop(found, entries)
+  } else {
+    not has_plain_loop(entries)
+  }
+
+  jobs = count_children(entries, child => child.status != :uncollected)
+  descendants = count_descendants(entries, _ => true)
+  live = count_descendants(entries, entry => entry.status == :live)
+  all_live = entries.count(entry => entry.status == :live)
+  for at, entry in entries {
+    invariant every earlier in 0..at { not launches_the_crowd(entries, earlier) }
+
+    if jobs[at] < fewest_plain_jobs or 2 * live[at] <= all_live { continue }
+    if has_only_small_jobs(entries, descendants, at) { return :launching_loop(entry, jobs[at]) }
+  }
+
+  none
+}
+
+fn has_only_small_jobs(entries: [Entry], descendants: [Int], launcher: Size) -> Bool {
+  for at, entry in entries {
+    if entry.origin == :child(launcher) and descendants[at] > most_in_plain_job { return false }
+  }
+
+  true
+}
+
 // A launcher weighs double, since it explains its children better than their being nested does.
 fn find_loop(entries: [Entry], breach: Breach) -> Suspect? {
   // Children that are long gone count toward the birth rate, but don't explain a crowd.
@@ -270,6 +311,45 @@ fn count_children(entries: [Entry], counts: fn(Entry) -> Bool) -> List<Int> {
   }
 
   children
+}
+
+fn count_descendants(entries: [Entry], counts: fn(Entry) -> Bool) -> List<Int> {
+  require every at, entry in entries {
+    if entry.origin is :child(parent) { parent < at }
+  }
+
+  claim result.size == entries.size
+  claim every at, count in result {
+    count == entries.count(entry => descends(entries, entry.origin, at) and counts(entry))
+  }
+
+  var descendants = List.filled(entries.size, 0)
+  for entry in entries {
+    if counts(entry) { count_in_ancestors(edit descendants, entries, entry.origin) }
+  }
+
+  descendants
+}
+
+fn count_in_ancestors(edit counts: [Int], entries: [Entry], origin: Origin) {
+  proved require counts.size == entries.size and every at, entry in entries {
+    if entry.origin is :child(parent) { parent < at }
+  }
+
+  claim every at, count in counts {
+    count == (old counts)[at] + Int(descends(entries, origin, at))
+  }
+
+  var above = origin
+  while above is :child(parent) {
+    invariant every at, count in counts {
+      count + Int(descends(entries, above, at))
+        == (old counts)[at] + Int(descends(entries, origin, at))
+    }
+
+    counts[parent] += 1
+    above = entries[parent].origin
+  }
 }
 
 // Orphans come from a relay or from a loop that detaches what it launches.

@@ -33,14 +33,20 @@ test "a script that calls itself is recursion, and not the shell in between" {
   expect tree.pattern(each(deep, crowded)) == :recursion("again.py", 16)
 }
 
-test "recursion that's wide and shallow isn't a loop" {
+test "recursion that's wide and shallow isn't a loop, until it's 20 wide" {
+  width = each(19, 40)
   var tree = Tree.of("run.sh")
-  for _ in 0..40 {
+  for _ in 0..width {
     child = tree.add(:child(0), "run.sh")
     for _ in 0..4 { tree.add(child, "run.sh") }
   }
 
-  expect tree.pattern(crowded) == :recursion("run.sh", 3)
+  expect tree.pattern(crowded)
+    == if width < 20 {
+      Pattern.recursion("run.sh", 3)
+    } else {
+      :launching_loop(tree.entries[0], 40)
+    }
 }
 
 test "a loop of subshells isn't recursion" {
@@ -60,6 +66,11 @@ test "forks that carry on their parent's loop are recursion" {
     for _ in 0..6 { tree.add(child, "bomb", is_fork: true) }
   }
 
+  expect tree.pattern(:too_fast) == :recursion("bomb", 3)
+
+  // As a crowd, they're a plain loop until one of them has 11 descendants.
+  expect tree.pattern(crowded) == :launching_loop(tree.entries[0], 30)
+  for _ in 0..5 { tree.add(:child(1), "bomb", is_fork: true) }
   expect tree.pattern(crowded) == :recursion("bomb", 3)
 
   // A loop of long pipelines has the same shape, until their stages start their programs.
@@ -96,6 +107,42 @@ test "20 small jobs with most of a crowd are a loop, whatever is in them or arou
     expect tree.pattern(each(crowded, :too_long(:live, 101, 2s)))
       == :launching_loop(tree.entries[at], 20 + more_jobs.size)
   }
+}
+
+// Each job is a chain of 11 copies of the launcher.
+fn loop_of_chains(jobs: Int) -> Tree {
+  var tree = Tree.of("run.sh")
+  for _ in 0..jobs {
+    tree.add(:child(0), "run.sh")
+    tree.add_chain(["run.sh"], 10)
+  }
+
+  tree
+}
+
+test "a plain loop needs 20 children that aren't uncollected, and explains only a crowd" {
+  var tree = loop_of_chains(20)
+  tree.entries[1].status = each(:live, :exited)
+  expect tree.pattern(crowded) == :launching_loop(tree.entries[0], 20)
+  expect tree.pattern(each(deep, :too_fast)) == :recursion("run.sh", 12)
+  tree.entries[1].status = :uncollected
+  expect tree.pattern(crowded) == :recursion("run.sh", 12)
+}
+
+test "no child of a plain loop has 11 descendants, of any status" {
+  var tree = loop_of_chains(30)
+  tree.add(:child(1), "date", each(Status.all))
+  tree.entries[1].status = each(Status.all)
+  expect tree.pattern(crowded) == :recursion("run.sh", 12)
+}
+
+test "a plain loop's descendants are more than half of the live processes" {
+  var tree = loop_of_chains(20)
+  tree.add(tree.add(:orphan, "make", :exited), "again.sh")
+  tree.add_chain(["again.sh"], 217)
+  expect tree.pattern(crowded) == :launching_loop(tree.entries[0], 20)
+  tree.add_chain(["again.sh"], 1)
+  expect tree.pattern(crowded) == :recursion("again.sh", 219)
 }
 
 test "a loop at the bottom of a modest recursion is a loop" {
