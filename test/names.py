@@ -82,6 +82,12 @@ os.mkdir("hw")
 check("  week3_assignment_a copy.sh (pid ", "--max-live", 5,
       script("hw/week3_assignment_a copy.sh", f"#!/bin/sh -e\n{CROWD}\n"), "notes.txt")
 
+# A numbered script isn't taken for a version of its interpreter.
+for name in ["1.sh", "02.sh"]:
+    numbered = shell_script(name, '[ $1 -ge 40 ] && exec sleep 30\n"$0" $(($1 + 1))')
+    assert check(f"\n  {name} starts itself", "--max-depth", 6, numbered, 1) - {"sleep"} == {name}
+    check(f"  sh {name}, pid ", "--max-depth", 6, "sh", numbered, 1)
+
 # A script that starts itself and exits is recursion.
 again = assignment("again", 'if [ $1 -lt 7 ]; then "$0" $(($1 + 1)) & sleep 0.2; else sleep 30; fi')
 starts_itself = "Pattern: recursion\n  week3_assignment_again.sh starts itself"
