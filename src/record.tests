@@ -117,6 +117,33 @@ fn programs_in(edit family: Family) -> List<Text> {
   Record.of(family).entries.map(entry => entry.program)
 }
 
+table Numbering | text: Str {
+  absent        | ""
+  digit         | "1"
+  dot           | "."
+  before_dot    | "02."
+  version       | "3.11"
+}
+
+type Language = sh | bash | python | node | perl | lua | php
+
+test "a script has just its own name, however much that looks like an interpreter's" (
+  before: Numbering,
+  language: Language,
+  after: Numbering,
+  line: HashBang,
+) {
+  name = "{before.text}{language.name}{after.text}"
+  Kernel.exec_script(command, "./{name}", ["notes.txt"], line.words)
+  Kernel.exec(Kernel.fork(command), "{language.name}{after.text}", [name])
+
+  // With its own interpreter's very name, nothing shows that it wasn't given to that interpreter.
+  is_namesake = line.words.cut(' ').0.ends_with("/{name}")
+  var family = Family.new(command)
+  expect programs_in(edit family)
+    == [if is_namesake { "{name} {name}" } else { name }, "{language.name}{after.text} {name}"]
+}
+
 test "a finished process keeps 15 bytes of its name, unless a fork links it to a live one" {
   Kernel.exec_script(command, "./week3_assignment_main.sh")
   worker = Kernel.fork(command)
