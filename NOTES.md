@@ -68,6 +68,7 @@ None.
   blocked in the kernel doesn't count as running.
 - A script's name is its interpreter's first argument that's neither an option nor an option's
   value. Only the common options are known, so a rare one's value may be taken for the script.
+  A script with its own interpreter's very name, such as ./sh, is shown as `sh sh`.
 - A long name is completed when the tree is recorded, from the process's executable or else its
   command line. So if a link's target or a script's interpreter shares its first 15 bytes, that
   file's name is used. A process that renames itself after a path that it was given may get that

@@ -27,6 +27,12 @@ pub fn whole_name(process: Sighting, cut_name: Str) -> Text? {
   none
 }
 
+// A script that's started by its #! line gives the process its name, even one such as perl1.
+pub fn is_named_after_script(name: Str, command_line: [Text]) -> Bool {
+  possible_files(command_line).find_where(path => without_folders(path) == name) is some(at)
+    and at > 0
+}
+
 // A compiled program's command line begins with its path, or with that of a link to it. A script's
 // begins with its #! line, which has an interpreter's path and at most one more argument. Then come
 // the script's path, and its own arguments.

@@ -115,6 +115,7 @@ fn name_with_script(member: Member) -> Text {
       and seen.state == :stopped
       and Kernel.command_line(seen) is :listed(words)
       and not words.is_empty()
+      and not names.is_named_after_script(member.name, words)
       and script_of(words[1..], interpreter) is some(script) {
     return "{member.name} {script}"
   }
@@ -141,7 +142,7 @@ const long_valued_options: List<Text> = [
 ]
 
 fn interpreter_named(name: Str) -> Interpreter? {
-  match name.trim_chars(ascii_set("0123456789.")) {
+  match name.trim_end_chars(ascii_set("0123456789.")) {
     "sh" | "bash" | "dash" | "ksh" | "zsh" | "fish" => :shell
     "python" | "pypy" => :python
     "node" | "nodejs" => :node
