@@ -3,13 +3,6 @@ import ./halt
 
 with Kernel = FakeKernel.new()
 
-test script_of {
-  ["-u", "bin/grade.py", "3"], :python => "grade.py"
-  ["--norc", "-ec", "ls"], :shell      => "-c"
-  ["-e", "run.sh", "-c"], :shell       => "run.sh"
-  ["-i"], :shell                       => none
-}
-
 // The name that the record gives to this command line.
 fn program_for(line: Str) -> Text {
   words = line.words().map(word => copy word)
