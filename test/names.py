@@ -53,6 +53,20 @@ for step in [5, 4, 3, 2, 1]:
     command = assignment(step, command)
 check("2 other parents had 24 more.", command)
 
+# Nor does it once they've exited, whether they were given to a shell or have long names.
+for start_step in [lambda step, body: "sh " + script(f"step{step}.sh", body), assignment]:
+    command = "(sleep 1.5; exec python3 pool.py)"
+    for step in [5, 4, 3, 2, 1]:
+        command = start_step(step, f"{command} &\nsleep 0.8")
+    assert len(check("2 other parents had 24 more.", *command.split())) == 6
+
+# The script that left a server behind is named, and not the one that its process ran before.
+script("server.sh", "sleep 30 &\nsleep 0.8")
+script("setup.sh", "sleep 0.3\nexec sh server.sh")
+names = check("  1  └─ sh server.sh, pid ", "--linger", "200ms",
+              "sh", script("main.sh", "sh setup.sh\ntrue"))
+assert names == {"sh main.sh", "sh server.sh", "sleep"}, names
+
 # A compiled program has its whole name too.
 timer = shutil.copy("/bin/sleep", "./countdown_timer_program")
 check("8  └─ countdown_timer_program\n", "--max-live", 5,
