@@ -1,7 +1,12 @@
+import sim
+import sockets
+import ./budget { Allowance, Budgets }
 import ./fake { FakeKernel, command }
 import ./halt
+import ./time_limits { TimeLimits }
+import ./watch
 
-with Kernel = FakeKernel.new()
+with Kernel = FakeKernel.new(), Signals = sockets.FakeSignals.new()
 
 // The name that the record gives to this command line.
 fn program_for(line: Str) -> Text {
@@ -217,4 +222,68 @@ test "the arguments of an interpreter that isn't stopped are never read" {
   expect halt.freeze(edit family)
   expect Record.of(family).entries[0].program == "bash"
   expect Kernel.command_line never called
+}
+
+const roomy = Budgets {
+  depth: 1000,
+  live: 1000,
+  uncollected: 1000,
+  births_per_second: 1000,
+  allowance: Allowance { factor: 2, time: 1s, births: 1000 },
+}
+
+// Watches while `script` plays the run, and then records what it left behind.
+fn record_after(script: concurrent fn()) -> List<Entry> {
+  sim.set_max_delay(0ms)
+  var family = Family.new(command)
+  _ = sockets.receive_signals(
+    watch.caught_signals,
+    signals => tasks.all(
+      () => watch.watch(edit family, roomy, TimeLimits { linger: 0s }, signals),
+      () => {
+        script()
+        Kernel.exit(command)
+      },
+    ),
+  )
+
+  halt.halt(edit family).record.entries
+}
+
+type Program = file(File) | given(Language, Stem)
+
+fn Program.name(self) -> Text {
+  match self {
+    :file(file) => file.name()
+    :given(language, script) => "{language.name} {script.text}"
+  }
+}
+
+fn Program.run_for(self, pid: Int, time: Duration) {
+  match self {
+    :file(file) => file.run_in(pid)
+    :given(language, script) => Kernel.exec(pid, language.name, [script.text])
+  }
+
+  _ = tasks.sleep(time)
+}
+
+data Life { first: Program, first_ms: u8, last: Program, extra_ms: u8 }
+
+test "a process that has finished has the name of what it ran for its last half second" (
+  lives: [Life; 3],
+) {
+  entries = record_after(() => {
+    var pid = Kernel.fork(command)
+    for life in lives {
+      life.first.run_for(pid, 2ms * life.first_ms)
+      life.last.run_for(pid, 450ms + 1ms * life.extra_ms)
+      child = Kernel.fork(pid)
+      Kernel.exec(child, "sleep")
+      _ = tasks.sleep(50ms)
+      Kernel.exit(replace(edit pid, child))
+    }
+  })
+
+  expect entries[1..4].map(entry => entry.program) == lives.map(life => life.last.name())
 }
