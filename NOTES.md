@@ -37,6 +37,8 @@ None.
 17. A run that's stopped for live processes is a launching loop, whatever is nested in it, if some
     recorded process has 20 or more children besides uncollected ones, has no child with more than
     10 descendants, and has more than half of the live processes among its own descendants.
+18. A process whose name can't be read, or hangs when it's read, never keeps a runaway from being
+    stopped.
 
 ## Other rules that a user would notice
 - In a burst, depth, live members and uncollected children may each pass their budget by a set
@@ -69,13 +71,16 @@ None.
 - A script's name is its interpreter's first argument that's neither an option nor an option's
   value. Only the common options are known, so a rare one's value may be taken for the script.
   A script with its own interpreter's very name, such as ./sh, is shown as `sh sh`.
-- A long name is completed when the tree is recorded, from the process's executable or else its
-  command line. So if a link's target or a script's interpreter shares its first 15 bytes, that
-  file's name is used. A process that renames itself after a path that it was given may get that
-  path's whole name.
-- Reading the names of members that couldn't be stopped may take 3 seconds in all. Those that are
-  still unread keep their first 15 bytes.
-- A finished process whose name was cut gets the rest from a live fork of its own, or from its
+- A long name is completed from the process's executable, or else its command line. So if a link's
+  target or a script's interpreter shares its first 15 bytes, that file's name is used. A process
+  that renames itself after a path that it was given may get that path's whole name.
+- A name is read when a process is seen to start a program, and every 200 ms after that. A read is
+  given up after 20 ms, and then none is tried for 180 ms. So while several names hang, a process
+  may finish unnamed though it lasted half a second (rule 18).
+- Names are read again for the record. That may take 3 seconds in all, and for stopped members a
+  second more, plus 1 ms a member. Any that are still unread keep the name that was read before, or
+  else their first 15 bytes.
+- A finished process whose name wasn't read gets the rest from a fork of its own, or from its
   parent if it's a fork. A live fork keeps its name if its parent goes on to run another file.
 - Finished ancestors whose cut names fit a script's count as its earlier copies, unless the tree
   suggests that they only launched it. So a recursion's levels may be out by a few. Rule 7 goes by

@@ -162,10 +162,13 @@ A live process is named by the whole name of the script or compiled program that
 folders or arguments. A script that's given to an interpreter is named as in `python3 pool.py`. A
 fork that has started nothing else has the name of the process that it was forked from.
 
-Where the whole name can't be told, its first 15 bytes stand, which is all that Linux keeps. That
-may be so for a process that has finished, has renamed itself or can't be read, and it's always so
-in the list of survivors. Such names may be taken for one another. A finished script may also be
-taken for an earlier copy of a live one whose name begins alike, and so be called recursion.
+A finished process keeps that name if it ran one script or program for its last half second. **A
+briefer one may have only the name that Linux keeps,** which is `sh` for `sh job.sh`, and at most 15
+bytes. It may then be taken for another. One that starts a program and exits between two samples
+keeps the name that it had before.
+
+Linux's name also stands for a process that has renamed itself or can't be read, and in the list of
+survivors.
 
 ## Options
 Options go before the command, and whatever follows the command is passed to it.
@@ -265,10 +268,10 @@ tested too.
   saved files are the same with the option and without it.
 - **Missing waits.** A run that's stopped for uncollected children, and has any in its record, gets
   the pattern that the rule under "Patterns" gives, and the report has that pattern's heading. The
-  rule goes by the recorded names, so it can be misled: different scripts that have exited may all
-  be recorded as `sh`, and be called recursion. Under any budget, missing waits pick the parent that
-  has the most, the earliest on a tie, and their counts of finished children add up to the record's
-  uncollected children. The number of other parents, and the words below the heading, are only tested.
+  rule goes by the recorded names, within the limit under "Names". Under any budget, missing waits
+  pick the parent that has the most, the earliest on a tie, and their counts of finished children add
+  up to the record's uncollected children. The number of other parents, and the words below the
+  heading, are only tested.
 - **Plain loops.** A run that's stopped for live processes, and whose record meets the three
   conditions under "Patterns", is explained as a launching loop, with a process that meets them and
   its count of children. That other runs aren't called loops by this rule is only tested, and so are
@@ -293,7 +296,11 @@ tested too.
 - Scanning, freezing and ending run against a simulated kernel, in which processes fork, exit, thaw,
   reuse pids, refuse signals, hang and hide between any two calls. A member that hides after it was
   traced is tested only there.
-- That live programs whose names begin alike are told apart is tested on drawn and real trees.
+- That live programs whose names begin alike are told apart is tested on drawn and real trees. So is
+  that finished processes keep their names. That a name which hangs or can't be read doesn't keep a
+  run from being stopped is tested only on the simulated kernel.
+- That a helper sees the command exit is tested on real runs, and that a stranger who then gets its
+  pid is spared, on the simulated kernel.
 - Naming the pattern where neither fixed rule applies is tested on made-up and real trees.
 - The scripts in test/ run the built program on real runaways: with bystanders, with members that
   leave their session or fork from a thread, and with a tree of over 2,000 processes.

@@ -11,6 +11,9 @@ pub const stranger: Pid = 4
 // How /proc shows a process. With `hidepid`, it denies a look at another user's, or leaves it out.
 pub type Visibility = shown | denied | left_out
 
+// What happens when a process's command line or executable is read.
+pub type Memory = readable | unreadable | hangs
+
 pub data Process {
   id: Id,
   parent: Int,
@@ -21,6 +24,8 @@ pub data Process {
   executable: Text = "/bin/script",
   arguments: List<Text> = ["script"],
   is_fork: Bool = false,
+  stack: Int = 1,
+  memory: Memory = :readable,
   state: State = :running,
   visibility: Visibility = :shown,
   is_protected: Bool = false,  // Signals are refused, as they are under sudo.
@@ -36,8 +41,9 @@ pub shared type FakeKernel {
   pub events: List<Event> = [],    // One of these happens before each call,
   pub mishaps: List<Mishap> = [],  // and one of these.
   pub signaled: List<(Process, Signal)> = [],
-  pub delay: Duration = 0s,  // how long each inspection takes
-  pub hang: Duration = 0s,   // how long it takes to read the command line of a stuck process
+  pub delay: Duration = 0s,       // how long each inspection takes
+  pub hang: Duration = 0s,        // how long it takes to read the command line of a stuck process
+  pub moves_stacks: Bool = true,  // Each program gets another address for its stack.
   is_command_collected: Bool = false,
   ticks: Int = 0,
 }
@@ -107,6 +113,7 @@ pub fn FakeKernel.exec_script(
 pub fn FakeKernel.exec_file(edit self, pid: Int, path: Str, executable: Str, arguments: [Text]) {
   name = (path.cut_last('/').1 else path).bytes.first_items(15).utf8_lossy()
   @processes[pid] = Process { ..@processes[pid], name, executable, arguments, is_fork: false }
+  if @moves_stacks { @processes[pid].stack += 1 }
 }
 
 pub fn FakeKernel.exit(edit self, pid: Int) {
@@ -125,6 +132,10 @@ pub fn FakeKernel.wait(edit self, pid: Int) {
 
 pub fn FakeKernel.hide(edit self, pid: Int, visibility: Visibility = :denied) {
   @processes[pid].visibility = visibility
+}
+
+pub fn FakeKernel.spoil_memory(edit self, pid: Int, memory: Memory) {
+  @processes[pid].memory = memory
 }
 
 pub fn FakeKernel.protect(edit self, pid: Int) { @processes[pid].is_protected = true }
@@ -173,6 +184,13 @@ fn FakeKernel.visibility_of(self, pid: Int) -> Visibility {
   @processes.get(pid)?.visibility else :left_out
 }
 
+fn FakeKernel.read_memory(edit self, pid: Int) -> Process? {
+  @step()
+  process = try @processes.get(pid)
+  if process.memory == :hangs { Sim.delay(1h.ms()) }
+  if process.memory == :readable { process } else { none }
+}
+
 fn FakeKernel.step(edit self) {
   if not @mishaps.is_empty() { @suffer(@mishaps.remove(0)) }
   if not @events.is_empty() { @act(@events.remove(0)) }
@@ -217,6 +235,7 @@ pub FakeKernel is Kernel {
       state: process.state,
       has_threads: false,
       is_fork: process.is_fork,
+      stack: if process.state == :zombie { none } else { process.stack },
     })
   }
 
@@ -238,15 +257,15 @@ pub FakeKernel is Kernel {
     }
   }
 
-  fn command_line(edit self, process: Sighting) -> Kernel.command_line {
-    if @processes.get(process.id.pid)?.is_stuck == true { Sim.delay(@hang.ms()) }
-    @step()
-    :listed(@processes.get(process.id.pid)?.arguments else return :unreadable)
+  fn command_line(edit self, pid: Pid) -> Kernel.command_line {
+    if @processes.get(pid)?.is_stuck == true { Sim.delay(@hang.ms()) }
+    process = @read_memory(pid) else return :unreadable
+    :listed(if process.state == :zombie { [] } else { process.arguments })
   }
 
-  fn executable(edit self, process: Sighting) -> Kernel.executable {
-    @step()
-    :found(@processes.get(process.id.pid)?.executable else return :unreadable)
+  fn executable(edit self, pid: Pid) -> Kernel.executable {
+    process = @read_memory(pid) else return :unreadable
+    if process.state == :zombie { :unreadable } else { :found(process.executable) }
   }
 
   fn finished_orphans(edit self) -> List<Pid> {

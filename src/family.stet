@@ -3,6 +3,7 @@
 part proofs/family
 
 import ./kernel { Id, Kernel, Pid, Sighting, State }
+import ./known_names { KnownNames }
 import ./trace { Inspection, Trace, Traced }
 
 // `exited` is a member that's gone, and is kept only as someone's ancestor.
@@ -15,6 +16,7 @@ pub data Member {
   name: Text,
   is_fork: Bool,
   is_command: Bool,
+  stack: Int? = none,  // as it was last shown
   status: Status = :live,
   launched: Size = 0,  // how many children it has ever been seen to start
 }
@@ -45,6 +47,7 @@ pub type Family {
   pub readonly group: Pid,  // the command's process group
   pub readonly members: Map<Id, Member> = Map(),  // A parent comes before its children.
   pub readonly orphans_born: Size = 0,  // how many members were first seen as orphans
+  pub readonly known_names: KnownNames = KnownNames.new(),
 
   // Whoever hasn't been seen yet descends from a member of this generation or a later one.
   oldest_generation: Int = 1,
@@ -72,6 +75,8 @@ pub fn Family.collect_command(edit self) {
   if @members.any((_, member) => member.is_command and member.status != :exited) { return }
   if @is_anyone_left() and Kernel.collect_command() is :collected { @command = none }
 }
+
+pub fn Family.read_names(edit self) { @known_names.read_round(@members) }
 
 // A process to look at. A `listed` one with no parent is a child of the watcher.
 type Lead = known(Traced) | listed(parent: Traced?, pid: Pid)
@@ -417,6 +422,7 @@ fn Family.update(edit self, traced: Traced, seen: Sighting, edit census: Census)
   edit member = @members[traced.id]
   member.name = seen.name
   member.is_fork = seen.is_fork
+  member.stack = seen.stack else member.stack
 }
 
 fn Family.mark(edit self, traced: Traced, status: Status, edit census: Census) {

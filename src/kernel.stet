@@ -17,6 +17,7 @@ pub data Sighting {
   state: State,
   has_threads: Bool,
   is_fork: Bool,  // It still runs its parent's program, as a subshell does.
+  stack: Int?,    // where its program's stack begins, unless that's gone or private
 }
 
 pub type Signal = stop | kill
@@ -41,10 +42,10 @@ pub port Kernel {
   own_children() within forever -> listed(List<Pid>) | unreadable
   children(parent: Sighting) within forever -> listed(List<Pid>) | unreadable
 
-  // These can hang unless the process is stopped, so for any other they need a time limit. A
-  // script's executable is its interpreter.
-  command_line(process: Sighting) within forever -> listed(List<Text>) | unreadable
-  executable(process: Sighting) within forever -> found(Text) | unreadable
+  // These read the process's memory, and can hang, so they need a time limit. A script's executable
+  // is its interpreter.
+  command_line(process: Pid) within forever -> listed(List<Text>) | unreadable
+  executable(process: Pid) within forever -> found(Text) | unreadable
 
   // The watcher's children, other than the command, that are waiting to be collected. These are
   // known even if `inspect` can't see them.

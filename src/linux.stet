@@ -116,13 +116,8 @@ fn state_of_thread(pid: Int, thread: Int) -> State {
   procfs.parse_stat(line)?.state else :running
 }
 
-// Only a read on another thread can be abandoned. A stopped process needs none, and after a fork
-// bomb there may be none to be had.
-fn read_about(process: Sighting, path: Path) -> List<u8>? {
-  if process.state == :stopped {
-    return io.read(path) catch _ { return none }
-  }
-
+// Only a read on another thread can be abandoned.
+fn read_on_thread(path: Path) -> List<u8>? {
   cores.without_blocking(() => io.read(path)) catch _ { return none }
 }
 
@@ -163,15 +158,15 @@ pub Linux is Kernel {
     :listed(pids else return :unreadable)
   }
 
-  fn command_line(self, process: Sighting) -> Kernel.command_line {
-    line = read_about(process, "/proc/{process.id.pid}/cmdline") else return :unreadable
+  fn command_line(self, process: Pid) -> Kernel.command_line {
+    line = read_on_thread("/proc/{process}/cmdline") else return :unreadable
     :listed(procfs.parse_command_line(line))
   }
 
   // Stet doesn't read the links in /proc, such as /proc/PID/exe.
-  fn executable(self, process: Sighting) -> Kernel.executable {
-    stat = read_about(process, "/proc/{process.id.pid}/stat") else return :unreadable
-    maps = read_about(process, "/proc/{process.id.pid}/maps") else return :unreadable
+  fn executable(self, process: Pid) -> Kernel.executable {
+    stat = read_on_thread("/proc/{process}/stat") else return :unreadable
+    maps = read_on_thread("/proc/{process}/maps") else return :unreadable
     :found(procfs.parse_executable(stat, maps) else return :unreadable)
   }
 

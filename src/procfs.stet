@@ -18,13 +18,14 @@ pub fn parse_stat(line: [u8]) -> Sighting? {
   after_name = (try tail).words().list()
   if after_name.size < 20 { return none }
 
-  // These are fields 3, 4, 5, 9, 20 and 22.
+  // These are fields 3, 4, 5, 9, 20, 22 and 28.
   state = state_of(try after_name[0].first())
   parent = try after_name[1].to_int()
   group = try after_name[2].to_int()
   flags = try after_name[6].to_int()
   threads = try after_name[17].to_int()
   start_time = try after_name[19].to_int()
+  stack = after_name.get(25)?.to_int()
   Sighting {
     id: Id { pid: try Pid.of(try pid.to_int()), start_time },
     parent,
@@ -33,6 +34,7 @@ pub fn parse_stat(line: [u8]) -> Sighting? {
     state,
     has_threads: threads > 1,
     is_fork: (flags & forked_without_exec) != 0,
+    stack: if stack == 0 { none } else { stack },
   }
 }
 
@@ -45,6 +47,7 @@ pub fn parse_children(line: [u8]) -> List<Pid>? {
 
 // Parses /proc/PID/cmdline.
 pub fn parse_command_line(line: [u8]) -> List<Text> {
+  if line.is_empty() { return [] }
   (line.strip_suffix([0]) else line).split(0).map(word => word.utf8_lossy())
 }
 

@@ -1,4 +1,5 @@
-const fields = "2523 2525 2520 0 -1 4194368 99 0 1 0 0 0 0 0 30 10 3 0 25558 2990080 424 0 20480\n"
+const fields =
+  "2523 2525 2520 0 -1 4194368 99 0 1 0 0 0 0 0 30 10 3 0 25558 2990080 424 0 20480 24576 90112\n"
 
 test "a stat line is parsed" {
   expect parse_stat("2530 (sleep) T {fields}") == Sighting {
@@ -9,7 +10,10 @@ test "a stat line is parsed" {
     state: :stopped,
     has_threads: true,
     is_fork: true,
+    stack: 90112,
   }
+
+  expect parse_stat("7 (sh) Z {fields.replace("90112", "0")}") is some(Sighting { stack: none, .. })
 }
 
 test "no name can pass for another parent or state" (name: List<u8>) {
@@ -24,6 +28,7 @@ expect parse_children("12 7 ") == [12, 7]
 expect parse_children("12 x") is none
 expect parse_command_line(concat(["sh", [0], "-c", [0], "a b", [0]])) == ["sh", "-c", "a b"]
 expect parse_command_line(concat(["sh", [0]])) == ["sh"]
+expect parse_command_line("") == []
 
 test "the executable is the file that has the program's code" {
   stat = "7 (a b) T {fields}"  // Its code starts at 0x5000.

@@ -1,12 +1,16 @@
 // The record of a frozen tree, from which the report is made.
 import tasks
 import ./family { Family, Member, Status }
-import ./interpreters { interpreter_named, script_of }
+import ./interpreters { interpreter_named }
 import ./kernel { Id, Kernel, Pid }
 import ./names { stem_of }
 
 // The run isn't ended until it's recorded, so members that hang get only this long, in all.
 const time_for_names = 3s
+
+// Stopped members hardly ever hang, so they're still read after the others have used that up.
+const extra_time_for_stopped = 1s
+const extra_time_for_each = 1ms
 
 // A `child` has its parent's position in the record. An `orphan`'s parent was never seen.
 pub type Origin = command | orphan | child(Size)
@@ -44,7 +48,7 @@ pub fn Record.of(family: Family) -> Record {
   deadline = Clock.monotonic() + time_for_names
   var entries = List<Entry>()
   for _, member in family.members {
-    program = program_of(member, deadline)
+    program = program_of(member, family, deadline)
     entries.push(Entry {
       pid: member.traced.id.pid,
       origin: origin_of(family, member),
@@ -88,43 +92,32 @@ fn origin_of(family: Family, member: Member) -> Origin {
 }
 
 // Returns none if the member's name may have been cut, and the rest can't be told.
-fn program_of(member: Member, deadline: MonotonicTime) -> Text? {
-  claim if result is some(program) { program.starts_with(stem_of(member.name)) }
-  claim names.may_be_cut(member.name)
-    or (result is some(program) and program.starts_with(member.name))
-
-  if names.may_be_cut(member.name) {
-    :found(seen) = member.traced.inspect() else return none
-    limit = match seen.state {
-      :zombie => return none
-      :stopped => forever
-      :running | :blocked => deadline - Clock.monotonic()
-    }
-
-    whole = try tasks.limit_waits(limit, () => names.whole_name(seen, member.name))
-    if whole != member.name { return whole }
+fn program_of(member: Member, family: Family, deadline: MonotonicTime) -> Text? {
+  claim if result is some(program) {
+    names.is_name_for(program, member.name)
+  } else {
+    names.may_be_cut(member.name)
   }
 
-  name_with_script(member)
+  if not names.may_have_more(member.name) { return member.name }
+  if read_name(member, family, deadline) is some(program) { return program }
+  if family.known_names.program_of(member) is some(program) { return program }
+  if names.may_be_cut(member.name) { none } else { member.name }
 }
 
-fn name_with_script(member: Member) -> Text {
-  claim result.starts_with(member.name)
-
-  interpreter = interpreter_named(member.name) else return member.name
-  if member.traced.inspect() is :found(seen)
-      and seen.state == :stopped
-      and Kernel.command_line(seen) is :listed(words)
-      and not words.is_empty()
-      and not names.is_named_after_script(member.name, words)
-      and script_of(words[1..], interpreter) is some(script) {
-    return "{member.name} {script}"
+fn read_name(member: Member, family: Family, deadline: MonotonicTime) -> Text? {
+  :found(seen) = member.traced.inspect() else return none
+  extra_time = match seen.state {
+    :stopped => extra_time_for_stopped + extra_time_for_each * family.members.size
+    :running | :blocked if names.may_be_cut(member.name) => 0s
+    :running | :blocked | :zombie => return none
   }
 
-  member.name
+  limit = deadline - Clock.monotonic() + extra_time
+  tasks.limit_waits(limit, () => names.read(seen.id.pid, member.name))
 }
 
-// A process that has finished has no command line left to read. But a fork runs the same file as
+// A brief process may have finished before its name was read. But a fork runs the same file as
 // its parent, so either one can tell us about the other.
 fn share_names(edit entries: [Entry]) {
   claim only_completed_names(old entries, entries)

@@ -273,6 +273,7 @@ data Life { first: Program, first_ms: u8, last: Program, extra_ms: u8 }
 test "a process that has finished has the name of what it ran for its last half second" (
   lives: [Life; 3],
 ) {
+  Kernel.moves_stacks = each(true, false)
   entries = record_after(() => {
     var pid = Kernel.fork(command)
     for life in lives {
@@ -286,4 +287,42 @@ test "a process that has finished has the name of what it ran for its last half 
   })
 
   expect entries[1..4].map(entry => entry.program) == lives.map(life => life.last.name())
+}
+
+test "a process that's seen to start another script loses the name of the last" {
+  entries = record_after(() => {
+    Program.given(:sh, :short).run_for(command, 1s)
+    Kernel.exec(Kernel.fork(command), "sleep")
+    Kernel.spoil_memory(command, :unreadable)
+    Program.given(:sh, :long).run_for(command, 50ms)
+  })
+
+  expect entries[0].program == "sh"
+}
+
+test "a name that hangs or can't be read doesn't cost a finished process its own" {
+  entries = record_after(() => {
+    other = Kernel.fork(command)
+    Kernel.spoil_memory(other, each(:hangs, :unreadable))
+    Program.given(:python, :short).run_for(other, 50ms * each(0..12))
+    Program.given(:sh, :short).run_for(command, 500ms)
+  })
+
+  expect entries.map(entry => entry.program) == ["sh run", "python"]
+}
+
+test "a run is soon ended, though every stopped member's name hangs" {
+  sim.set_max_delay(0ms)
+  if each(true, false) {
+    Kernel.exec(command, "sh")
+  } else {
+    Kernel.exec(command, "countdown_timer")
+  }
+
+  Kernel.spoil_memory(command, :hangs)
+  for _ in 0..20 { Kernel.fork(command) }
+  var family = Family.new(command)
+  started = Clock.monotonic()
+  expect halt.halt(edit family).aftermath.is_clean() and Kernel.living().is_empty()
+  expect Clock.monotonic() - started < 4.2s
 }

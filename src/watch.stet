@@ -135,6 +135,8 @@ pub fn watch(
       return Watched.until(Alarm { reason: :overran(overrun), at }, meter.peaks)
     }
 
+    family.read_names()
+
     // Too few of them lasted until the recount, so it takes more to show a crowd like this one.
     if live > scan_limit { scan_limit *= 2 }
     pause = if census.is_quiet() { min(pause * 2, longest_pause) } else { shortest_pause }

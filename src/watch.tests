@@ -138,6 +138,34 @@ test "a run that breeds quickly and stays small raises the alarm" {
   expect alarm?.reason == :broke(:too_fast)
 }
 
+test "names that hang or can't be read hardly delay an alarm" {
+  sim.set_max_delay(0ms)
+  Kernel.spoil_memory(command, each(:hangs, :unreadable))
+  waits = each(true, false)
+  alarm = watch_while(() => {
+    for _ in 0..100 {
+      pid = Kernel.fork(command)
+      Kernel.exec(pid, "sh", ["job.sh"])
+      sleep(10ms)
+      if waits {
+        Kernel.exit(pid)
+        Kernel.wait(command)
+      }
+    }
+
+    finish_run()
+  })
+
+  expect alarm is some(Alarm { reason: :broke(_), at }) and at < if waits { 300ms } else { 120ms }
+}
+
+test "a name that hangs is tried ever less often" {
+  Kernel.exec(command, "sh")
+  Kernel.spoil_memory(command, :hangs)
+  expect watch_while(() => {}, limits: TimeLimits { max_time: 1m })?.reason == :overran(:time(1m))
+  expect Kernel.command_line.calls.size < 10
+}
+
 // A worker starts jobs at just the budgeted rate. Before each, inspections take the next delay.
 fn watch_steady_births(delays: [Duration]) -> Alarm? {
   worker = Kernel.fork(command)
