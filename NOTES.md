@@ -85,6 +85,9 @@ None.
 - Finished ancestors whose cut names fit a script's count as its earlier copies, unless the tree
   suggests that they only launched it. So a recursion's levels may be out by a few. Rule 7 goes by
   the recorded names alone.
+- In judging recursion, a finished interpreter whose script wasn't read is taken to run the last
+  finished script before it in the record that has that interpreter. Its recorded name stays, and
+  rule 7 goes by that.
 - In rule 17, a child's 10 descendants include those that have exited or are uncollected.
 - The pattern is reported as "unclear" if the tree shows none of the three.
 - A `--report-lines` above 2^63 - 1 is refused as out of range.

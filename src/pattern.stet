@@ -63,15 +63,20 @@ pub fn diagnose(record: Record, breach: Breach) -> Pattern? {
   if breach.count() == :live and find_plain_loop(record.entries) is some(found) { return found }
 
   is_littered = breach.count() == :uncollected
-  nested = nestings(record.entries, skips_uncollected: is_littered)
+  guessed = Record {
+    ..record,
+    entries: if is_littered { record.entries } else { with_brief_copies(record.entries) },
+  }
+
+  nested = nestings(guessed.entries, skips_uncollected: is_littered)
   parents = find_parents(record.entries)
   parentless =
     record.entries.count(entry => entry.status == :uncollected and entry.origin is not :child(_))
   missing_waits = Pattern.missing_waits(parents, parentless)
   if is_littered and are_waits_to_blame(record.entries, parents, nested) { return missing_waits }
 
-  recursion = find_recursion(record.entries, nested, is_too_deep: breach.count() == :depth)
-  orphans = find_among_orphans(record, breach, recursion)
+  recursion = find_recursion(guessed.entries, nested, is_too_deep: breach.count() == :depth)
+  orphans = find_among_orphans(guessed, breach, recursion)
   launcher = find_loop(record.entries, breach)
 
   // This weighs a little more than the loop that launched the same children.
@@ -82,6 +87,23 @@ pub fn diagnose(record: Record, breach: Breach) -> Pattern? {
   }
 
   suspects.filter_map(suspect => suspect).min_by(suspect => -suspect.weight)?.pattern
+}
+
+// A script that restarts itself may have copies too brief for their script to be read. So such a
+// process is taken to run the last finished script that was given to its interpreter.
+fn with_brief_copies(entries: [Entry]) -> List<Entry> {
+  var guessed = copy entries, last_given = Map<Text, Text>()
+  for edit entry in guessed {
+    if entry.status == :live { continue }
+    (interpreter, script) = entry.interpreter_and_script() else continue
+    if script is none {
+      if last_given.get(interpreter) is some(program) { entry.program = program }
+    } else if not entry.is_fork and not entry.runs_inline_code() {
+      last_given[interpreter] = entry.program
+    }
+  }
+
+  guessed
 }
 
 // How many processes in one line of descent run the same program, and how many started it afresh.

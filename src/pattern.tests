@@ -256,6 +256,37 @@ test "a lone orphan after many births or generations is a relay" {
   expect tree.pattern(each(deep, :too_fast)) == :relay("relay.sh")
 }
 
+fn copy_named(is_brief: Bool) -> Str {
+  if is_brief { "sh" } else { "sh relay.sh" }
+}
+
+test "a script that restarts itself is recursion, whichever later copies were too brief to name" (
+  are_brief: [Bool; 7],
+) {
+  levels = each(3..=8)
+  var tree = Tree.of("sh relay.sh", :exited)
+  for at in 1..levels {
+    tree.add(:child(at - 1), copy_named(are_brief[at - 1]), :exited)
+  }
+
+  tree.add_chain(["sleep"], 1)
+  expect tree.pattern(each(deep, crowded, :too_fast)) == :recursion("sh relay.sh", levels)
+}
+
+test "so is one whose copies were never seen with their parents" {
+  var tree = Tree.of("sh relay.sh", :exited)
+  for _ in 0..200 { tree.add(:orphan, "sleep") }
+  tree.add(tree.add(:orphan, copy_named(each(true, false)), :exited), "sleep")
+  expect tree.pattern(crowded) == :relay("sh relay.sh")
+}
+
+test "a brief script isn't taken for a copy of one that's still running" {
+  var tree = Tree.of("sh main.sh")
+  for _ in 0..200 { tree.add(:orphan, "sleep") }
+  tree.add(tree.add(:orphan, "sh", :exited), "sleep")
+  expect tree.pattern(crowded) == :detaching_loop("sleep", 201)
+}
+
 const again = "week3_assignment_again.sh"
 const main_script = "week3_assignment_main.sh"
 const worker = "week3_assignment_worker.sh"

@@ -31,10 +31,14 @@ pub fn Entry.may_be_short_for(self, program: Str) -> Bool {
   @is_cut and program != @program and program.starts_with(stem_of(@program))
 }
 
+pub fn Entry.interpreter_and_script(self) -> (Str, Str?)? {
+  (name, script) = @program.cut(' ')
+  if interpreter_named(name) is none { none } else { (name, script) }
+}
+
 // Such a program is named as in "sh -c".
 pub fn Entry.runs_inline_code(self) -> Bool {
-  (name, script) = @program.cut(' ')
-  interpreter_named(name) is not none and script is some(word) and word.starts_with("-")
+  @interpreter_and_script() is some((_, some(script))) and script.starts_with("-")
 }
 
 pub data Record {
