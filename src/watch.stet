@@ -135,12 +135,13 @@ pub fn watch(
       return Watched.until(Alarm { reason: :overran(overrun), at }, meter.peaks)
     }
 
-    family.read_names()
-
     // Too few of them lasted until the recount, so it takes more to show a crowd like this one.
     if live > scan_limit { scan_limit *= 2 }
     pause = if census.is_quiet() { min(pause * 2, longest_pause) } else { shortest_pause }
-    if signals.next(wait: pause) is some(signal) and signal != :tstp {
+    pause_ends = Clock.monotonic() + pause
+    family.read_names()
+    if signals.next(wait: max(pause_ends - Clock.monotonic(), 0s)) is some(signal)
+        and signal != :tstp {
       alarm = Alarm { reason: :interrupted(signal), at: Clock.monotonic() - started }
       return Watched.until(alarm, meter.peaks)
     }
