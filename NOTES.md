@@ -75,8 +75,9 @@ None.
   target or a script's interpreter shares its first 15 bytes, that file's name is used. A process
   that renames itself after a path that it was given may get that path's whole name.
 - A name is read when a process is seen to start a program, and every 200 ms after that. A read is
-  given up after 20 ms, and then none is tried for 180 ms. So while several names hang, a process
-  may finish unnamed though it lasted half a second (rule 18).
+  given up after 20 ms, and then none is tried for 180 ms. Sampling comes first (rule 18), so
+  while several names hang, or in a tree of thousands, a process may finish unnamed though it lasted
+  half a second.
 - Names are read again for the record. That may take 3 seconds in all, and for stopped members a
   second more, plus 1 ms a member. Any that are still unread keep the name that was read before, or
   else their first 15 bytes.

@@ -10,7 +10,7 @@ const interval = 200ms
 
 const time_for_one = 20ms
 const time_for_round = 10ms
-const time_for_each_member = 100us  // A round may be longer where a scan is too.
+const time_for_each_member = 100us  // Unknown names get longer where a scan takes longer too.
 const rest_after_hang = 180ms
 
 // What a sighting shows of the program that a process runs. Starting another nearly always changes
@@ -51,9 +51,14 @@ pub fn KnownNames.read_round(edit self, members: Map<Id, Member>) {
   }
 
   due.sort_by(id => (@readings[id].program is not none, @readings[id].due - began))
-  ends = began + time_for_round + time_for_each_member * members.size
   for id in due {
-    if Clock.monotonic() >= ends { return }
+    extra_time = if @readings[id].program is none {
+      time_for_each_member * members.size
+    } else {
+      0s
+    }
+
+    if Clock.monotonic() - began >= time_for_round + extra_time { return }
     if not @readings[id].renew(members[id]) {
       @hung_at = Clock.monotonic()
       return
