@@ -80,7 +80,8 @@ None.
   half a second.
 - Names are read again for the record. That may take 3 seconds in all, and for stopped members a
   second more, plus 1 ms a member. Any that are still unread keep the name that was read before, or
-  else their first 15 bytes.
+  else their first 15 bytes. Reading takes a thread, so none is read if the user's process limit
+  fills before the watcher has one.
 - A finished process whose name wasn't read gets the rest from a fork of its own, or from its
   parent if it's a fork. A live fork keeps its name if its parent goes on to run another file.
 - Finished ancestors whose cut names fit a script's count as its earlier copies, unless the tree

@@ -165,7 +165,8 @@ fork that has started nothing else has the name of the process that it was forke
 A finished process keeps that name if it ran one script or program for its last half second. **A
 briefer one may have only the name that Linux keeps,** which is `sh` for `sh job.sh`, and at most 15
 bytes. It may then be taken for another. One that starts a program and exits between two samples
-keeps the name that it had before.
+keeps the name that it had before. Half a second may not be enough in a tree of thousands, or while
+several names hang when they're read.
 
 Linux's name also stands for a process that has renamed itself or can't be read, and in the list of
 survivors.
