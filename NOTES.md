@@ -68,6 +68,9 @@ None.
   ending each give up after 3 seconds without progress, and the report then says so. The freeze
   gives up after just three scans if all who still run have refused the stop. A member that's
   blocked in the kernel doesn't count as running.
+- Once the command has been collected, its group is signaled only just after a child of the watcher
+  was stopped and seen in it. Those are two steps, so rule 1 relies on that child not leaving the
+  session, and a stranger then getting the pid and starting a group, all between them.
 - A script's name is its interpreter's first argument that's neither an option nor an option's
   value. Only the common options are known, so a rare one's value may be taken for the script.
   A script with its own interpreter's very name, such as ./sh, is shown as `sh sh`.

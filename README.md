@@ -79,9 +79,6 @@ on a tie.
 Many watchers may share the file at once. Go by `outcome` and not by the exit code, since a student's
 script can exit with 123 too.
 
-`--record` replaces what's in its file, so giving it the summary's, by any spelling or link, is
-refused as a wrong option. Both may go where nothing can be erased, such as /dev/null or a terminal.
-
 | Key | Value |
 |-|-|
 | `command` | The command and its arguments, as a list. Bytes that aren't UTF-8 become U+FFFD |
@@ -94,6 +91,9 @@ refused as a wrong option. Both may go where nothing can be erased, such as /dev
 | `all_ended` | false if anything survived or may have |
 
 An `unstarted` run's seconds and peaks are 0. Wrong options add no line.
+
+`--record` replaces what's in its file, so giving it the summary's, by any spelling or link, is
+refused as a wrong option. Both may go where nothing can be erased, such as /dev/null or a terminal.
 
 ### Choosing budgets
 Run a model solution several times, with budgets so high that it isn't stopped, and with the
@@ -151,7 +151,7 @@ launches many young recursions is called a loop.
 A launching loop that broke the birth rate is told to start fewer commands or raise `--max-rate`,
 since it may already wait for every child. Any other is told to wait for some of its children.
 
-In any other run, the pattern is a judgment from the tree's shape, and that has limits too:
+Where neither rule applies, the pattern is a judgment from the tree's shape, and that has limits too:
 - A few forked workers that each fork many *live* jobs look like a young fork bomb, and are called
   recursion.
 - With `--burst-births` below about 500, too few parents may be seen to tell a loop that detaches
@@ -214,8 +214,8 @@ tested too.
 
 - **Tracing.** A process is traced only if the kernel named the watcher as its parent, or named a
   traced process that still had its pid afterwards. A signal to a single process can only be aimed
-  at a traced one, by both its pid and its start time. The exception is a signal that's meant for
-  the command's group.
+  at a traced one, by both its pid and its start time. The one exception is a signal to the
+  watcher's own children in place of the command's group.
 - **The command's group.** The command starts in a session of its own, and its process group is
   signaled too. Once the command has been collected, that's only done after a child of the watcher
   was sent the stop, or had finished, and was then seen in the group, which keeps its number from
