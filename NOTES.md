@@ -5,7 +5,10 @@ None.
 
 ## Rules that must always hold
 1. Only processes traced to this run are frozen or killed, even if the command has gone and a
-   stranger has its pid.
+   stranger has its pid. Once the command has been collected, its group is signaled only just after
+   a child of the watcher was stopped and seen in it. Those are two steps, so this rule relies on
+   three things not all happening between them: that child leaves the session, a stranger gets the
+   command's pid, and the stranger starts a group.
 2. A run that keeps to its budgets, or bursts briefly within its allowance, is left alone until a
    time limit passes.
 3. A run that is seen to outgrow its allowance is stopped.
@@ -18,26 +21,25 @@ None.
 8. The finished children that an explanation of missing waits counts add up to the uncollected
    children in the record.
 9. Live processes that run differently named files, and haven't renamed themselves, are never taken
-   for one program because their names begin alike.
+   for one program because their names begin alike. The exception is links: two long links to one
+   file can share that file's name, if all three names have the same first 15 bytes.
 10. A run is never stopped for a time limit that hasn't passed, and one that's seen to outlast a
     limit is stopped. `--linger` never stops a command that leaves nothing behind.
 11. Each run adds exactly one whole line to a summary that can be saved, and that line agrees with
-    the report.
+    the report. A run never loses a summary's lines by being given that file for its record too.
 12. The peaks are the least that would do. With `--burst-factor 1` and the same `--max-rate`, budgets
     and `--burst-births` set to them would have left the same samples alone, and any lower wouldn't.
     Budgets and `--burst-births` start at 1, so a peak of 0 is given to them as 1.
-13. A report has at most `--report-lines` lines, blank ones included, whatever the run was stopped
-    for. A longer one loses as few rows as will do from the bottom of its tree, and one row that
-    counts their processes takes their place. Every other line reads as it would without the option.
-    The one exception is a report whose survivors leave no room: its tree is cut to one row, and it
-    runs over.
-14. A report that already fits `--report-lines` is printed exactly as it is without the option.
-15. `--report-lines` changes only the report, and not the saved record, the summary or the exit code.
-16. A run never loses a summary's lines by being given that file for its record too.
-17. A run that's stopped for live processes is a launching loop, whatever is nested in it, if some
+13. `--report-lines` changes only the tree of a report that's longer than that, counting blank lines,
+    whatever the run was stopped for. As few rows as will do go from the bottom of the tree, and one
+    row that counts their processes takes their place. The report then fits, unless its survivors
+    leave no room, in which case its tree is cut to one row and it runs over. Every other line, the
+    saved record, the summary and the exit code are the same as without the option.
+14. A run that's stopped for live processes is a launching loop, whatever is nested in it, if some
     recorded process has 20 or more children besides uncollected ones, has no child with more than
-    10 descendants, and has more than half of the live processes among its own descendants.
-18. A process whose name can't be read, or hangs when it's read, never keeps a runaway from being
+    10 descendants, and has more than half of the live processes among its own descendants. A
+    child's 10 descendants include those that have exited or are uncollected.
+15. A process whose name can't be read, or hangs when it's read, never keeps a runaway from being
     stopped.
 
 ## Other rules that a user would notice
@@ -68,9 +70,6 @@ None.
   ending each give up after 3 seconds without progress, and the report then says so. The freeze
   gives up after just three scans if all who still run have refused the stop. A member that's
   blocked in the kernel doesn't count as running.
-- Once the command has been collected, its group is signaled only just after a child of the watcher
-  was stopped and seen in it. Those are two steps, so rule 1 relies on that child not leaving the
-  session, and a stranger then getting the pid and starting a group, all between them.
 - A script's name is its interpreter's first argument that's neither an option nor an option's
   value. Only the common options are known, so a rare one's value may be taken for the script.
   A script with its own interpreter's very name, such as ./sh, is shown as `sh sh`.
@@ -78,7 +77,7 @@ None.
   target or a script's interpreter shares its first 15 bytes, that file's name is used. A process
   that renames itself after a path that it was given may get that path's whole name.
 - A name is read when a process is seen to start a program, and every 200 ms after that. A read is
-  given up after 20 ms, and then none is tried for 180 ms. Sampling comes first (rule 18), so
+  given up after 20 ms, and then none is tried for 180 ms. Sampling comes first (rule 15), so
   while several names hang, or in a tree of thousands, a process may finish unnamed though it lasted
   half a second.
 - Names are read again for the record. That may take 3 seconds in all, and for stopped members a
@@ -86,14 +85,15 @@ None.
   else their first 15 bytes. Reading takes a thread, so none is read if the user's process limit
   fills before the watcher has one.
 - A finished process whose name wasn't read gets the rest from a fork of its own, or from its
-  parent if it's a fork. A live fork keeps its name if its parent goes on to run another file.
+  parent if it's a fork. A live fork keeps its name if its parent goes on to run another file,
+  unless that name looks incomplete. So a live fork of a bare `sh` can take the name of the script
+  that its parent goes on to run.
 - Finished ancestors whose cut names fit a script's count as its earlier copies, unless the tree
   suggests that they only launched it. So a recursion's levels may be out by a few. Rule 7 goes by
   the recorded names alone.
 - In judging recursion, a finished interpreter whose script wasn't read is taken to run the last
   finished script before it in the record that has that interpreter. Its recorded name stays, and
   rule 7 goes by that.
-- In rule 17, a child's 10 descendants include those that have exited or are uncollected.
 - The pattern is reported as "unclear" if the tree shows none of the three.
 - A `--report-lines` above 2^63 - 1 is refused as out of range.
 - Under `--report-lines`, even the command's own row may go. A tree of just one row keeps it, since
