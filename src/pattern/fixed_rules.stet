@@ -5,6 +5,8 @@ part of pattern
 const fewest_plain_jobs = 20
 const most_in_plain_job = 10  // descendants
 
+const levels_that_excuse_waits = 5
+
 // Many small jobs that have most of the live processes are a loop's, whatever is nested in them. No
 // two processes can meet this, since one would be in the other's job, which wouldn't be small.
 fn find_plain_loop(entries: [Entry]) -> Pattern? {
@@ -44,7 +46,7 @@ fn has_only_small_jobs(entries: [Entry], descendants: [Int], launcher: Size) -> 
 fn are_waits_to_blame(entries: [Entry], parents: Parents?, nested: [Nesting]) -> Bool {
   total = entries.count(entry => entry.status == :uncollected)
   one_holds_most = parents is some(found) and 2 * found.held > total
-  total > 0 and (one_holds_most or nested.all(nesting => nesting.levels < recursive_forks))
+  total > 0 and (one_holds_most or nested.all(nesting => nesting.levels < levels_that_excuse_waits))
 }
 
 // Returns none if no parent has an uncollected child.

@@ -1,6 +1,8 @@
 // Guesses at what finished processes ran, where their names weren't read in time.
 part of pattern
 
+const loop_to_job_ratio = 3  // A loop launches over this many times as much as one of its jobs.
+
 // A script that restarts itself may have copies too brief for their script to be read. So such a
 // process is taken to run the last finished script that was given to its interpreter.
 fn with_brief_copies(entries: [Entry]) -> List<Entry> {
@@ -49,7 +51,7 @@ fn with_finished_copies(entries: [Entry], nested: [Nesting], fewest_levels: Int)
 // A copy of its parent would have launched about as many as its parent did.
 fn is_a_loops_job(entries: [Entry], at: Size) -> Bool {
   entries[at].origin is :child(parent)
-    and entries[parent].launched > fewest_launches * entries[at].launched
+    and entries[parent].launched > loop_to_job_ratio * entries[at].launched
 }
 
 // Looks no higher than a live ancestor that runs another program.
