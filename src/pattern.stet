@@ -43,31 +43,37 @@ pub fn diagnose(record: Record, breach: Breach) -> Pattern? {
     result is some(found) and names_plain_loop(found, record.entries)
   }
 
-  if breach.count() == :live and find_plain_loop(record.entries) is some(found) { return found }
-
-  is_littered = breach.count() == :uncollected
-  guessed = Record {
-    ..record,
-    entries: if is_littered { record.entries } else { with_brief_copies(record.entries) },
+  match breach.count() {
+    some(:uncollected) => diagnose_uncollected(record, breach)
+    some(:live) => find_plain_loop(record.entries) else weigh_suspects(record, breach)
+    some(:depth) | none => weigh_suspects(record, breach)
   }
+}
 
-  nested = nestings(guessed.entries, skips_uncollected: is_littered)
+// Rule 7 goes by the recorded names, so brief copies aren't guessed at here. Where it blames
+// recursion, the suspects only decide which program to name, and whether it's a relay.
+fn diagnose_uncollected(record: Record, breach: Breach) -> Pattern? {
+  nested = nestings(record.entries, skips_uncollected: true)
   parents = find_parents(record.entries)
-  parentless =
-    record.entries.count(entry => entry.status == :uncollected and entry.origin is not :child(_))
-  missing_waits = Pattern.missing_waits(parents, parentless)
-  if is_littered and are_waits_to_blame(record.entries, parents, nested) { return missing_waits }
-
-  recursion = find_recursion(guessed.entries, nested, is_too_deep: breach.count() == :depth)
-  orphans = find_among_orphans(guessed, breach, recursion)
-  launcher = find_loop(record.entries, breach)
-
-  // This weighs a little more than the loop that launched the same children.
-  waits = parents.map(found => Suspect { pattern: missing_waits, weight: 3 * found.held })
-  suspects: List<Suspect?> = match breach.count() {
-    some(:depth | :uncollected) => [recursion, orphans]
-    some(:live) | none => [waits, recursion, orphans, launcher]
+  if are_waits_to_blame(record.entries, parents, nested) {
+    return :missing_waits(parents, count_uncollected_orphans(record.entries))
   }
 
-  suspects.filter_map(suspect => suspect).min_by(suspect => -suspect.weight)?.pattern
+  recursion = find_recursion(record.entries, nested, is_too_deep: false)
+  heaviest([recursion, find_among_orphans(record, breach, recursion)])
+}
+
+fn weigh_suspects(record: Record, breach: Breach) -> Pattern? {
+  // These two compare names, and an unread one would hide a copy from them, so they get guesses.
+  guessed = Record { ..record, entries: with_brief_copies(record.entries) }
+  is_too_deep = breach.count() == :depth
+  nested = nestings(guessed.entries, skips_uncollected: false)
+  recursion = find_recursion(guessed.entries, nested, is_too_deep)
+  orphans = find_among_orphans(guessed, breach, recursion)
+  if is_too_deep { return heaviest([recursion, orphans]) }
+
+  // These two only count children, and point to a process, which has to keep its recorded name.
+  waits = find_missing_waits(record.entries)
+  launcher = find_loop(record.entries, breach)
+  heaviest([waits, recursion, orphans, launcher])
 }

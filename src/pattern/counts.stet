@@ -96,3 +96,24 @@ fn count_in_ancestors(edit counts: [Int], entries: [Entry], origin: Origin) {
     above = entries[parent].origin
   }
 }
+
+// Returns none if no parent has an uncollected child.
+fn find_parents(entries: [Entry]) -> Parents? {
+  claim counted(result)
+    == entries.count(entry => entry.origin is :child(_) and entry.status == :uncollected)
+  claim are_parents_in(entries, result)
+
+  held = count_children(entries, child => child.status == :uncollected)
+  at = try held.find_max_by(count => count)
+  if held[at] == 0 { return none }
+  Parents {
+    worst: entries[at],
+    held: held[at],
+    others: held.count(count => count > 0) - 1,
+    held_by_others: held.sum() - held[at],
+  }
+}
+
+fn count_uncollected_orphans(entries: [Entry]) -> Int {
+  entries.count(entry => entry.status == :uncollected and entry.origin is not :child(_))
+}

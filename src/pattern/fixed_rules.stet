@@ -48,20 +48,3 @@ fn are_waits_to_blame(entries: [Entry], parents: Parents?, nested: [Nesting]) ->
   one_holds_most = parents is some(found) and 2 * found.held > total
   total > 0 and (one_holds_most or nested.all(nesting => nesting.levels < levels_that_excuse_waits))
 }
-
-// Returns none if no parent has an uncollected child.
-fn find_parents(entries: [Entry]) -> Parents? {
-  claim counted(result)
-    == entries.count(entry => entry.origin is :child(_) and entry.status == :uncollected)
-  claim are_parents_in(entries, result)
-
-  held = count_children(entries, child => child.status == :uncollected)
-  at = try held.find_max_by(count => count)
-  if held[at] == 0 { return none }
-  Parents {
-    worst: entries[at],
-    held: held[at],
-    others: held.count(count => count > 0) - 1,
-    held_by_others: held.sum() - held[at],
-  }
-}

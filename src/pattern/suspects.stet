@@ -18,6 +18,11 @@ const relay_generation = 5  // An orphan this deep is likelier to be a relay's t
 
 data Suspect { pattern: Pattern, weight: Int }
 
+// The earliest wins a tie.
+fn heaviest(suspects: [Suspect?]) -> Pattern? {
+  suspects.filter_map(suspect => suspect).min_by(suspect => -suspect.weight)?.pattern
+}
+
 fn Nesting.is_recursive(self, fewest_levels: Int) -> Bool {
   @starts >= recursive_starts or @levels >= fewest_levels
 }
@@ -78,6 +83,15 @@ fn find_loop(entries: [Entry], breach: Breach) -> Suspect? {
   at = try launches.find_min_by(count => -count)
   if launches[at] < fewest_launches { return none }
   Suspect { pattern: :launching_loop(entries[at], launches[at]), weight: 2 * launches[at] }
+}
+
+// This weighs a little more than the loop that launched the same children.
+fn find_missing_waits(entries: [Entry]) -> Suspect? {
+  parents = try find_parents(entries)
+  Suspect {
+    pattern: :missing_waits(parents, count_uncollected_orphans(entries)),
+    weight: 3 * parents.held,
+  }
 }
 
 // Orphans come from a relay or from a loop that detaches what it launches.
