@@ -1,5 +1,5 @@
 // Finds the script in an interpreter's command line.
-import ./names
+import ./command_lines { without_folders }
 
 // The letters of an interpreter's options that give it code in place of a script, of those that
 // need a value, and of those whose value can only be in the same argument.
@@ -58,7 +58,7 @@ fn Interpreter.role_of(self, argument: Str) -> Role {
   }
 
   if not argument.starts_with("-") and not (self == :shell and argument.starts_with("+")) {
-    return :script(names.without_folders(argument))
+    return :script(without_folders(argument))
   }
 
   for at, letter in argument.bytes {

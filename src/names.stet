@@ -1,5 +1,6 @@
 // Linux names a process by the first 15 bytes of the name of the file that it starts. This finds
 // the rest, or the script that an interpreter was given.
+import ./command_lines { is_named_after_script, possible_files, without_folders }
 import ./interpreters { interpreter_named, script_of }
 import ./kernel { Kernel, Pid }
 
@@ -9,8 +10,6 @@ pub fn may_be_cut(name: Str) -> Bool { name.size >= kept_bytes }
 
 // What a name that was cut says of the whole one. A letter that was cut in two says nothing.
 pub fn stem_of(cut_name: Str) -> Str { cut_name.trim_suffix("\u{fffd}") }
-
-pub fn without_folders(path: Str) -> Str { path.cut_last('/').1 else path }
 
 pub fn may_have_more(name: Str) -> Bool { may_be_cut(name) or interpreter_named(name) is not none }
 
@@ -50,27 +49,4 @@ fn whole_name(process: Pid, cut_name: Str) -> Text? {
   }
 
   none
-}
-
-// A script that's started by its #! line gives the process its name, even one such as perl1.
-fn is_named_after_script(name: Str, command_line: [Text]) -> Bool {
-  possible_files(command_line).find_where(path => without_folders(path) == name) is some(at)
-    and at > 0
-}
-
-// A compiled program's command line begins with its path, or with that of a link to it. A script's
-// begins with its #! line, which has an interpreter's path and at most one more argument. Then come
-// the script's path, and its own arguments.
-fn possible_files(command_line: [Text]) -> List<Text> {
-  count = match command_line {
-    [first, ..] if not first.has('/') => 1
-    [_, second, third, ..] if third.has('/') or not looks_like_a_file(second) => 3
-    else => 2
-  }
-
-  command_line.first_items(count).filter(word => not word.starts_with("-"))
-}
-
-fn looks_like_a_file(word: Str) -> Bool {
-  not word.starts_with("-") and (word.has('/') or word.has('.'))
 }
