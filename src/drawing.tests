@@ -88,7 +88,7 @@ test "the printed counts add up, in all and for each program" (births: List<Birt
   expect rows.sum(count_on) == entries.size
   for program in trees.Program.all {
     expect rows.filter(row => row.contains(program.name)).sum(count_on)
-      == entries.count(entry => entry.program == program.name)
+      == entries.count(entry => entry.program.text == program.name)
   }
 }
 

@@ -64,8 +64,8 @@ pub fn fold(entries: [Entry]) -> List<Branch> {
       entry.origin
     }
 
-    outer = enclosing_branch(branches, origin, entry.program)
-    at = outer else known.get_or_insert((origin, entry.program), branches.size)
+    outer = enclosing_branch(branches, origin, entry.program.text)
+    at = outer else known.get_or_insert((origin, entry.program.text), branches.size)
     if at == branches.size { branches.push(Branch.starting_with(entry, origin)) }
     branches[at].add(entry, is_nested: outer is not none)
     branch_of.push(at)
@@ -77,7 +77,7 @@ pub fn fold(entries: [Entry]) -> List<Branch> {
 fn Branch.starting_with(entry: Entry, origin: Origin) -> Branch {
   Branch {
     origin,
-    program: entry.program,
+    program: entry.program.text,
     first_pid: entry.pid,
     first_generation: entry.generation,
     last_generation: entry.generation,
@@ -115,7 +115,7 @@ pub spec fn is_tree(branches: [Branch]) -> Bool {
 }
 
 spec fn recorded(entries: [Entry], program: Text, status: Status) -> Int {
-  entries.count(entry => entry.program == program and entry.status == status)
+  entries.count(entry => entry.program.text == program and entry.status == status)
 }
 
 spec fn counted(branches: [Branch], program: Text, status: Status) -> Int {

@@ -5,6 +5,7 @@
 part pattern/counts, pattern/fixed_rules, pattern/guesses, pattern/suspects, proofs/pattern
 
 import ./budget { Breach }
+import ./program_name { ProgramName }
 import ./record { Entry, Origin, Record }
 
 pub type Pattern =
@@ -65,7 +66,7 @@ fn diagnose_uncollected(record: Record, breach: Breach) -> Pattern? {
 
 fn weigh_suspects(record: Record, breach: Breach) -> Pattern? {
   // These two compare names, and an unread one would hide a copy from them, so they get guesses.
-  guessed = Record { ..record, entries: with_brief_copies(record.entries) }
+  guessed = Record { ..record, entries: guess_brief_scripts(record.entries) }
   is_too_deep = breach.count() == :depth
   nested = nestings(guessed.entries, skips_uncollected: false)
   recursion = find_recursion(guessed.entries, nested, is_too_deep)

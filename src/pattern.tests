@@ -372,14 +372,14 @@ test "a pattern only says what the record shows" (births: List<Birth>, breach: B
   tree = Tree.grown(births)
   match tree.pattern(breach) {
     some(:recursion(program, levels)) =>
-      expect 3 <= levels <= tree.entries.count(entry => entry.program == program)
+      expect 3 <= levels <= tree.entries.count(entry => entry.program.text == program)
     some(:launching_loop(launcher, launched)) => expect 3 <= launched <= launcher.launched
     some(:missing_waits(some(parents), _)) => expect parents.held == tree.entries.count(
       entry => entry.origin == :child(parents.worst.pid - 100) and entry.status == :uncollected
     )
     some(:missing_waits(none, orphans)) => expect orphans > 0 and breach.count() == :uncollected
     some(:relay(program) | :detaching_loop(program, _)) =>
-      expect tree.entries.any(entry => entry.origin is :orphan and entry.program == program)
+      expect tree.entries.any(entry => entry.origin is :orphan and entry.program.text == program)
     none => {}
   }
 }

@@ -1,9 +1,9 @@
 // The record of a frozen tree, from which the report is made.
 import tasks
 import ./family { Family, Member, Status }
-import ./interpreters { interpreter_named }
 import ./kernel { Id, Kernel, Pid }
 import ./names { stem_of }
+import ./program_name { ProgramName }
 
 // The run isn't ended until it's recorded, so members that hang get only this long, in all.
 const time_for_names = 3s
@@ -19,26 +19,10 @@ pub data Entry {
   pid: Pid,
   origin: Origin,
   generation: Int,
-  program: Text,  // its name, and for an interpreter also the script, as in "python3 grade.py"
+  program: ProgramName,
   status: Status,
   is_fork: Bool,
   launched: Size,
-  is_cut: Bool = false,  // Only the first 15 bytes of its name are known, and there may be more.
-}
-
-// Whether its own name was cut, and could be the start of this other one.
-pub fn Entry.may_be_short_for(self, program: Str) -> Bool {
-  @is_cut and program != @program and program.starts_with(stem_of(@program))
-}
-
-pub fn Entry.interpreter_and_script(self) -> (Str, Str?)? {
-  (name, script) = @program.cut(' ')
-  if interpreter_named(name) is none { none } else { (name, script) }
-}
-
-// Such a program is named as in "sh -c".
-pub fn Entry.runs_inline_code(self) -> Bool {
-  @interpreter_and_script() is some((_, some(script))) and script.starts_with("-")
 }
 
 pub data Record {
@@ -57,15 +41,14 @@ pub fn Record.of(family: Family) -> Record {
       pid: member.traced.id.pid,
       origin: origin_of(family, member),
       generation: member.generation,
-      program: program else member.name,
+      program: ProgramName(program else member.name, is_cut: program is none),
       status: member.status,
       is_fork: member.is_fork,
       launched: member.launched,
-      is_cut: program is none,
     })
   }
 
-  share_names(edit entries)
+  complete_names_from_forks(edit entries)
   Record { entries, orphans_born: family.orphans_born }
 }
 
@@ -82,12 +65,13 @@ spec fn Entry.stands_for(self, member: Member, family: Family) -> Bool {
     :child(at) => member.parent is some(parent) and family.members.position(parent) == at
   }
 
+  is_cut = @program.may_lack.ending
   has_its_origin
     and (@pid, @status, @generation) == (member.traced.id.pid, member.status, member.generation)
     and (@is_fork, @launched) == (member.is_fork, member.launched)
-    and @program.starts_with(stem_of(member.name))
-    and (names.may_be_cut(member.name) or (not @is_cut and @program.starts_with(member.name)))
-    and (not @is_cut or @program == member.name)
+    and @program.text.starts_with(stem_of(member.name))
+    and (names.may_be_cut(member.name) or (not is_cut and @program.text.starts_with(member.name)))
+    and (not is_cut or @program.text == member.name)
 }
 
 fn origin_of(family: Family, member: Member) -> Origin {
@@ -123,39 +107,39 @@ fn read_name(member: Member, family: Family, deadline: MonotonicTime) -> Text? {
 
 // A brief process may have finished before its name was read. But a fork runs the same file as
 // its parent, so either one can tell us about the other.
-fn share_names(edit entries: [Entry]) {
+fn complete_names_from_forks(edit entries: [Entry]) {
   claim only_completed_names(old entries, entries)
 
   for at in reverse 0..entries.size {
     if entries[at].is_fork and entries[at].origin is :child(parent) {
-      share_name(edit entries, at, parent)
+      complete_name(edit entries, at, parent)
     }
   }
 
   for at in 0..entries.size {
     if entries[at].is_fork and entries[at].origin is :child(parent) {
-      share_name(edit entries, parent, at)
+      complete_name(edit entries, parent, at)
     }
   }
 }
 
-fn share_name(edit entries: [Entry], from: Size, to: Size) {
+fn complete_name(edit entries: [Entry], from: Size, to: Size) {
   claim only_completed_names(old entries, entries)
 
-  lacks_script = interpreter_named(entries[to].program) is not none
-    and entries[from].program.starts_with("{entries[to].program} ")
-  if lacks_script or entries[to].may_be_short_for(entries[from].program) {
-    entries[to].program = entries[from].program
-    entries[to].is_cut = false
+  if entries[to].program.may_be_short_for(entries[from].program.text) {
+    entries[to].program = ProgramName(entries[from].program.text)
   }
 }
 
 spec fn only_completed_names(were: [Entry], entries: [Entry]) -> Bool {
   entries.size == were.size and every at, entry in entries {
     entry == were[at]
-      or (entry == Entry { ..were[at], program: entry.program, is_cut: false }
-        and entry.program.starts_with(
-          if were[at].is_cut { stem_of(were[at].program) } else { were[at].program }
-        ))
+      or (entry == Entry { ..were[at], program: entry.program }
+        and completes(entry.program, were[at].program))
   }
+}
+
+spec fn completes(whole: ProgramName, part: ProgramName) -> Bool {
+  not whole.may_lack.ending
+    and whole.text.starts_with(if part.may_lack.ending { stem_of(part.text) } else { part.text })
 }

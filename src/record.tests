@@ -14,7 +14,7 @@ fn program_for(line: Str) -> Text {
   Kernel.exec(command, words[0], words[1..])
   var family = Family.new(command)
   expect halt.freeze(edit family)
-  Record.of(family).entries[0].program
+  Record.of(family).entries[0].program.text
 }
 
 test program_for {
@@ -107,12 +107,12 @@ test "a live process has the whole name of the file that it runs" (steps: List<(
 
   var family = Family.new(command)
   expect halt.freeze(edit family)
-  expect Map.of(Record.of(family).entries, entry => (Int(entry.pid), entry.program)) == names
+  expect Map.of(Record.of(family).entries, entry => (Int(entry.pid), entry.program.text)) == names
 }
 
 fn programs_in(edit family: Family) -> List<Text> {
   _ = halt.freeze(edit family)
-  Record.of(family).entries.map(entry => entry.program)
+  Record.of(family).entries.map(entry => entry.program.text)
 }
 
 table Numbering | text: Str {
@@ -186,13 +186,14 @@ test "the record has each member's place, program and status" {
   Kernel.exec(Kernel.fork(command), "sleep", ["5"])
   Kernel.exit(command)
   expect halt.freeze(edit family)
-  expect Record.of(family).entries.map(entry => (entry.origin, entry.program, entry.status)) == [
-    (:command, "bash main.sh", :exited),
-    (:child(0), "bash main.sh", :live),
-    (:child(1), "python3.11 work.py", :live),
-    (:child(2), "python3.11 work.py", :uncollected),
-    (:orphan, "sleep", :live),
-  ]
+  expect Record.of(family).entries.map(entry => (entry.origin, entry.program.text, entry.status))
+    == [
+      (:command, "bash main.sh", :exited),
+      (:child(0), "bash main.sh", :live),
+      (:child(1), "python3.11 work.py", :live),
+      (:child(2), "python3.11 work.py", :uncollected),
+      (:orphan, "sleep", :live),
+    ]
 }
 
 test "a process that can't be stopped has its whole name too" {
@@ -220,7 +221,7 @@ test "the arguments of an interpreter that isn't stopped are never read" {
   Kernel.jam(command)
   var family = Family.new(command)
   expect halt.freeze(edit family)
-  expect Record.of(family).entries[0].program == "bash"
+  expect Record.of(family).entries[0].program.text == "bash"
   expect Kernel.command_line never called
 }
 
@@ -286,7 +287,7 @@ test "a process that has finished has the name of what it ran for its last half 
     }
   })
 
-  expect entries[1..4].map(entry => entry.program) == lives.map(life => life.last.name())
+  expect entries[1..4].map(entry => entry.program.text) == lives.map(life => life.last.name())
 }
 
 test "a process that's seen to start another script loses the name of the last" {
@@ -297,7 +298,7 @@ test "a process that's seen to start another script loses the name of the last" 
     Program.given(:sh, :long).run_for(command, 50ms)
   })
 
-  expect entries[0].program == "sh"
+  expect entries[0].program.text == "sh"
 }
 
 test "a name that hangs or can't be read doesn't cost a finished process its own" {
@@ -308,7 +309,7 @@ test "a name that hangs or can't be read doesn't cost a finished process its own
     Program.given(:sh, :short).run_for(command, 500ms)
   })
 
-  expect entries.map(entry => entry.program) == ["sh run", "python"]
+  expect entries.map(entry => entry.program.text) == ["sh run", "python"]
 }
 
 test "a run is soon ended, though every stopped member's name hangs" {

@@ -123,7 +123,7 @@ fn unfolded_line(entry: Entry, entries: [Entry]) -> Text {
     :child(at) => "{entries[at].pid}"
   }
 
-  "{entry.pid}\t{parent}\t{entry.generation}\t{entry.status.name}\t{printable(entry.program)}\n"
+  "{entry.pid}\t{parent}\t{entry.generation}\t{entry.status.name}\t{printable(entry.program.text)}\n"
 }
 
 fn seconds(time: Duration) -> Text { "{time.float_seconds().to_fixed(2)}s" }
@@ -214,7 +214,7 @@ fn explain_missing_waits(parents: Parents?, orphans: Int) -> List<Text> {
 
 fn finished_children(count: Int) -> Text { count.with_noun("finished child", "finished children") }
 
-fn name_of(entry: Entry) -> Text { "{printable(entry.program)} (pid {entry.pid})" }
+fn name_of(entry: Entry) -> Text { "{printable(entry.program.text)} (pid {entry.pid})" }
 
 fn aftermath_lines(aftermath: Aftermath) -> List<Text> {
   if aftermath.is_clean() { return [all_ended] }

@@ -125,8 +125,8 @@ fn Tree.deepest_nesting(self) -> Int {
   var descents = List<List<Text>>(), deepest = 0
   for entry in @entries {
     var descent: List<Text> = if entry.origin is :child(at) { descents[at] } else { [] }
-    if entry.status != :uncollected { descent.push(entry.program) }
-    deepest = max(deepest, descent.count(program => program == entry.program))
+    if entry.status != :uncollected { descent.push(entry.program.text) }
+    deepest = max(deepest, descent.count(program => program == entry.program.text))
     descents.push(descent)
   }
 

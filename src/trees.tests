@@ -1,5 +1,6 @@
 // Builds recorded trees for tests.
 import ./family { Status }
+import ./program_name { ProgramName }
 import ./record { Entry, Origin }
 
 pub data Tree { entries: List<Entry> = [] }
@@ -28,16 +29,24 @@ pub fn Tree.add(
   }
 
   pid = 100 + @entries.size
-  @entries.push(Entry { pid, origin, generation, program, status, is_fork, launched: 0 })
+  @entries.push(Entry {
+    pid,
+    origin,
+    generation,
+    program: ProgramName(program),
+    status,
+    is_fork,
+    launched: 0,
+  })
+
   :child(@entries.size - 1)
 }
 
 // Cuts the long names of those that have finished, as a record does.
 pub fn Tree.cut_finished_names(edit self) {
   for edit entry in @entries {
-    if entry.status != :live and entry.program.size >= 15 {
-      entry.program.truncate(15)
-      entry.is_cut = true
+    if entry.status != :live and entry.program.text.size >= 15 {
+      entry.program = ProgramName(entry.program.text.first_bytes(15), is_cut: true)
     }
   }
 }

@@ -19,11 +19,11 @@ fn nestings(entries: [Entry], skips_uncollected: Bool) -> List<Nesting> {
     invariant if skips_uncollected { has_levels_of(found, entries) }
 
     var above = entry.origin
-    while above is :child(at) and entries[at].program != entry.program {
+    while above is :child(at) and entries[at].program.text != entry.program.text {
       invariant if above is :child(next) { next < done }
-      invariant copies_from(entries, done, entry.program)
+      invariant copies_from(entries, done, entry.program.text)
         == Int(entry.status != :uncollected)
-          + if above is :child(next) { copies_from(entries, next, entry.program) } else { 0 }
+          + if above is :child(next) { copies_from(entries, next, entry.program.text) } else { 0 }
 
       above = entries[at].origin
     }

@@ -1,19 +1,21 @@
-// Guesses at what finished processes ran, where their names weren't read in time.
+// Guesses at what finished processes ran, where their names weren't read in time. They never
+// change the record (see program_name.stet).
 part of pattern
 
 const loop_to_job_ratio = 3  // A loop launches over this many times as much as one of its jobs.
 
 // A script that restarts itself may have copies too brief for their script to be read. So such a
 // process is taken to run the last finished script that was given to its interpreter.
-fn with_brief_copies(entries: [Entry]) -> List<Entry> {
+fn guess_brief_scripts(entries: [Entry]) -> List<Entry> {
   var guessed = copy entries, last_given = Map<Text, Text>()
   for edit entry in guessed {
     if entry.status == :live { continue }
-    (interpreter, script) = entry.interpreter_and_script() else continue
-    if script is none {
-      if last_given.get(interpreter) is some(program) { entry.program = program }
-    } else if not entry.is_fork and not entry.runs_inline_code() {
-      last_given[interpreter] = entry.program
+    interpreter = entry.program.interpreter else continue
+    if entry.program.may_lack.script {
+      text = last_given.get(interpreter) else continue
+      entry.program = ProgramName(text, is_cut: entry.program.may_lack.ending)
+    } else if not entry.is_fork and not entry.program.runs_inline_code {
+      last_given[interpreter] = entry.program.text
     }
   }
 
@@ -22,20 +24,20 @@ fn with_brief_copies(entries: [Entry]) -> List<Entry> {
 
 // A script with a long name that starts itself and exits has ancestors whose names were cut. They
 // count as copies if that makes a recursion, unless they're few and may only have launched it.
-fn with_finished_copies(entries: [Entry], nested: [Nesting], fewest_levels: Int) -> List<Nesting> {
+fn guess_cut_levels(entries: [Entry], nested: [Nesting], fewest_levels: Int) -> List<Nesting> {
   claim result.size == nested.size
   claim every at, nesting in result { nesting == nested[at] or nesting.is_recursive(fewest_levels) }
 
   var recursive = Set<Text>()
   for at, nesting in nested {
-    if nesting.is_recursive(fewest_levels) { recursive.add(entries[at].program) }
+    if nesting.is_recursive(fewest_levels) { recursive.add(entries[at].program.text) }
   }
 
   var found = copy nested
   for at, known in nested {
     above = finished_copy_above(entries, at) else continue
     finished = nested[above]
-    may_be_launchers = recursive.has(entries[at].program) or is_a_loops_job(entries, above)
+    may_be_launchers = recursive.has(entries[at].program.text) or is_a_loops_job(entries, above)
     if may_be_launchers and not finished.is_recursive(fewest_levels) { continue }
     both = Nesting {
       levels: known.levels + finished.levels,
@@ -59,8 +61,8 @@ fn finished_copy_above(entries: [Entry], start: Size) -> Size? {
   entry = entries[start]
   var above = entry.origin
   while above is :child(at) {
-    if may_be_finished_copy(entries[at], entry.program) { return at }
-    if entries[at].status == :live and entries[at].program != entry.program { break }
+    if may_be_finished_copy(entries[at], entry.program.text) { return at }
+    if entries[at].status == :live and entries[at].program.text != entry.program.text { break }
     above = entries[at].origin
   }
 
@@ -68,5 +70,5 @@ fn finished_copy_above(entries: [Entry], start: Size) -> Size? {
 }
 
 fn may_be_finished_copy(entry: Entry, program: Str) -> Bool {
-  entry.status != :live and entry.may_be_short_for(program)
+  entry.status != :live and entry.program.may_be_cut_from(program)
 }

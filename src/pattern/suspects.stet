@@ -40,18 +40,17 @@ fn find_recursion(entries: [Entry], nested: [Nesting], is_too_deep: Bool) -> Sus
     recursive_forks
   }
 
-  all_copies = with_finished_copies(entries, nested, fewest_levels)
-  var candidates = List<(Str, Int)>()
+  all_copies = guess_cut_levels(entries, nested, fewest_levels)
+  var candidates = List<Size>()
   for at, nesting in all_copies {
-    if nesting.is_recursive(fewest_levels) {
-      candidates.push((entries[at].program, nesting.levels))
-    }
+    if nesting.is_recursive(fewest_levels) { candidates.push(at) }
   }
 
   // The `sh -c` that a call of system() puts between two copies isn't the culprit.
-  (program, levels) = try candidates.min_by(((name, depth)) => (name.ends_with("sh -c"), -depth))
+  culprit =
+    try candidates.min_by(at => (entries[at].program.is_shell_command, -all_copies[at].levels))
   Suspect {
-    pattern: :recursion(program, levels),
+    pattern: :recursion(entries[culprit].program.text, all_copies[culprit].levels),
     weight: all_copies.count(nesting => nesting.levels > 1),
   }
 }
@@ -103,7 +102,7 @@ fn find_among_orphans(record: Record, breach: Breach, recursion: Suspect?) -> Su
 
   var orphans = Map<Text, Int>()
   for entry in record.entries {
-    if entry.origin is :orphan { orphans.increment(entry.program) }
+    if entry.origin is :orphan { orphans.increment(entry.program.text) }
   }
 
   commonest = try orphans.entry_list().min_by(orphan => -orphan.value)
@@ -111,7 +110,7 @@ fn find_among_orphans(record: Record, breach: Breach, recursion: Suspect?) -> Su
   if recursion?.pattern is some(:recursion(program, _))
       and record.entries.any(
         entry => entry.origin is :orphan
-          and (entry.program == program or may_be_finished_copy(entry, program))
+          and (entry.program.text == program or may_be_finished_copy(entry, program))
       ) {
     return Suspect { pattern: :relay(program), weight }
   }
@@ -142,7 +141,7 @@ fn self_starting_orphan(entries: [Entry], has_launcher: Bool) -> Text? {
   command = try entries.first_where(entry => entry.origin is :command)
   var starts = Map<Text, Int>()
   for entry in entries {
-    if not entry.is_fork { starts.increment(entry.program) }
+    if not entry.is_fork { starts.increment(entry.program.text) }
   }
 
   found = entries.filter(entry => match entry.origin {
@@ -150,21 +149,22 @@ fn self_starting_orphan(entries: [Entry], has_launcher: Bool) -> Text? {
     :orphan => is_fresh_start_of(entry, command, starts)
     :child(at) => entries[at].origin is :orphan
       and if entry.is_fork {
-        entries[at].program == entry.program and (command.status == :exited or not has_launcher)
+        entries[at].program.text == entry.program.text
+          and (command.status == :exited or not has_launcher)
       } else {
         is_fresh_start_of(entry, entries[at], starts)
       }
   })
 
-  found.min_by(entry => entry.is_cut)?.program
+  found.min_by(entry => entry.program.may_lack.ending)?.program.text
 }
 
 // Two starts of `sh -c` have the same name, but nothing shows that they run the same code.
 fn is_fresh_start_of(entry: Entry, original: Entry, starts: Map<Text, Int>) -> Bool {
-  if entry.is_fork or entry.runs_inline_code() { return false }
-  entry.program == original.program
-    or (may_be_finished_copy(original, entry.program)
-      and not fits_a_loop(entry, starts[entry.program]))
+  if entry.is_fork or entry.program.runs_inline_code { return false }
+  entry.program.text == original.program.text
+    or (may_be_finished_copy(original, entry.program.text)
+      and not fits_a_loop(entry, starts[entry.program.text]))
 }
 
 // Whether it looks like a loop's launcher, or like one of a crowd of jobs.
