@@ -64,23 +64,22 @@ spec fn were_all_sent(family: Family, signal: Signal) -> Bool {
   every id, member in family.members { member.status != :live or was_sent(id, signal) }
 }
 
-// The group's number is the run's only while somebody is in it, as the command is until it's
-// collected. If nobody can be seen in it, the orphans are signaled instead, in case they're hidden.
-pub fn signal_group(family: Family, signal: Signal) {
+// Gets a head start on a scan, by signaling many members at once. The group's number is the run's
+// only while somebody is in it, as the command is until it's collected. After that, it takes a
+// stopped child to keep the number, so even a kill begins with a stop. With no such child, the
+// watcher's orphans get the signal instead, in case they're hidden.
+pub fn signal_group_or_orphans(family: Family, signal: Signal) {
   claim before Kernel.signal_group(_) {
-    family.command is not none or last hold_group(family.group) returned true
+    family.command is not none or last stop_a_child_in(family.group) returned true
   }
 
-  if family.command is not none or hold_group(family.group) {
-    Kernel.signal_group(signal)
-  } else {
-    Kernel.signal_orphans(signal)
-  }
+  is_group_ours = family.command is not none or stop_a_child_in(family.group)
+  if is_group_ours { Kernel.signal_group(signal) } else { Kernel.signal_orphans(signal) }
 }
 
-// Finds a child of the watcher that will stay in the group. Nobody else can collect it, and it's
-// stopped first, so that it doesn't go on to leave.
-fn hold_group(group: Pid) -> Bool {
+// Returns true if a child of the watcher will now stay in the group. Nobody else can collect it,
+// and the stop keeps it from leaving.
+fn stop_a_child_in(group: Pid) -> Bool {
   claim if result {
     last trace.own_child returned :traced(child, _)
       and (last Kernel.signal(child, :stop) returned delivery and delivery != :refused)
@@ -118,14 +117,14 @@ pub fn freeze(edit family: Family) -> Bool {
   claim if result { family.were_all_seen_still() }
   claim were_all_sent(old family, :stop) and were_all_told_to_stop(family)
 
-  signal_group(family, :stop)
+  signal_group_or_orphans(family, :stop)
   signal_known(family, :stop)
   var patience = Patience.new(), settled_scans = 0, still_scans = 0
   loop {
     invariant 0 <= still_scans < 3
     invariant ends_with_still_scans(still_scans) and not ends_with_still_scans(still_scans + 1)
 
-    signal_group(family, :stop)
+    signal_group_or_orphans(family, :stop)
     (census, moving) = scan_and_stop(edit family)
     still_scans = if census.is_still() { still_scans + 1 } else { 0 }
     if still_scans == still_scans_needed { return true }
@@ -231,7 +230,7 @@ fn end(edit family: Family) -> Aftermath {
   signal_known(family, :kill)
   var patience = Patience.new()
   loop {
-    signal_group(family, :kill)
+    signal_group_or_orphans(family, :kill)
     (census, refusers) = scan_and_kill(edit family)
     if census.is_over() or patience.has_run_out(census.live) {
       return Aftermath {

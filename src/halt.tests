@@ -239,7 +239,7 @@ test "the group is still frozen all at once after the command is gone" {
   family = outlive_command()
   Kernel.fork(Kernel.fork(helper))
   if each(true, false) { Kernel.exit(helper) }
-  signal_group(family, :stop)
+  signal_group_or_orphans(family, :stop)
   expect Kernel.living().all(process => process.state == :stopped)
 }
 

@@ -40,7 +40,7 @@ claim before Kernel.signal_group(_) { Linux.exit_code never called }
 claim never uses ProcessControl except [Kernel.signal, Kernel.signal_group]
 claim never uses Exec.signal_adopted except [Kernel.signal_orphans]
 claim never uses Exec.signal except [fresh_start.run_copy]
-claim never uses Kernel.signal_group except [halt.signal_group]
+claim never uses Kernel.signal_group except [halt.signal_group_or_orphans]
 
 // No file is replaced without asking whether it's the summary's.
 claim before io.save(_, _, _) { last Options.would_erase_summary returned false }
