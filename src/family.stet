@@ -73,7 +73,7 @@ pub fn Family.collect_command(edit self) {
 
   if @command is none or not Kernel.has_command_ended() { return }
   if @members.any((_, member) => member.is_command and member.status != :exited) { return }
-  if @is_anyone_left() and Kernel.collect_command() is :collected { @command = none }
+  if @is_anyone_alive() and Kernel.collect_command() is :collected { @command = none }
 }
 
 pub fn Family.read_names(edit self) { @known_names.read_round(@members) }
@@ -125,23 +125,27 @@ fn Family.inspect(self, traced: Traced) -> Inspection {
     return if Kernel.has_command_ended() { :gone } else { :hidden }
   }
 
-  if inspection is :hidden and @has_died_out() { :gone } else { inspection }
-}
-
-// Every member descends from a child of the watcher, and one that has ended has no descendants.
-fn Family.has_died_out(self) -> Bool {
-  Kernel.has_command_ended() and own_children() is some(pids) and pids.all(pid => pid == @command)
+  if inspection is :hidden and not @is_anyone_alive_or_uncollected() { :gone } else { inspection }
 }
 
 // Whether anyone in the run is still alive. A scan can't tell while members come and go: it may
 // count one that has since left, or miss a whole relay. But whoever is alive descends from a child
 // of the watcher that hasn't finished. The children are listed last, so that the list has all that
 // the finished ones left behind.
-pub fn Family.is_anyone_left(self) -> Bool {
-  if not Kernel.has_command_ended() { return true }
-  finished = Set.of(Kernel.finished_orphans())
+pub fn Family.is_anyone_alive(self) -> Bool {
+  not Kernel.has_command_ended() or @may_have_orphans(besides: Set.of(Kernel.finished_orphans()))
+}
+
+// A finished orphan is no reason to stop a run, but it counts here. It may be a member that has
+// hidden, which mustn't be taken for gone until the watcher has collected it.
+fn Family.is_anyone_alive_or_uncollected(self) -> Bool {
+  not Kernel.has_command_ended() or @may_have_orphans(besides: Set())
+}
+
+// It may if the list of the watcher's children can't be read.
+fn Family.may_have_orphans(self, besides: Set<Pid>) -> Bool {
   children = own_children() else return true
-  children.any(pid => pid != @command and not finished.has(pid))
+  children.any(pid => pid != @command and not besides.has(pid))
 }
 
 // A scan takes time, so it can count both a member and the one that took its place. This looks at

@@ -178,6 +178,6 @@ test "whether anyone is left is told rightly, whatever happens meanwhile" (event
   Kernel.events = events
   while not Kernel.events.is_empty() {
     was_alive = not Kernel.living().is_empty()
-    if family.is_anyone_left() { expect was_alive } else { expect Kernel.living().is_empty() }
+    if family.is_anyone_alive() { expect was_alive } else { expect Kernel.living().is_empty() }
   }
 }

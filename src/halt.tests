@@ -227,7 +227,7 @@ test "a member that gets the command's pid isn't taken for the command" {
   var family = outlive_command()
   expect Kernel.fork(helper) == command
   Kernel.exit(helper)
-  expect family.is_anyone_left() and family.scan((_, _) => true).births == 1
+  expect family.is_anyone_alive() and family.scan((_, _) => true).births == 1
   halted = halt(edit family)
   expect halted.record.entries.map(entry => (entry.pid, entry.origin, entry.status))
     == [(command, :command, :exited), (command, :orphan, :live)]

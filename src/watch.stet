@@ -62,12 +62,12 @@ pub fn watch(
     TimeLimits.overrun.calls.size == Family.scan.calls.size
       and (TimeLimits.overrun never called
         or last TimeLimits.overrun returned none
-        or last Family.is_anyone_left returned false)
+        or last Family.is_anyone_alive returned false)
   }
 
   claim if result.alarm is some(Alarm { reason: :overran(_), at }) {
     (last TimeLimits.overrun(_, asked, _) returned _ and asked == at)
-      and last Family.is_anyone_left returned true
+      and last Family.is_anyone_alive returned true
   }
 
   claim if result.alarm is some(alarm) { result.lasted == alarm.at }
@@ -131,7 +131,7 @@ pub fn watch(
     }
 
     if live <= scan_limit { family.collect_command() }
-    if limits.overrun(at, command_exited) is some(overrun) and family.is_anyone_left() {
+    if limits.overrun(at, command_exited) is some(overrun) and family.is_anyone_alive() {
       return Watched.until(Alarm { reason: :overran(overrun), at }, meter.peaks)
     }
 
