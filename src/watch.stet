@@ -93,9 +93,8 @@ pub fn watch(
 
   claim Meter.judge.calls.size == Family.scan.calls.size - if result.alarm is none { 1 } else { 0 }
 
-  started = Clock.monotonic()
-  var meter = Meter.new(budgets), pause = shortest_pause, scan_limit = budgets.ceiling(:live)
-  var scan_began = 0s, command_exited: Duration? = none
+  var timer = Timer { started: Clock.monotonic() }
+  var meter = Meter.new(budgets), pace = Pace {}, scan_limit = budgets.ceiling(:live)
   loop {
     invariant meter.samples.size == Meter.judge.calls.size
     invariant if Meter.judge called {
@@ -106,46 +105,88 @@ pub fn watch(
       meter.peaks == Peaks {}
     }
 
-    // A child that was born during the last scan is missed by this one too, if its parent exits.
-    last_began = replace(edit scan_began, Clock.monotonic() - started)
-
-    // Beyond the ceiling, the rest of the scan would only delay the verdict.
-    var live = 0
-    census = family.scan((_, _) => {
-      live += 1
-      live <= scan_limit
-    })
-
-    // This is asked before the clock is read, so that --linger never counts from before the exit.
-    has_just_exited =
-      limits.linger is not none and command_exited is none and Kernel.has_command_ended()
-    at = Clock.monotonic() - started
-    if has_just_exited { command_exited = at }
+    timer.begin_scan()
+    (census, was_cut_short) = scan_up_to(edit family, scan_limit)
+    at = timer.end_scan(limits)
     if census.is_over() {
       return Watched { alarm: none, lasted: at, peaks: meter.peaks }
     }
 
-    sample = sample_of(census, family, budgets, at, lag: at - last_began)
+    sample = sample_of(census, family, budgets, at, timer.lag(at))
     if meter.judge(sample) is some(breach) {
       return Watched.until(Alarm { reason: :broke(breach), at }, meter.peaks)
     }
 
-    if live <= scan_limit { family.collect_command() }
-    if limits.overrun(at, command_exited) is some(overrun) and family.is_anyone_alive() {
+    if was_cut_short {
+      // Too few of them lasted until the recount, so it takes more to show a crowd like this one.
+      scan_limit *= 2
+    } else {
+      family.collect_command()
+    }
+
+    if limits.overrun(at, timer.command_exited) is some(overrun) and family.is_anyone_alive() {
       return Watched.until(Alarm { reason: :overran(overrun), at }, meter.peaks)
     }
 
-    // Too few of them lasted until the recount, so it takes more to show a crowd like this one.
-    if live > scan_limit { scan_limit *= 2 }
-    pause = if census.is_quiet() { min(pause * 2, longest_pause) } else { shortest_pause }
-    pause_ends = Clock.monotonic() + pause
+    next_scan = pace.next_scan_after(census)
     family.read_names()
-    if signals.next(wait: max(pause_ends - Clock.monotonic(), 0s)) is some(signal)
-        and signal != :tstp {
-      alarm = Alarm { reason: :interrupted(signal), at: Clock.monotonic() - started }
-      return Watched.until(alarm, meter.peaks)
+    if wait_for_signal(signals, until: next_scan) is some(signal) {
+      return Watched.until(Alarm { reason: :interrupted(signal), at: timer.elapsed() }, meter.peaks)
     }
   }
+}
+
+// Also returns whether the scan was cut short, as it is once it has found more than `most_live`.
+// Beyond the ceiling, the rest of it would only delay the verdict.
+fn scan_up_to(edit family: Family, most_live: Int) -> (Census, Bool) {
+  var live = 0
+  census = family.scan((_, _) => {
+    live += 1
+    live <= most_live
+  })
+
+  (census, live > most_live)
+}
+
+// Its Durations count from `started`.
+type Timer {
+  started: MonotonicTime,
+  scan_began: Duration = 0s,
+  previous_scan_began: Duration = 0s,
+  command_exited: Duration? = none,  // This is only noted under --linger.
+}
+
+fn Timer.elapsed(self) -> Duration { Clock.monotonic() - @started }
+
+fn Timer.begin_scan(edit self) {
+  @previous_scan_began = @scan_began
+  @scan_began = @elapsed()
+}
+
+// Returns the time of the scan's sample, which is also that of the command's exit, if that's new.
+fn Timer.end_scan(edit self, limits: TimeLimits) -> Duration {
+  // This is asked before the clock is read, so that --linger never counts from before the exit.
+  has_just_exited =
+    limits.linger is not none and @command_exited is none and Kernel.has_command_ended()
+  at = @elapsed()
+  if has_just_exited { @command_exited = at }
+  at
+}
+
+// A child that was born during the previous scan is missed by this one too, if its parent exits.
+fn Timer.lag(self, at: Duration) -> Duration { at - @previous_scan_began }
+
+type Pace { pause: Duration = shortest_pause }
+
+fn Pace.next_scan_after(edit self, census: Census) -> MonotonicTime {
+  @pause = if census.is_quiet() { min(@pause * 2, longest_pause) } else { shortest_pause }
+  Clock.monotonic() + @pause
+}
+
+// Ctrl-Z ends the wait too, but isn't returned.
+fn wait_for_signal(signals: sockets.SignalQueue, until: MonotonicTime) -> unix.SignalKind? {
+  signal = try signals.next(wait: max(until - Clock.monotonic(), 0s))
+  if signal == :tstp { none } else { signal }
 }
 
 // A count is only held against the run if the run had that many at one moment.
