@@ -99,8 +99,7 @@ pub fn pattern_name(alarm: Alarm, halt: Halt) -> Text? {
   }
 
   :broke(breach) = alarm.reason else return none
-  heading = explain(pattern.diagnose(halt.record, breach), breach)[0]
-  heading.trim_prefix("Pattern: ")
+  title_of(pattern.diagnose(halt.record, breach))
 }
 
 // The whole record, unfolded, as tab-separated values.
@@ -156,47 +155,46 @@ fn loop_advice(breach: Breach) -> Text {
   }
 }
 
-spec fn heading_of(found: Pattern?) -> Text {
+fn explain(found: Pattern?, breach: Breach) -> List<Text> {
+  ["Pattern: {title_of(found)}"] + describe_pattern(found, breach)
+}
+
+fn title_of(found: Pattern?) -> Text {
   match found {
-    some(:recursion(_, _) | :relay(_)) => "Pattern: recursion"
-    some(:launching_loop(_, _) | :detaching_loop(_, _)) => "Pattern: launching loop"
-    some(:missing_waits(_, _)) => "Pattern: missing waits"
-    none => "Pattern: unclear"
+    some(:recursion(_, _) | :relay(_)) => "recursion"
+    some(:launching_loop(_, _) | :detaching_loop(_, _)) => "launching loop"
+    some(:missing_waits(_, _)) => "missing waits"
+    none => "unclear"
   }
 }
 
-fn explain(found: Pattern?, breach: Breach) -> List<Text> {
+fn describe_pattern(found: Pattern?, breach: Breach) -> List<Text> {
   match found {
     some(:recursion(program, levels)) => [
-      "Pattern: recursion",
       "  {printable(program)} starts itself, and was nested {levels.with_commas()} levels deep.",
       recursion_advice,
     ]
     some(:relay(program)) => [
-      "Pattern: recursion",
       "  {printable(program)} starts itself in the background and exits, and each copy does the same.",
       recursion_advice,
     ]
     some(:launching_loop(launcher, launched)) => [
-      "Pattern: launching loop",
       "  {name_of(launcher)} was seen to launch {launched.with_commas()} processes.",
       loop_advice(breach),
     ]
     some(:detaching_loop(program, launched)) => [
-      "Pattern: launching loop",
       "  {launched.with_commas()} processes, such as {printable(program)}, were launched by parents that exited at once.",
       loop_advice(breach),
     ]
-    some(:missing_waits(parents, orphans)) => explain_missing_waits(parents, orphans)
+    some(:missing_waits(parents, orphans)) => describe_missing_waits(parents, orphans)
     none => [
-      "Pattern: unclear",
       "  The tree shows no recursion, launching loop or missing waits. The budget may be too tight.",
     ]
   }
 }
 
-fn explain_missing_waits(parents: Parents?, orphans: Int) -> List<Text> {
-  var lines: List<Text> = ["Pattern: missing waits"]
+fn describe_missing_waits(parents: Parents?, orphans: Int) -> List<Text> {
+  var lines = List<Text>()
   if parents is some(Parents { worst, held, others, held_by_others }) {
     lines.push("  {name_of(worst)} had {finished_children(held)} that it hadn't waited for.")
     if others > 0 {
@@ -234,5 +232,15 @@ fn survivor_line(survivor: Survivor) -> Text {
       "SURVIVED: pid {pid}, {printable(name)}, which was killed but hasn't exited"
     :hidden(pid) =>
       "SURVIVED: pid {pid}, which couldn't be inspected, and so wasn't signaled by itself"
+  }
+}
+
+// This doesn't call `title_of`, since the claims use it to check that.
+spec fn heading_of(found: Pattern?) -> Text {
+  match found {
+    some(:recursion(_, _) | :relay(_)) => "Pattern: recursion"
+    some(:launching_loop(_, _) | :detaching_loop(_, _)) => "Pattern: launching loop"
+    some(:missing_waits(_, _)) => "Pattern: missing waits"
+    none => "Pattern: unclear"
   }
 }
