@@ -11,6 +11,7 @@ import ./halt { Halt }
 import ./kernel { Kernel }
 import ./linux { CantRun, Linux }
 import ./options { Options }
+import ./record_file
 import ./report
 import ./summary { Summary }
 import ./time_limits { TimeLimits }
@@ -190,7 +191,7 @@ fn conclude(options: Options, alarm: Alarm, halted: Halt, is_summary_saved: Bool
 // This comes after the run has been ended, so that a slow disk can't leave it frozen, and before
 // the report, since writing to a closed pipe ends the watcher.
 fn save_record(options: Options, halted: Halt) -> Bool {
-  claim before io.save(_, contents, _) { contents == report.unfolded(halted.record.entries) }
+  claim before io.save(_, contents, _) { contents == record_file.contents(halted.record.entries) }
   claim if result and options.record is not none { io.save returned _ }
 
   path = options.record?.path() else return true
@@ -201,7 +202,7 @@ fn save_record(options: Options, halted: Halt) -> Bool {
     return false
   }
 
-  io.save(path, report.unfolded(halted.record.entries)) catch e {
+  io.save(path, record_file.contents(halted.record.entries)) catch e {
     Log.line("forkwatch: the record wasn't saved: {e}")
     return false
   }

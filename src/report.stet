@@ -102,29 +102,6 @@ pub fn pattern_name(alarm: Alarm, halt: Halt) -> Text? {
   title_of(pattern.diagnose(halt.record, breach))
 }
 
-// The whole record, unfolded, as tab-separated values.
-pub fn unfolded(entries: [Entry]) -> Text {
-  claim result == columns + entries.flat_map(entry => unfolded_line(entry, entries).bytes)
-
-  var text = copy columns
-  for entry in entries { text.add(unfolded_line(entry, entries)) }
-  text
-}
-
-const columns = "pid\tparent\tgeneration\tstatus\tprogram\n"
-
-fn unfolded_line(entry: Entry, entries: [Entry]) -> Text {
-  claim result.starts_with("{entry.pid}\t") and result.ends_with("\n")
-
-  parent = match entry.origin {
-    :command => "none"
-    :orphan => "unseen"
-    :child(at) => "{entries[at].pid}"
-  }
-
-  "{entry.pid}\t{parent}\t{entry.generation}\t{entry.status.name}\t{printable(entry.program.text)}\n"
-}
-
 fn seconds(time: Duration) -> Text { "{time.float_seconds().to_fixed(2)}s" }
 
 fn describe_count(count: Count, seen: Size) -> Text {

@@ -314,19 +314,3 @@ test "any report is shortened as it would be by hand" (
     expect printed.lines().size <= max_lines or aftermath.survivors.size > 1
   }
 }
-
-test "the unfolded record has a line for each process, whatever its name" {
-  var tree = Tree.of("run.sh", :exited)
-  tree.add(:child(0), "date", :uncollected)
-  tree.add(:orphan, "a\tb\nc")
-  rows = unfolded(tree.entries).lines()
-  expect rows[..3] == [
-    "pid\tparent\tgeneration\tstatus\tprogram",
-    "100\tnone\t1\texited\trun.sh",
-    "101\t100\t2\tuncollected\tdate",
-  ]
-
-  expect rows.size == 4
-    and rows[3].starts_with("102\tunseen\t2\tlive\t")
-    and rows[3].count("\t") == 4
-}
