@@ -46,7 +46,7 @@ claim never uses Kernel.signal_group except [halt.signal_group_or_orphans]
 // No file is replaced without asking whether it's the summary's.
 claim before io.save(_, _, _) { last Options.would_erase_summary returned false }
 
-type Outcome =
+type RunResult =
   | finished(Watched, exit_code: u8)
   | stopped(Alarm, Halt, Peaks, command_exit: u8?)
   | left_to_copy(exit_code: u8)
@@ -59,7 +59,7 @@ fn supervise(
   budgets: Budgets,
   limits: TimeLimits,
   signals: sockets.SignalQueue,
-) -> Outcome {
+) -> RunResult {
   claim before watch.watch(_, given, given_limits, _) {
     given == budgets and given_limits == limits
   }
@@ -114,7 +114,7 @@ fn main() -> u8 {
   command = exec.any_program(options.command.setting(), options.arguments.texts())
 
   // The summary is saved while signals are still caught, so that a late one can't lose its line.
-  (outcome, is_summary_saved) = sockets.receive_signals(watch.caught_signals, signals => {
+  (run_result, is_summary_saved) = sockets.receive_signals(watch.caught_signals, signals => {
     ended = supervise(command, options.budgets(), options.time_limits(), signals) catch e {
       match e {
         CantRun(why) => :cant_run(why)
@@ -125,7 +125,7 @@ fn main() -> u8 {
     (ended, save_summary(options, ended, signals))
   })
 
-  exit_code = match outcome {
+  exit_code = match run_result {
     :stopped(alarm, halted, _, _) => return conclude(options, alarm, halted, is_summary_saved)
     :finished(_, code) | :left_to_copy(code) => code
     :cant_run(why) => {
@@ -139,19 +139,19 @@ fn main() -> u8 {
 }
 
 // This comes before anything is printed, so that trouble with standard error can't lose the line.
-fn save_summary(options: Options, outcome: Outcome, signals: sockets.SignalQueue) -> Bool {
+fn save_summary(options: Options, run_result: RunResult, signals: sockets.SignalQueue) -> Bool {
   claim Summary.append_to.calls.size
-    == if options.summary is none or outcome is :left_to_copy(_) { 0 } else { 1 }
+    == if options.summary is none or run_result is :left_to_copy(_) { 0 } else { 1 }
   claim result == not (Summary.append_to failed)
   claim before Summary.append_to(run, _, _) {
-    if outcome is :stopped(alarm, halted, peaks, _) {
+    if run_result is :stopped(alarm, halted, peaks, _) {
       last Summary.stopped(_, alarm, halted, peaks, _) returned made and made == run
     }
   }
 
   path = options.summary?.path() else return true
   command = options.command_words()
-  run = match outcome {
+  run = match run_result {
     :finished(watched, exit_code) => Summary.finished(command, watched, exit_code)
     :stopped(alarm, halted, peaks, command_exit) =>
       Summary.stopped(command, alarm, halted, peaks, command_exit)
