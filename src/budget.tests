@@ -1,9 +1,8 @@
+import ./fixtures { small_budgets }
+
 const small = Budgets {
-  depth: 3,
-  live: 4,
-  uncollected: 2,
-  births_per_second: 10,
-  allowance: Allowance { factor: 2, time: 1s, births: 5 },
+  ..small_budgets,
+  allowance: Allowance { ..small_budgets.allowance, births: 5 },
 }
 
 const calm = Sample { at: 0s, lag: 0s, depth: 1, live: 1, uncollected: 0, births: 0 }

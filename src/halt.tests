@@ -1,4 +1,5 @@
 import ./fake { Event, FakeKernel, Mishap, Process, command, stranger }
+import ./fixtures { scan_all }
 
 with Kernel = FakeKernel.new()
 
@@ -23,7 +24,7 @@ test "whatever happens meanwhile, the run is ended and no stranger is touched" (
   populate()
   var family = Family.new(command)
   Kernel.events = before
-  while not Kernel.events.is_empty() { _ = family.scan((_, _) => true) }
+  while not Kernel.events.is_empty() { scan_all(edit family) }
   Kernel.events = during
   expect freeze(edit family)
   expect Kernel.signaled.all(((_, signal)) => signal == :stop)
@@ -57,7 +58,7 @@ test "the record has each process that was in the run when it froze" (events: Li
 test "a stranger who gets a member's pid just before the kill is spared" {
   pid = Kernel.fork(command)
   var family = Family.new(command)
-  _ = family.scan((_, _) => true)
+  scan_all(edit family)
   Kernel.exit(pid)
   Kernel.wait(command)
   expect Kernel.fork(stranger) == pid
@@ -104,7 +105,7 @@ fn is_behind_hidden(process: Process, aftermath: Aftermath) -> Bool {
 
 test "a command that hides and refuses while it's being frozen is named" {
   var family = Family.new(command)
-  _ = family.scan((_, _) => true)
+  scan_all(edit family)
   Kernel.protect(command)
   Kernel.mishaps = [:hide(command, :left_out)]
   expect halt(edit family).aftermath
@@ -117,9 +118,9 @@ test "whoever refuses, hangs or hides, and whenever, no survivor goes unreported
 ) {
   populate()
   var family = Family.new(command)
-  _ = family.scan((_, _) => true)
+  scan_all(edit family)
   Kernel.schedule(before)
-  while not Kernel.events.is_empty() { _ = family.scan((_, _) => true) }
+  while not Kernel.events.is_empty() { scan_all(edit family) }
   Kernel.schedule(during)
   Kernel.delay = 20ms  // so that it takes few scans to give up
   aftermath = halt(edit family).aftermath
@@ -144,14 +145,14 @@ test "whoever has hidden, and whenever, a run that has all finished is over and 
   var family = Family.new(command)
   Kernel.schedule(steps)
   while not Kernel.events.is_empty() {
-    if family.scan((_, _) => true).is_over() { expect Kernel.living().is_empty() }
+    if scan_all(edit family).is_over() { expect Kernel.living().is_empty() }
   }
 
   for process in Kernel.living() { Kernel.exit(process.id.pid) }
   Kernel.delay = 20ms  // so that it takes few scans to give up
   halted = halt(edit family)
   expect halted.held_still and halted.aftermath == Aftermath {}
-  expect family.scan((_, _) => true).is_over()
+  expect scan_all(edit family).is_over()
 }
 
 test "a member that refuses to stop isn't waited for, and the tree isn't said to have held still" {
@@ -188,9 +189,9 @@ test "the command ended by itself exactly if the record says that it had exited"
 
 fn outlive_command() -> Family {
   var family = Family.new(command)
-  _ = family.scan((_, _) => true)
+  scan_all(edit family)
   Kernel.exit(command)
-  _ = family.scan((_, _) => true)
+  scan_all(edit family)
   family.collect_command()
   expect not Kernel.processes.has(command)
   family
@@ -204,7 +205,7 @@ test "a run whose command is gone is ended, and no stranger is touched, whoever 
   Kernel.leave_group(Kernel.fork(command))
   var family = outlive_command()
   Kernel.events = before
-  while not Kernel.events.is_empty() { _ = family.scan((_, _) => true) }
+  while not Kernel.events.is_empty() { scan_all(edit family) }
   Kernel.events = during
   halted = halt(edit family)
   expect halted.held_still and halted.aftermath == Aftermath {} and Kernel.living().is_empty()
@@ -227,7 +228,7 @@ test "a member that gets the command's pid isn't taken for the command" {
   var family = outlive_command()
   expect Kernel.fork(helper) == command
   Kernel.exit(helper)
-  expect family.is_anyone_alive() and family.scan((_, _) => true).births == 1
+  expect family.is_anyone_alive() and scan_all(edit family).births == 1
   halted = halt(edit family)
   expect halted.record.entries.map(entry => (entry.pid, entry.origin, entry.status))
     == [(command, :command, :exited), (command, :orphan, :live)]

@@ -2,9 +2,9 @@ import sim
 import sockets
 import ./budget { Allowance, Budgets }
 import ./fake { FakeKernel, command }
+import ./fixtures { play, scan_all }
 import ./halt
 import ./time_limits { TimeLimits }
-import ./watch
 
 with Kernel = FakeKernel.new(), Signals = sockets.FakeSignals.new()
 
@@ -149,7 +149,7 @@ test "a finished process keeps 15 bytes of its name, unless a fork links it to a
   subshell = Kernel.fork(worker)
   Kernel.exit(Kernel.fork(subshell))
   var family = Family.new(command)
-  _ = family.scan((_, _) => true)
+  scan_all(edit family)
 
   for pid in [command, worker] { Kernel.exit(pid) }
   expect programs_in(edit family) == [
@@ -181,7 +181,7 @@ test "the record has each member's place, program and status" {
   Kernel.exec(worker, "python3.11", ["work.py"])
   Kernel.exit(Kernel.fork(worker))
   var family = Family.new(command)
-  _ = family.scan((_, _) => true)
+  scan_all(edit family)
 
   Kernel.exec(Kernel.fork(command), "sleep", ["5"])
   Kernel.exit(command)
@@ -237,15 +237,14 @@ const roomy = Budgets {
 fn record_after(script: concurrent fn()) -> List<Entry> {
   sim.set_max_delay(0ms)
   var family = Family.new(command)
-  _ = sockets.receive_signals(
-    watch.caught_signals,
-    signals => tasks.all(
-      () => watch.watch(edit family, roomy, TimeLimits { linger: 0s }, signals),
-      () => {
-        script()
-        Kernel.exit(command)
-      },
-    ),
+  play(
+    edit family,
+    () => {
+      script()
+      Kernel.exit(command)
+    },
+    roomy,
+    TimeLimits { linger: 0s },
   )
 
   halt.halt(edit family).record.entries

@@ -1,14 +1,6 @@
-import ./budget { Allowance }
+import ./fixtures { small_budgets }
 import ./record { Origin, Record }
 import ./trees { Birth, Tree }
-
-const budgets = Budgets {
-  depth: 3,
-  live: 4,
-  uncollected: 2,
-  births_per_second: 10,
-  allowance: Allowance { factor: 2, time: 1s, births: 20 },
-}
 
 fn report(
   reason: watch.Reason,
@@ -23,7 +15,7 @@ fn explanation(tree: Tree, breach: Breach) -> List<Text> {
   orphans_born = tree.entries.count(entry => entry.origin is :orphan)
   record = Record { entries: tree.entries, orphans_born }
   whole = lines(
-    budgets,
+    small_budgets,
     Alarm { reason: :broke(breach), at: 1.5s },
     Halt { held_still: true, record, aftermath: Aftermath {} },
   )
@@ -54,11 +46,11 @@ test "a time limit is reported with its option, and with no pattern" {
 }
 
 test "a breach names its option and its allowance" {
-  expect describe_breach(budgets, :too_high(:depth, 7))
+  expect describe_breach(small_budgets, :too_high(:depth, 7))
     == "It reached 7 generations. --max-depth is 3, and a burst may reach 6."
-  expect describe_breach(budgets, :too_long(:uncollected, 3, 1.02s))
+  expect describe_breach(small_budgets, :too_long(:uncollected, 3, 1.02s))
     == "It had 3 uncollected children, and had been over budget for 1.02s. --max-uncollected is 2, and a burst may last 1s."
-  expect describe_breach(budgets, :too_fast)
+  expect describe_breach(small_budgets, :too_fast)
     == "It started processes too fast. --max-rate is 10 a second, and a burst may add 20."
 }
 
@@ -233,7 +225,7 @@ fn Tree.report(
   held_still: Bool = true,
 ) -> List<Text> {
   halt = Halt { held_still, record: Record { entries: @entries }, aftermath }
-  lines(budgets, Alarm { reason, at: 1.5s }, halt, max_lines)
+  lines(small_budgets, Alarm { reason, at: 1.5s }, halt, max_lines)
 }
 
 test "a report that's too long loses the bottom of its tree" {

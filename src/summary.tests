@@ -1,7 +1,7 @@
+import ./fixtures { small_budgets }
 import ./halt { Aftermath }
 import ./record { Record }
 import ./trees { Birth, Tree }
-import ./budget { Allowance, Budgets }
 
 const peaks = Peaks { depth: 1, live: 2, uncollected: 3, births_ahead: 4 }
 
@@ -42,14 +42,6 @@ test "any command fits on one line, and reads back" (command: List<Text>) {
   expect json.decode<Summary>(line).command == command
 }
 
-const budgets = Budgets {
-  depth: 3,
-  live: 4,
-  uncollected: 2,
-  births_per_second: 10,
-  allowance: Allowance { factor: 2, time: 1s, births: 20 },
-}
-
 // What the report's second line says for each outcome.
 table wording_of(outcome: Outcome) -> Str {
   :depth                  => "--max-depth"
@@ -65,7 +57,7 @@ table wording_of(outcome: Outcome) -> Str {
 test "the line agrees with the report" (births: List<Birth>, reason: Reason, aftermath: Aftermath) {
   halt = halt_of(Tree.grown(births), aftermath)
   alarm = Alarm { reason, at: 1234ms }
-  printed = report.lines(budgets, alarm, halt)
+  printed = report.lines(small_budgets, alarm, halt)
   summary = json.decode<Summary>(Summary.stopped(["alpha"], alarm, halt, peaks, none).line())
   expect printed[0].ends_with(" {summary.seconds.float_seconds().to_fixed(2)}s.")
   expect printed[1].contains(wording_of(summary.outcome))

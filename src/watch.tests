@@ -2,36 +2,26 @@ import sim
 import tasks
 import ./budget { Allowance }
 import ./fake { Event, FakeKernel, Mishap, command, stranger, watcher }
+import ./fixtures { play, small_budgets }
 import ./kernel { Kernel }
 
 with Kernel = FakeKernel.new(), Signals = sockets.FakeSignals.new()
 
-const small = Budgets {
-  depth: 3,
-  live: 4,
-  uncollected: 2,
-  births_per_second: 10,
-  allowance: Allowance { factor: 2, time: 1s, births: 20 },
-}
-
 // Watches while `script` plays the command.
 fn watched_while(
   script: concurrent fn(),
-  budgets: Budgets = small,
+  budgets: Budgets = small_budgets,
   limits: TimeLimits = TimeLimits {},
 ) -> Watched {
   var family = Family.new(command)
-  (watched, _) = sockets.receive_signals(
-    caught_signals,
-    signals => tasks.all(() => watch(edit family, budgets, limits, signals), script),
-  )
+  watched = play(edit family, script, budgets, limits)
   expect Kernel.signaled.is_empty()
   watched
 }
 
 fn watch_while(
   script: concurrent fn(),
-  budgets: Budgets = small,
+  budgets: Budgets = small_budgets,
   limits: TimeLimits = TimeLimits {},
 ) -> Alarm? {
   watched_while(script, budgets, limits).alarm
@@ -89,7 +79,7 @@ test "no run is blamed for a count that it never had at one moment" (jobs: List<
   allowance = Allowance { factor: each(1, 2), time: 0s, births: 1000 }
 
   // There's only ever one job, which is as much as these budgets allow.
-  budgets = Budgets { ..small, live: 5, uncollected: 1, allowance }
+  budgets = Budgets { ..small_budgets, live: 5, uncollected: 1, allowance }
   alarm = watch_while(() => {
     for job in jobs {
       pid = Kernel.fork(job.worker)
@@ -110,7 +100,7 @@ test "a crowd is stopped even if some of it is replaced during every recount" {
   for _ in 0..40 { Kernel.fork(command) }
   replaced = each(1, 20, 40)
   Kernel.delay = 2ms
-  patient = Budgets { ..small, allowance: Allowance { factor: 2, time: 1h, births: 1000 } }
+  patient = Budgets { ..small_budgets, allowance: Allowance { factor: 2, time: 1h, births: 1000 } }
   alarm = watch_while(() => {
     for _ in 0..200 {
       sleep(5ms)
@@ -169,7 +159,12 @@ test "a name that hangs is tried ever less often" {
 // A worker starts jobs at just the budgeted rate. Before each, inspections take the next delay.
 fn watch_steady_births(delays: [Duration]) -> Alarm? {
   worker = Kernel.fork(command)
-  budgets = Budgets { ..small, live: 10_000, allowance: Allowance { ..small.allowance, births: 2 } }
+  budgets = Budgets {
+    ..small_budgets,
+    live: 10_000,
+    allowance: Allowance { ..small_budgets.allowance, births: 2 },
+  }
+
   watch_while(() => {
     for delay in delays {
       Kernel.delay = delay
@@ -207,7 +202,7 @@ test "what the command leaves behind is still watched" {
   expect alarm?.reason == :broke(:too_high(:uncollected, 5))
 }
 
-const boundless = Budgets { ..small, depth: 1000, live: 1000, uncollected: 1000 }
+const boundless = Budgets { ..small_budgets, depth: 1000, live: 1000, uncollected: 1000 }
 
 fn expect_collected_soon() {
   sleep(100ms)
@@ -303,7 +298,7 @@ test "a run that ends in time is left alone, though the scan that sees it end is
 test "a relay is stopped for a time limit, though no scan finds any of it alive" {
   sim.set_max_delay(0ms)
   Kernel.delay = 10ms
-  roomy = Budgets { ..small, depth: 1000, births_per_second: 1000 }
+  roomy = Budgets { ..small_budgets, depth: 1000, births_per_second: 1000 }
   limits = each(TimeLimits { max_time: 50ms }, TimeLimits { linger: 50ms })
   alarm = watch_while(() => {
     var runner = command
@@ -342,7 +337,11 @@ test "a run that finishes has its peaks, and how long it lasted" {
 test "the peaks of a run that's stopped include its last sample" {
   for _ in 0..5 { Kernel.fork(command) }
   Kernel.delay = 1ms
-  budgets = each(small, Budgets { ..small, allowance: Allowance { ..small.allowance, births: 1 } })
+  budgets = each(small_budgets, Budgets {
+    ..small_budgets,
+    allowance: Allowance { ..small_budgets.allowance, births: 1 },
+  })
+
   watched = watched_while(() => {}, budgets, TimeLimits { max_time: 1us })
   expect watched.alarm?.at == watched.lasted and watched.peaks.live == 6
 }
