@@ -42,7 +42,6 @@ pub shared type FakeKernel {
   pub mishaps: List<Mishap> = [],  // and one of these.
   pub signaled: List<(Process, Signal)> = [],
   pub delay: Duration = 0s,       // how long each inspection takes
-  pub hang: Duration = 0s,        // how long it takes to read the command line of a stuck process
   pub moves_stacks: Bool = true,  // Each program gets another address for its stack.
   is_command_collected: Bool = false,
   ticks: Int = 0,
@@ -258,7 +257,6 @@ pub FakeKernel is Kernel {
   }
 
   fn command_line(edit self, pid: Pid) -> Kernel.command_line {
-    if @processes.get(pid)?.is_stuck == true { Sim.delay(@hang.ms()) }
     process = @read_memory(pid) else return :unreadable
     :listed(if process.state == :zombie { [] } else { process.arguments })
   }

@@ -207,8 +207,11 @@ test "processes that hang keep 15 bytes, and neither hold up the record nor spoi
   Kernel.exec_script(command, "./week3_assignment_main.sh")
   subshell = Kernel.fork(command)
   Kernel.exec_script(Kernel.fork(subshell), "./week3_assignment_task.sh")
-  for pid in [command, subshell] { Kernel.jam(pid) }
-  Kernel.hang = 1h
+  for pid in [command, subshell] {
+    Kernel.jam(pid)
+    Kernel.spoil_memory(pid, :hangs)
+  }
+
   var family = Family.new(command)
   started = Clock.monotonic()
   expect programs_in(edit family)
