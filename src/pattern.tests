@@ -298,7 +298,7 @@ test "a script with a long name is recursion, however many of its earlier copies
   var tree = Tree.of(program)
   tree.add_chain([program], levels - 1)
   for at in 0..exited { tree.entries[at].status = :exited }
-  tree.cut_finished_names()
+  tree.cut_unread_names()
 
   // One or two, above three live copies, can't be told from the launchers in the next test.
   left_out = if program == again and exited <= 2 and levels - exited >= 3 { exited } else { 0 }
@@ -308,7 +308,7 @@ test "a script with a long name is recursion, however many of its earlier copies
 test "a launcher that has exited isn't a level of a recursion whose name begins alike" {
   var tree = Tree.of(main_script, :exited)
   tree.add_chain([again], 6)
-  tree.cut_finished_names()
+  tree.cut_unread_names()
   expect tree.pattern(deep) == :recursion(again, 6)
 }
 
@@ -317,7 +317,7 @@ test "a relay with a long name is recursion, though no copy was seen with its pa
   for _ in 0..200 { tree.add(:orphan, "sleep") }
   if each(true, false) { tree.add(tree.add(:orphan, again, :exited), "sleep") }
   tree.add(:orphan, again)
-  tree.cut_finished_names()
+  tree.cut_unread_names()
   expect tree.pattern(each(crowded, :too_fast)) == :relay(again)
 }
 
@@ -331,7 +331,7 @@ test "the jobs of a loop that has exited aren't its copies because their names b
     tree.add_chain(["week3_assignment_helper.sh", "week3_assignment_task.sh"], 1)
   }
 
-  tree.cut_finished_names()
+  tree.cut_unread_names()
   expect tree.pattern(each(crowded, :too_fast))
     is some(:detaching_loop(_, _) | :launching_loop(_, _))
 }
@@ -344,7 +344,7 @@ test "two levels that have exited are recursion if they branch alike, and otherw
     for _ in 0..helpers { tree.add(job, again) }
   }
 
-  tree.cut_finished_names()
+  tree.cut_unread_names()
   expect tree.pattern(crowded)
     == if helpers == 10 {
       Pattern.recursion(again, 3)
@@ -358,7 +358,7 @@ test "a loop isn't a copy of the script that launched it because their names beg
   tree.add(:orphan, worker)
   tree.entries[1].launched = 40
   for _ in 0..200 { tree.add(:orphan, "sleep") }
-  tree.cut_finished_names()
+  tree.cut_unread_names()
   expect tree.pattern(crowded) == :detaching_loop("sleep", 201)
 }
 

@@ -142,7 +142,7 @@ test "a script has just its own name, however much that looks like an interprete
     == [if is_namesake { "{name} {name}" } else { name }, "{language.name}{after.text} {name}"]
 }
 
-test "a finished process keeps 15 bytes of its name, unless a fork links it to a live one" {
+test "a process that finishes unread keeps 15 bytes, unless a fork links it to a live one" {
   Kernel.exec_script(command, "./week3_assignment_main.sh")
   worker = Kernel.fork(command)
   Kernel.exec_script(worker, "./week3_assignment_worker.sh")

@@ -42,8 +42,8 @@ pub fn Tree.add(
   :child(@entries.size - 1)
 }
 
-// Cuts the long names of those that have finished, as a record does.
-pub fn Tree.cut_finished_names(edit self) {
+// Cuts the long names of those that have finished, as if none of them had been read in time.
+pub fn Tree.cut_unread_names(edit self) {
   for edit entry in @entries {
     if entry.status != :live and entry.program.text.size >= 15 {
       entry.program = ProgramName(entry.program.text.first_bytes(15), is_cut: true)
