@@ -1,8 +1,10 @@
-// Budgets, and ways to scan and watch a simulated run, that several modules' tests share.
+// Budgets, and ways to scan, watch and record a simulated run, that several modules' tests share.
 import sockets
 import tasks
 import ./budget { Allowance, Budgets }
 import ./family { Census, Family }
+import ./halt
+import ./record { Record }
 import ./time_limits { TimeLimits }
 import ./watch { Watched }
 
@@ -15,6 +17,12 @@ pub const small_budgets = Budgets {
 }
 
 pub fn scan_all(edit family: Family) -> ignorable Census { family.scan((_, _) => true) }
+
+// Freezes the run, and returns the names in its record.
+pub fn programs_in(edit family: Family) -> List<Text> {
+  _ = halt.freeze(edit family)
+  Record.of(family).entries.map(entry => entry.program.text)
+}
 
 // Watches while `script` plays the run.
 pub fn play(
