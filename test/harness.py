@@ -1,11 +1,15 @@
 """Helpers for the scripts beside this file. Every runaway that they start is bounded."""
 import os
 import subprocess
+from collections import namedtuple
 from pathlib import Path
+from textwrap import dedent
 
 PROGRAM = os.environ["PROGRAM"]
 EXAMPLES = Path(__file__).resolve().parent.parent / "examples"
 STOPPED, SURVIVED, FAILED = 123, 124, 125
+
+Row = namedtuple("Row", "pid parent generation status program")
 
 
 def start(*arguments, prefix=()):
@@ -31,9 +35,35 @@ def run(code, *arguments, input=""):
 
 
 def script(name, text):
-    Path(name).write_text(text)
+    Path(name).write_text(dedent(text))
     Path(name).chmod(0o755)
     return f"./{name}"
+
+
+def pool(jobs, job_seconds=0, pause=0.02):
+    """Writes pool.py, whose workers each fork one of these numbers of jobs and wait for none."""
+    return script("pool.py", f"""
+        import os, time
+        counts = {jobs}
+        for jobs in counts:
+            if os.fork() == 0:
+                for _ in range(jobs):
+                    if os.fork() == 0:
+                        time.sleep({job_seconds})
+                        os._exit(0)
+                    time.sleep({pause})
+                time.sleep(30)
+                os._exit(0)
+        for _ in counts:
+            os.wait()
+    """)
+
+
+def read_record(path):
+    """Returns a Row for each process in a file that --record saved."""
+    columns, *rows = [Row(*line.split("\t")) for line in Path(path).read_text().splitlines()]
+    assert columns == Row._fields, columns
+    return rows
 
 
 def state_of(pid):

@@ -4,7 +4,7 @@ import os
 import shutil
 from pathlib import Path
 
-from harness import STOPPED, run, script
+from harness import STOPPED, pool, read_record, run, script
 
 CROWD = "for i in $(seq 12); do sleep 30 & done\nwait"
 
@@ -21,7 +21,7 @@ def check(expected, *arguments):
     """Returns the names in the saved record."""
     report = run(STOPPED, "--record", "record.tsv", *arguments)[1]
     assert expected in report, (expected, report)
-    return {row.split("\t")[4] for row in Path("record.tsv").read_text().splitlines()[1:]}
+    return {row.program for row in read_record("record.tsv")}
 
 
 # A loop of scripts that call one another isn't recursion.
@@ -37,18 +37,7 @@ six_deep = "  week3_assignment_helper.sh starts itself, and was nested 6 levels 
 check(six_deep, "--max-depth", 6, assignment("main", f"{helper} 1"))
 
 # A chain of five scripts doesn't take the blame for missing waits.
-command = "python3 " + script("pool.py", """
-import os, time
-for _ in range(3):
-    if os.fork() == 0:
-        for _ in range(12):
-            if os.fork() == 0:
-                os._exit(0)
-        time.sleep(30)
-        os._exit(0)
-for _ in range(3):
-    os.wait()
-""")
+command = "python3 " + pool([12] * 3, pause=0)
 for step in [5, 4, 3, 2, 1]:
     command = assignment(step, command)
 check("2 other parents had 24 more.", command)

@@ -1,9 +1,8 @@
 #!/usr/bin/env python3
 """Real runaways of each kind are ended and explained, and the drawn counts add up."""
 import re
-from pathlib import Path
 
-from harness import EXAMPLES, FAILED, STOPPED, run, script
+from harness import EXAMPLES, FAILED, STOPPED, pool, read_record, run, script
 
 
 def check(pattern, *arguments):
@@ -13,8 +12,7 @@ def check(pattern, *arguments):
     assert "never held still" not in report, report
     tree = report.split("\n\n")[1]
     *counts, total = [int(n.replace(",", "")) for n in re.findall(r"^ +([\d,]+)  ", tree, re.M)]
-    recorded = Path("record.tsv").read_text().splitlines()[1:]
-    assert sum(counts) == total == len(recorded), report
+    assert sum(counts) == total == len(read_record("record.tsv")), report
     return report
 
 
@@ -105,25 +103,6 @@ assert "ends. If it does, start fewer commands in it, or raise --max-rate.\n" in
 report = check("launching loop", "--max-live", 10,
                "sh", script("crowd.sh", "for i in $(seq 60); do sleep 30 & done\nwait\n"))
 assert "have it wait for some children before it launches more.\n" in report, report
-
-
-def pool(jobs, job_seconds=0):
-    return script("pool.py", f"""
-import os, time
-counts = {jobs}
-for jobs in counts:
-    if os.fork() == 0:
-        for _ in range(jobs):
-            if os.fork() == 0:
-                time.sleep({job_seconds})
-                os._exit(0)
-            time.sleep(0.02)
-        time.sleep(30)
-        os._exit(0)
-for _ in counts:
-    os.wait()
-""")
-
 
 # Forked workers that never wait for their jobs.
 check("missing waits", "python3", pool([50] * 3))

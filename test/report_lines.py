@@ -1,10 +1,9 @@
 #!/usr/bin/env python3
 """--report-lines shortens the report's tree, and changes nothing else."""
 import json
-import re
 from pathlib import Path
 
-from harness import FAILED, STOPPED, run, script
+from harness import FAILED, STOPPED, read_record, run, script
 
 LOOP = """i=1
 while [ $i -le 20 ]; do
@@ -52,17 +51,17 @@ def as_few_rows_go_as_will_do():
 def saved_run(*options):
     """Returns the report, and the record and the summary without what varies from run to run."""
     lines = report(*TOO_MANY, *options, "--record", "run.tsv", "--summary", "runs.jsonl", *ALL)
-    record = re.sub(r"(?m)^\d+\t\w+\t", "", Path("run.tsv").read_text())
+    record = sorted((row.generation, row.status, row.program) for row in read_record("run.tsv"))
     summary = json.loads(Path("runs.jsonl").read_text().splitlines()[-1])
     del summary["seconds"], summary["peaks"]["births_ahead"]
-    return lines, sorted(record.splitlines()), summary
+    return lines, record, summary
 
 
 def the_explanation_the_record_and_the_summary_are_of_the_whole_tree():
     lines, record, summary = saved_run("--report-lines", 16)
     check(lines, 16, "  75  (in 37 more rows)")
     assert lines[-4].endswith("was seen to launch 20 processes."), lines
-    assert len(record) == 82, record
+    assert len(record) == 81, record
     assert (record, summary) == saved_run()[1:], (record, summary)
 
 

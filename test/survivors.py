@@ -10,7 +10,7 @@ from contextlib import contextmanager, suppress
 from pathlib import Path
 
 import restricted
-from harness import PROGRAM, STOPPED, SURVIVED, finish, script, start, state_of
+from harness import PROGRAM, STOPPED, SURVIVED, finish, read_record, script, start, state_of
 
 # The command, a child, and a child and grandchild in a session of their own each print their pid.
 FAMILY = script("family.py", """
@@ -88,8 +88,8 @@ def members_that_run_on_are_recorded_by_their_whole_names():
     command = script(name, f"#!{sys.executable}\n{Path(FAMILY).read_text()}")
     with watched_family("refused-signals", [command]) as (watcher, _):
         stop(watcher)
-        rows = Path("record.tsv").read_text().splitlines()[1:]
-        assert [row.split("\t")[4] for row in rows] == [name] * 4, rows
+        rows = read_record("record.tsv")
+        assert [row.program for row in rows] == [name] * 4, rows
 
 
 def members_whose_kills_are_lost_were_frozen_and_recorded():
@@ -98,8 +98,8 @@ def members_whose_kills_are_lost_were_frozen_and_recorded():
         assert named == dict.fromkeys(pids, "was killed but hasn't exited"), report
         assert "never held still" not in report, report
         assert all(state_of(pid) == "T" for pid in pids)
-        rows = Path("record.tsv").read_text().splitlines()[1:]
-        assert sorted(int(row.split()[0]) for row in rows) == sorted(pids), rows
+        rows = read_record("record.tsv")
+        assert sorted(int(row.pid) for row in rows) == sorted(pids), rows
 
 
 def only_the_member_that_a_debugger_holds_is_named():

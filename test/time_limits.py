@@ -3,9 +3,8 @@
 import os
 import signal
 import time
-from pathlib import Path
 
-from harness import FAILED, STOPPED, finish, run, script, start, state_of
+from harness import FAILED, STOPPED, finish, read_record, run, script, start, state_of
 
 OUT_OF_TIME = "It ran out of time. --max-time is 500ms."
 LINGERED = "The command exited, but left processes running. --linger is 200ms."
@@ -23,7 +22,7 @@ for wrong in ["--max-time=0s", "--max-time=-1s", "--linger=-1ms", "--linger=soon
 
 stuck = "echo started; sleep 30; echo never"
 assert stopped(OUT_OF_TIME, "--max-time", "500ms", "--record", "run.tsv", "sh", "-c", stuck) == "started\n"
-assert len(Path("run.tsv").read_text().splitlines()) == 3
+assert len(read_record("run.tsv")) == 2
 stopped(LINGERED, "--max-time", "20s", "--linger", "200ms", "sh", "-c", "sleep 30 & exit 3")
 stopped(OUT_OF_TIME, "--max-time", "500ms", "--linger", "20s", "sh", "-c", "sleep 30 & exit 3")
 
