@@ -12,6 +12,19 @@ STOPPED, SURVIVED, FAILED = 123, 124, 125
 Row = namedtuple("Row", "pid parent generation status program")
 
 
+class Unsupported(Exception):
+    """Skips a case, and names what it needs that this kernel lacks."""
+
+
+def case(function):
+    """Runs a case where it's defined, so that none can be left out."""
+    try:
+        function()
+    except Unsupported as what:
+        with open(os.environ["SKIP_FILE"], "a") as reasons:
+            print(f"this kernel can't test {what}", file=reasons)
+
+
 def start(*arguments, prefix=()):
     return subprocess.Popen(
         [*prefix, PROGRAM, *map(str, arguments)],

@@ -3,7 +3,7 @@
 import json
 from pathlib import Path
 
-from harness import FAILED, STOPPED, read_record, run, script
+from harness import FAILED, STOPPED, case, read_record, run, script
 
 LOOP = """i=1
 while [ $i -le 20 ]; do
@@ -31,6 +31,7 @@ def check(lines, size, last_row):
     assert (lines[rule - 1], lines[rule + 1]) == (last_row, "  81  recorded: 81 live"), lines
 
 
+@case
 def only_whole_numbers_from_16_are_accepted():
     assert "--report-lines N" in run(0, "--help")[0]
     for wrong in [15, 0, -16, "16.5", "many", ""]:
@@ -40,6 +41,7 @@ def only_whole_numbers_from_16_are_accepted():
         assert run(7, "--report-lines", limit, "sh", "-c", "echo done; exit 7") == ("done\n", "")
 
 
+@case
 def as_few_rows_go_as_will_do():
     check(report(*OUT_OF_TIME, *ALL), 48, "   3     └─ sleep")
     check(report(*OUT_OF_TIME, "--report-lines", 48, *ALL), 48, "   3     └─ sleep")
@@ -57,6 +59,7 @@ def saved_run(*options):
     return lines, record, summary
 
 
+@case
 def the_explanation_the_record_and_the_summary_are_of_the_whole_tree():
     lines, record, summary = saved_run("--report-lines", 16)
     check(lines, 16, "  75  (in 37 more rows)")
@@ -65,21 +68,16 @@ def the_explanation_the_record_and_the_summary_are_of_the_whole_tree():
     assert (record, summary) == saved_run()[1:], (record, summary)
 
 
+@case
 def the_commands_own_output_doesnt_count():
     lines = report(*OUT_OF_TIME, "--report-lines", 16, *NOISY, output="started\n")
     assert lines[:40] == [str(number) for number in range(1, 41)], lines
     check(lines[40:], 16, "  67  (in 33 more rows)")
 
 
+@case
 def messages_about_unsaved_files_dont_count():
     files = ["--record", "no_folder/run.tsv", "--summary", "no_folder/runs.jsonl"]
     lines = report(*OUT_OF_TIME, "--report-lines", 16, *files, *ALL, code=FAILED)
     assert all("wasn't saved" in line for line in lines[:2]), lines
     check(lines[2:], 16, "  67  (in 33 more rows)")
-
-
-only_whole_numbers_from_16_are_accepted()
-as_few_rows_go_as_will_do()
-the_explanation_the_record_and_the_summary_are_of_the_whole_tree()
-the_commands_own_output_doesnt_count()
-messages_about_unsaved_files_dont_count()

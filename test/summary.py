@@ -9,7 +9,7 @@ import subprocess
 import time
 from pathlib import Path
 
-from harness import FAILED, PROGRAM, STOPPED, finish, run, script, start
+from harness import FAILED, PROGRAM, STOPPED, case, finish, run, script, start
 
 FILE = Path("class.jsonl")
 SUMMARY = ["--summary", FILE]
@@ -30,6 +30,7 @@ def take(*keys):
     return tuple(line[key] for key in keys)
 
 
+@case
 def a_class_is_graded():
     script("ok.sh", "for i in 1 2 3; do sleep 0.4 & done\nwait\necho done\nexit 123\n")
     script("stuck.sh", "echo started\nsleep 30\necho never\n")
@@ -57,6 +58,7 @@ def a_class_is_graded():
     assert f"after {lines[3]['seconds']:.2f}s." in report and "Pattern: launching loop" in report
 
 
+@case
 def a_models_peaks_are_the_least_budgets_that_it_passes():
     model = ["sh", "-c", "for i in 1 2 3 4 5 6; do sleep 0.5 & done; wait"]
     run(0, *SUMMARY, "--max-rate", 1, *model)
@@ -73,6 +75,7 @@ def a_models_peaks_are_the_least_budgets_that_it_passes():
         assert take("outcome") == (outcome,)
 
 
+@case
 def only_the_commands_own_ending_is_its_exit_code():
     run(137, *SUMMARY, "sh", "-c", "kill -9 $$")
     assert take("outcome", "command_exit") == ("finished", 137)
@@ -83,6 +86,7 @@ def only_the_commands_own_ending_is_its_exit_code():
     assert take("outcome", "command_exit") == ("live", 6)
 
 
+@case
 def a_command_that_cant_be_run_has_a_line_and_wrong_options_dont():
     run(126, *SUMMARY, script("bare", "echo hello\n"))
     assert take("outcome", "seconds", "peaks") == ("unstarted", 0, NO_PEAKS)
@@ -91,6 +95,7 @@ def a_command_that_cant_be_run_has_a_line_and_wrong_options_dont():
     assert not FILE.exists()
 
 
+@case
 def a_watcher_that_starts_a_copy_adds_one_line_with_the_same_words():
     words = [b"true", b"a\xffb", b"\xe2\x82", "é\uf7ff\U0010ffff".encode(), b'"\\\n\x01', b"", b"--x"]
     for prefix in [[], ["sh", "-c", 'sleep 0.5 & exec "$@"', "sh"]]:
@@ -98,6 +103,7 @@ def a_watcher_that_starts_a_copy_adds_one_line_with_the_same_words():
         assert take("command") == ([word.decode(errors="replace") for word in words],)
 
 
+@case
 def a_signal_is_an_outcome():
     for summary, code in [("no_folder/class.jsonl", FAILED), (FILE, -signal.SIGTERM)]:
         process = start("--summary", summary, "sh", "-c", "echo ready; sleep 30")
@@ -107,6 +113,7 @@ def a_signal_is_an_outcome():
     assert take("outcome", "command_exit", "pattern", "all_ended") == ("signal", None, None, True)
 
 
+@case
 def a_line_that_cant_be_saved_is_a_failure():
     lost = ["--summary", "no_folder/class.jsonl"]
     for arguments, output, also in [
@@ -120,6 +127,7 @@ def a_line_that_cant_be_saved_is_a_failure():
     assert Path("run.tsv").exists()
 
 
+@case
 def a_line_that_only_partly_fits_is_taken_back():
     FILE.write_text(EARLIER)
     process = start(*SUMMARY, "true", "x" * 5000, prefix=["sh", "-c", 'ulimit -f 1; exec "$@"', "sh"])
@@ -127,6 +135,7 @@ def a_line_that_only_partly_fits_is_taken_back():
     assert take_lines() == [{"earlier": True}]
 
 
+@case
 def the_summarys_file_is_refused_for_the_record():
     FILE.write_text(EARLIER)
     output, errors = run(FAILED, *SUMMARY, "--record", f"./{FILE}", *STOPPED_RUN)
@@ -134,6 +143,7 @@ def the_summarys_file_is_refused_for_the_record():
     assert take_lines() == [{"earlier": True}]
 
 
+@case
 def no_two_names_for_one_file_lose_a_line():
     """Each name has the command that makes it lead to the file, before the run or during it."""
     names = {
@@ -158,17 +168,18 @@ def no_two_names_for_one_file_lose_a_line():
         output, errors = run(FAILED, "--summary", summary, "--record", record, *STOPPED_RUN[:-1],
                              f"{making}; {STOPPED_RUN[-1]}")
         text = FILE.read_text() if FILE.exists() else ""
-        case = (summary, record, earlier, is_made_by_run, errors, text)
+        details = (summary, record, earlier, is_made_by_run, errors, text)
         if output == "":
-            assert "--record" in errors and "--summary" in errors, case
-            assert (text, FILE.exists()) == (earlier, existed), case
+            assert "--record" in errors and "--summary" in errors, details
+            assert (text, FILE.exists()) == (earlier, existed), details
         else:
-            assert is_made_by_run and text.startswith(earlier), case
+            assert is_made_by_run and text.startswith(earlier), details
             added = [json.loads(line)["outcome"] for line in text[len(earlier):].splitlines()]
-            assert added == ([] if "the summary wasn't saved" in errors else ["linger"]), case
+            assert added == ([] if "the summary wasn't saved" in errors else ["linger"]), details
     FILE.unlink()
 
 
+@case
 def a_place_where_nothing_is_erased_may_have_both():
     for path in ["/dev/null", os.ttyname(os.openpty()[1])]:
         run(STOPPED, "--summary", path, "--record", path, *STOPPED_RUN)
@@ -180,6 +191,7 @@ def a_place_where_nothing_is_erased_may_have_both():
         assert json.loads(line)["outcome"] == "linger" and columns.startswith("pid\t")
 
 
+@case
 def a_closed_standard_error_loses_no_line():
     reader, writer = os.pipe()
     os.close(reader)
@@ -191,6 +203,7 @@ def a_closed_standard_error_loses_no_line():
             assert take("outcome") == (outcome,)
 
 
+@case
 def many_watchers_share_a_file():
     labels = [f"{number:02}" * 40_000 for number in range(40)]
     watchers = [start(*SUMMARY, "sh", "-c", "read line; true", label) for label in labels]
@@ -214,6 +227,7 @@ def signal_while_it_waits_its_turn():
     return process, holder
 
 
+@case
 def a_late_signal_loses_no_line_unless_the_file_stays_locked():
     process, holder = signal_while_it_waits_its_turn()
     time.sleep(0.2)
@@ -224,22 +238,3 @@ def a_late_signal_loses_no_line_unless_the_file_stays_locked():
     process, holder = signal_while_it_waits_its_turn()
     assert "the summary wasn't saved" in finish(process, FAILED)[1]
     assert take_lines() == []
-
-
-for case in [
-    a_class_is_graded,
-    a_models_peaks_are_the_least_budgets_that_it_passes,
-    only_the_commands_own_ending_is_its_exit_code,
-    a_command_that_cant_be_run_has_a_line_and_wrong_options_dont,
-    a_watcher_that_starts_a_copy_adds_one_line_with_the_same_words,
-    a_signal_is_an_outcome,
-    a_line_that_cant_be_saved_is_a_failure,
-    a_line_that_only_partly_fits_is_taken_back,
-    the_summarys_file_is_refused_for_the_record,
-    no_two_names_for_one_file_lose_a_line,
-    a_place_where_nothing_is_erased_may_have_both,
-    a_closed_standard_error_loses_no_line,
-    many_watchers_share_a_file,
-    a_late_signal_loses_no_line_unless_the_file_stays_locked,
-]:
-    case()

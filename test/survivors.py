@@ -10,7 +10,9 @@ from contextlib import contextmanager, suppress
 from pathlib import Path
 
 import restricted
-from harness import PROGRAM, STOPPED, SURVIVED, finish, read_record, script, start, state_of
+from harness import (
+    PROGRAM, STOPPED, SURVIVED, Unsupported, case, finish, read_record, script, start, state_of,
+)
 
 # The command, a child, and a child and grandchild in a session of their own each print their pid.
 FAMILY = script("family.py", """
@@ -27,10 +29,6 @@ elif os.fork() == 0:
     announce()
 time.sleep(60)
 """)
-
-
-class Unsupported(Exception):
-    pass
 
 
 def prefix_for(restriction):
@@ -75,6 +73,7 @@ def stop(watcher):
     return report, {int(pid): why for pid, why in named}
 
 
+@case
 def members_that_refuse_signals_run_on():
     with watched_family("refused-signals") as (watcher, pids):
         report, named = stop(watcher)
@@ -83,6 +82,7 @@ def members_that_refuse_signals_run_on():
         assert all(state_of(pid) == "S" for pid in pids)
 
 
+@case
 def members_that_run_on_are_recorded_by_their_whole_names():
     name = "week3_assignment_family.py"
     command = script(name, f"#!{sys.executable}\n{Path(FAMILY).read_text()}")
@@ -92,6 +92,7 @@ def members_that_run_on_are_recorded_by_their_whole_names():
         assert [row.program for row in rows] == [name] * 4, rows
 
 
+@case
 def members_whose_kills_are_lost_were_frozen_and_recorded():
     with watched_family("lost-kills") as (watcher, pids):
         report, named = stop(watcher)
@@ -102,6 +103,7 @@ def members_whose_kills_are_lost_were_frozen_and_recorded():
         assert sorted(int(row.pid) for row in rows) == sorted(pids), rows
 
 
+@case
 def only_the_member_that_a_debugger_holds_is_named():
     seize, detach, stop_at_exit = 0x4206, 17, 0x40
     with watched_family() as (watcher, (command, *others)):
@@ -118,6 +120,7 @@ def only_the_member_that_a_debugger_holds_is_named():
         restricted.call(restricted.libc.ptrace, detach, command, 0, 0)
 
 
+@case
 def a_hidden_member_outside_the_group_is_named():
     with watched_family("hidden-processes") as (watcher, (_, *others)):
         [leader] = [pid for pid in others if os.getsid(pid) == pid]
@@ -127,6 +130,7 @@ def a_hidden_member_outside_the_group_is_named():
         assert list(named) == [leader], report
 
 
+@case
 def survivors_come_before_a_lost_summary():
     with watched_family("refused-signals", summary="no_folder/runs.jsonl") as (watcher, _):
         watcher.terminate()
@@ -134,6 +138,7 @@ def survivors_come_before_a_lost_summary():
         assert "the summary wasn't saved" in Path("report.txt").read_text()
 
 
+@case
 def survivors_come_before_the_limit_on_lines():
     crowd = ["sh", "-c", "echo $$; for i in $(seq 19); do sleep 30 & echo $!; done; wait"]
     limit = ["--report-lines", "16"]
@@ -143,32 +148,14 @@ def survivors_come_before_the_limit_on_lines():
         assert re.search(r"\n\n  20  \(in \d more rows\)\n  ──\n", report), report
 
 
+@case
 def a_hidden_run_is_over_once_it_has_finished():
     command = [PROGRAM, "sh", "-c", "(sleep 0.3; echo late > late.txt) & exit 7"]
     assert subprocess.run([*prefix_for("hidden-processes"), *command], timeout=15).returncode == 7
     assert Path("late.txt").exists()
 
 
+@case
 def a_hidden_run_is_ended_after_its_command_has_gone():
     command = ["--linger", "200ms", "sh", "-c", "(sleep 30; true) & exit 7"]
     finish(start(*command, prefix=prefix_for("hidden-processes")), STOPPED)
-
-
-unsupported = []
-for case in [
-    members_that_refuse_signals_run_on,
-    members_that_run_on_are_recorded_by_their_whole_names,
-    members_whose_kills_are_lost_were_frozen_and_recorded,
-    only_the_member_that_a_debugger_holds_is_named,
-    a_hidden_member_outside_the_group_is_named,
-    survivors_come_before_a_lost_summary,
-    survivors_come_before_the_limit_on_lines,
-    a_hidden_run_is_over_once_it_has_finished,
-    a_hidden_run_is_ended_after_its_command_has_gone,
-]:
-    try:
-        case()
-    except Unsupported as what:
-        unsupported.append(str(what))
-if unsupported:
-    Path(os.environ["SKIP_FILE"]).write_text(f"this kernel can't test {', '.join(unsupported)}")
