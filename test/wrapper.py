@@ -6,122 +6,163 @@ import subprocess
 import time
 from contextlib import suppress
 from pathlib import Path
+from textwrap import dedent
 
-from harness import EXAMPLES, FAILED, STOPPED, finish, run, script, start, state_of
+from harness import EXAMPLES, FAILED, STOPPED, case, finish, run, script, start, state_of
 
-# Arguments, streams and exit codes pass through, and the wrapper adds nothing.
-assert run(7, "sh", "-c", 'cat; echo "$1" >&2; exit 7', "sh", "--max-live", input="in") == (
-    "in", "--max-live\n")
-assert run(128 + signal.SIGUSR1, "sh", "-c", "kill -USR1 0") == ("", "")
-assert run(0, "sh", "-c", "(sleep 0.3; echo late) &") == ("late\n", "")
-
-assert "wasn't found" in run(127, "./missing")[1]
-assert "#! line" in run(126, script("bare", "echo hello\n"))[1]
-Path("plain").write_text("#!/bin/sh\n")
-assert "permission denied" in run(126, "./plain")[1]
-assert "can't run ./plain/below" in run(126, "./plain/below")[1]
-assert "--max-live" in run(FAILED, "--max-live", "0", "true")[1]
-assert "--burst-time" in run(FAILED, "--burst-time=-1s", "true")[1]
-
-# Whatever is wrong with the command's file, the exit code is the one that env gives.
-os.symlink("circle", "circle")
-with open(script("busy", "#!/bin/sh\n"), "a"):
-    for command in ["./circle", "./busy", "./" + "x" * 300, "/", script("lost", "#!/missing\n")]:
-        code = subprocess.run(["env", command], capture_output=True).returncode
-        assert code == 0 or "can't run" in run(code, command)[1]
-
-# A burst is left alone within its allowance, and not without one.
-assert run(0, "--burst-time", "20s", EXAMPLES / "burst.sh") == ("all done\n", "")
-run(STOPPED, "--max-live", "10", "--burst-factor", "1", EXAMPLES / "burst.sh")
-
-# A pool that never has more than its budget is left alone, however fast its jobs are replaced.
-assert run(0, "--max-live", 21, "--burst-factor", 1, "--max-rate", 1000000,
-           "xargs", "-n1", "-P20", "sleep", input="0.01\n" * 2000) == ("", "")
-
-# A process with the same name, user and parent is no part of the run.
-bystander = subprocess.Popen(["sleep", "30"])
-try:
-    for example in ["recursion.sh", "loop.sh", "no_waits.py"]:
-        run(STOPPED, EXAMPLES / example)
-    assert state_of(bystander.pid) == "S"
-finally:
-    bystander.kill()
-
-# Leaving the group, the session and the parent is no escape.
-run(STOPPED, "--max-live", "10", "sh", "-c", "for i in $(seq 100); do (setsid sleep 30 &); done")
-
-# Nor is a relay, which never has more than a few members at once.
-relay = script("relay.sh", """#!/bin/sh
-[ "$1" -lt 200 ] || exec sleep 30
-sleep 0.05
-"$0" $(($1 + 1)) &
-""")
-assert "--max-depth" in run(STOPPED, relay, 1)[1]
-
-# Nor is forking from a second thread, even after the first has exited.
-run(STOPPED, "--max-live", "10", "python3", "-c", """
-import ctypes, subprocess, threading, time
-def launch():
-    time.sleep(0.2)
-    children = [subprocess.Popen(["sleep", "30"], start_new_session=True) for _ in range(100)]
-    time.sleep(30)
-threading.Thread(target=launch).start()
-ctypes.CDLL(None).pthread_exit(None)
-""")
-
-# Nor is a relay of threads, each of which is gone by the time that it's looked at.
-run(STOPPED, "--max-live", "10", "python3", "-c", """
-import _thread, ctypes, subprocess, time
-deadline = time.monotonic() + 2
-def hop():
-    if time.monotonic() < deadline:
-        return _thread.start_new_thread(hop, ())
-    for child in [subprocess.Popen(["sleep", "10"]) for _ in range(50)]:
-        child.wait()
-hop()
-ctypes.CDLL(None).pthread_exit(None)
-""")
-
-# A child that the wrapper inherits is no part of the run. Nor is an orphan that it leaves meanwhile.
 INHERITING = ["sh", "-c", """
     (sleep 0.1; sleep 30 & echo $! > orphan) >/dev/null 2>&1 &
     sleep 30 >/dev/null 2>&1 & echo $! > sibling
     exec "$@"
 """, "sh"]
-late_loop = 'until [ -s orphan ]; do sleep 0.05; done; sleep 0.1; exec "$0"'
-finish(start("sh", "-c", late_loop, EXAMPLES / "loop.sh", prefix=INHERITING), STOPPED)
-for name in ["sibling", "orphan"]:
-    pid = int(Path(name).read_text())
-    assert state_of(pid) == "S"
-    os.kill(pid, signal.SIGKILL)
-
 WITH_A_CHILD = ["sh", "-c", 'sleep 0.5 & exec "$@"', "sh"]
-assert finish(start("sh", "-c", "cat; exit 7", prefix=WITH_A_CHILD), 7, "in") == ("in", "")
 
-# A signal to the wrapper ends the whole run. Ctrl-Z doesn't suspend the watch.
-for sign, prefix in [
-    (signal.SIGINT, []), (signal.SIGTERM, []), (signal.SIGXCPU, []), (signal.SIGTERM, WITH_A_CHILD),
-]:
-    stubborn = "trap '' INT TERM; setsid sleep 30 & echo ready; sleep 30"
-    process = start("sh", "-c", stubborn, prefix=prefix)
-    assert process.stdout.readline() == "ready\n"
-    process.send_signal(signal.SIGTSTP)
-    time.sleep(0.1)
-    assert state_of(process.pid) != "T"
-    process.send_signal(sign)
-    assert f"received {sign.name}" in finish(process, -sign)[1]
-
-# No signal ends the wrapper and leaves the run, except those that a Stet program can't catch.
+# A Stet program can't catch these.
 BEYOND_HELP = "KILL STOP TTIN TTOU ABRT TRAP ILL BUS FPE SEGV SYS STKFLT".split()
-signs = signal.valid_signals() - {getattr(signal, f"SIG{name}") for name in BEYOND_HELP}
-unreported = []
-for sign in sorted(signs):
-    process = start("sh", "-c", "echo ready; exec cat")
-    assert process.stdout.readline() == "ready\n"
-    process.send_signal(sign)
-    with suppress(subprocess.TimeoutExpired):  # A harmless signal leaves it watching.
-        process.wait(timeout=0.5)
-    report = process.communicate(timeout=25)[1]
-    if process.returncode != 0 and "Every process of the run has ended." not in report:
-        unreported.append(int(sign))
-assert not unreported, unreported
+
+
+@case
+def arguments_streams_and_exit_codes_pass_through_unchanged():
+    assert run(7, "sh", "-c", 'cat; echo "$1" >&2; exit 7', "sh", "--max-live", input="in") == (
+        "in", "--max-live\n")
+    assert run(128 + signal.SIGUSR1, "sh", "-c", "kill -USR1 0") == ("", "")
+    assert run(0, "sh", "-c", "(sleep 0.3; echo late) &") == ("late\n", "")
+
+
+@case
+def a_command_that_cant_be_run_is_explained():
+    assert "wasn't found" in run(127, "./missing")[1]
+    assert "#! line" in run(126, script("bare", "echo hello\n"))[1]
+    Path("plain").write_text("#!/bin/sh\n")
+    assert "permission denied" in run(126, "./plain")[1]
+    assert "can't run ./plain/below" in run(126, "./plain/below")[1]
+
+
+@case
+def a_wrong_option_is_named():
+    assert "--max-live" in run(FAILED, "--max-live", "0", "true")[1]
+    assert "--burst-time" in run(FAILED, "--burst-time=-1s", "true")[1]
+
+
+@case
+def a_command_that_cant_be_run_has_the_exit_code_that_env_gives():
+    os.symlink("circle", "circle")
+    with open(script("busy", "#!/bin/sh\n"), "a"):
+        for command in ["./circle", "./busy", "./" + "x" * 300, "/", script("lost", "#!/missing\n")]:
+            code = subprocess.run(["env", command], capture_output=True).returncode
+            assert code == 0 or "can't run" in run(code, command)[1]
+
+
+@case
+def a_burst_is_left_alone_only_within_its_allowance():
+    assert run(0, "--burst-time", "20s", EXAMPLES / "burst.sh") == ("all done\n", "")
+    run(STOPPED, "--max-live", "10", "--burst-factor", "1", EXAMPLES / "burst.sh")
+
+
+@case
+def a_pool_within_its_budget_is_left_alone_however_fast_its_jobs_are_replaced():
+    assert run(0, "--max-live", 21, "--burst-factor", 1, "--max-rate", 1000000,
+               "xargs", "-n1", "-P20", "sleep", input="0.01\n" * 2000) == ("", "")
+
+
+@case
+def a_bystander_with_the_same_name_user_and_parent_is_spared():
+    bystander = subprocess.Popen(["sleep", "30"])
+    try:
+        for example in ["recursion.sh", "loop.sh", "no_waits.py"]:
+            run(STOPPED, EXAMPLES / example)
+        assert state_of(bystander.pid) == "S"
+    finally:
+        bystander.kill()
+
+
+@case
+def leaving_the_group_the_session_and_the_parent_is_no_escape():
+    run(STOPPED, "--max-live", "10", "sh", "-c", "for i in $(seq 100); do (setsid sleep 30 &); done")
+
+
+@case
+def a_relay_with_few_members_at_once_is_no_escape():
+    relay = script("relay.sh", """\
+        #!/bin/sh
+        [ "$1" -lt 200 ] || exec sleep 30
+        sleep 0.05
+        "$0" $(($1 + 1)) &
+    """)
+    assert "--max-depth" in run(STOPPED, relay, 1)[1]
+
+
+@case
+def forking_from_a_second_thread_after_the_first_has_exited_is_no_escape():
+    run(STOPPED, "--max-live", "10", "python3", "-c", dedent("""
+        import ctypes, subprocess, threading, time
+        def launch():
+            time.sleep(0.2)
+            children = [subprocess.Popen(["sleep", "30"], start_new_session=True) for _ in range(100)]
+            time.sleep(30)
+        threading.Thread(target=launch).start()
+        ctypes.CDLL(None).pthread_exit(None)
+    """))
+
+
+@case
+def a_relay_of_threads_is_no_escape():
+    """Each is gone by the time that it's looked at."""
+    run(STOPPED, "--max-live", "10", "python3", "-c", dedent("""
+        import _thread, ctypes, subprocess, time
+        deadline = time.monotonic() + 2
+        def hop():
+            if time.monotonic() < deadline:
+                return _thread.start_new_thread(hop, ())
+            for child in [subprocess.Popen(["sleep", "10"]) for _ in range(50)]:
+                child.wait()
+        hop()
+        ctypes.CDLL(None).pthread_exit(None)
+    """))
+
+
+@case
+def an_inherited_child_and_the_orphan_that_it_leaves_are_spared():
+    late_loop = 'until [ -s orphan ]; do sleep 0.05; done; sleep 0.1; exec "$0"'
+    finish(start("sh", "-c", late_loop, EXAMPLES / "loop.sh", prefix=INHERITING), STOPPED)
+    for name in ["sibling", "orphan"]:
+        pid = int(Path(name).read_text())
+        assert state_of(pid) == "S"
+        os.kill(pid, signal.SIGKILL)
+
+
+@case
+def a_wrapper_that_inherits_a_child_still_passes_the_command_through():
+    assert finish(start("sh", "-c", "cat; exit 7", prefix=WITH_A_CHILD), 7, "in") == ("in", "")
+
+
+@case
+def a_signal_ends_the_whole_run_and_ctrl_z_doesnt_suspend_the_watch():
+    for sign, prefix in [
+        (signal.SIGINT, []), (signal.SIGTERM, []), (signal.SIGXCPU, []),
+        (signal.SIGTERM, WITH_A_CHILD),
+    ]:
+        stubborn = "trap '' INT TERM; setsid sleep 30 & echo ready; sleep 30"
+        process = start("sh", "-c", stubborn, prefix=prefix)
+        assert process.stdout.readline() == "ready\n"
+        process.send_signal(signal.SIGTSTP)
+        time.sleep(0.1)
+        assert state_of(process.pid) != "T"
+        process.send_signal(sign)
+        assert f"received {sign.name}" in finish(process, -sign)[1]
+
+
+@case
+def no_signal_that_can_be_caught_ends_the_wrapper_and_leaves_the_run():
+    signs = signal.valid_signals() - {getattr(signal, f"SIG{name}") for name in BEYOND_HELP}
+    unreported = []
+    for sign in sorted(signs):
+        process = start("sh", "-c", "echo ready; exec cat")
+        assert process.stdout.readline() == "ready\n"
+        process.send_signal(sign)
+        with suppress(subprocess.TimeoutExpired):  # A harmless signal leaves it watching.
+            process.wait(timeout=0.5)
+        report = process.communicate(timeout=25)[1]
+        if process.returncode != 0 and "Every process of the run has ended." not in report:
+            unreported.append(int(sign))
+    assert not unreported, unreported
