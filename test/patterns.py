@@ -1,5 +1,6 @@
 #!/usr/bin/env python3
 """Real runaways of each kind are ended and explained, and the drawn counts add up."""
+import os
 import re
 
 from harness import EXAMPLES, FAILED, STOPPED, case, pool, read_record, run, script
@@ -31,6 +32,32 @@ def recursion_through_system_isnt_blamed_on_the_shell_in_between():
         os.system(f"python3 again.py {level + 1}; true") if level < 20 else time.sleep(30)
     """), 1)
     assert "python3 again.py starts itself" in report, report
+
+
+@case
+def a_scripts_levels_are_counted_whatever_options_each_is_run_with():
+    os.mkdir("hw")
+    script("hw/again.py", """
+        import os, sys
+        level = int(sys.argv[1])
+        os.system(f"python3 -u hw/again.py {level + 1}; true" if level < 4 else "sleep 30; true")
+    """)
+    command = ["sh", "-c", "python3 -W ignore hw/again.py 1; true"]
+    report = check("recursion", "--max-depth", 9, *command)
+    assert "\n  python3 again.py starts itself, and was nested 4 levels deep." in report, report
+
+
+@case
+def a_script_that_restarts_itself_slowly_is_recursion():
+    relay = script("relay.sh", "sleep 0.7\nif [ $1 -lt 10 ]; then sh relay.sh $(($1 + 1)) & fi\n")
+    report = check("recursion", "--max-depth", 3, "sh", relay, 1)
+    assert "Pattern: recursion\n  sh relay.sh starts itself" in report, report
+
+
+@case
+def a_chain_of_different_scripts_is_unclear():
+    script("b.sh", "sleep 30\ntrue\n")
+    check("unclear", "--max-depth", 2, "sh", script("a.sh", "sh b.sh\ntrue\n"))
 
 
 @case
@@ -104,9 +131,13 @@ def a_loop_is_a_loop_whatever_is_nested_in_its_jobs():
         seq 300 | while read i; do echo "$(get | wc -c)" & sleep 0.02; done
     """))
     assert "\n  bash loop.sh (pid " in report, report
-    report = check("launching loop", "--max-live", 215, "python3", script("jobs.py", """
+
+
+def loop_of_chains(jobs):
+    """Writes jobs.py, each of whose jobs is a chain of 11 forks."""
+    return script("jobs.py", f"""
         import os, time
-        for _ in range(20):
+        for _ in range({jobs}):
             if os.fork() == 0:
                 for _ in range(10):
                     if os.fork():
@@ -114,8 +145,15 @@ def a_loop_is_a_loop_whatever_is_nested_in_its_jobs():
                 time.sleep(30)
                 os._exit(0)
         time.sleep(30)
-    """))
+    """)
+
+
+@case
+def it_takes_20_nested_jobs_to_make_a_plain_loop():
+    report = check("launching loop", "--max-live", 215, "python3", loop_of_chains(20))
     assert "was seen to launch 20 processes." in report, report
+    report = check("recursion", "--max-live", 209, "python3", loop_of_chains(19))
+    assert "\n  python3 jobs.py starts itself, and was nested 12 levels deep." in report, report
 
 
 @case

@@ -36,6 +36,24 @@ def a_run_is_stopped_for_the_limit_that_it_outlasts():
 
 
 @case
+def a_run_that_lingers_is_recorded_with_each_status():
+    script("hold.py", """
+        import os, time
+        if os.fork() == 0:
+            os._exit(0)
+        time.sleep(30)
+    """)
+    main = script("main.sh", "python3 hold.py &\nsleep 1\n")
+    report = run(STOPPED, "--linger", "500ms", "--record", "run.tsv", "sh", main)[1]
+    assert "  3  recorded: 1 live, 1 uncollected, 1 exited" in report, report
+    assert [(row.generation, row.status, row.program) for row in read_record("run.tsv")] == [
+        ("1", "exited", "sh main.sh"),
+        ("2", "live", "python3 hold.py"),
+        ("3", "uncollected", "python3 hold.py"),
+    ], report
+
+
+@case
 def linger_counts_from_the_commands_exit_and_not_from_its_start():
     late = "sleep 1.5; (sleep 0.3; echo saved) & exit 4"
     assert run(4, "--linger", "1s", "sh", "-c", late) == ("saved\n", "")

@@ -27,6 +27,8 @@ def arguments_streams_and_exit_codes_pass_through_unchanged():
         "in", "--max-live\n")
     assert run(128 + signal.SIGUSR1, "sh", "-c", "kill -USR1 0") == ("", "")
     assert run(0, "sh", "-c", "(sleep 0.3; echo late) &") == ("late\n", "")
+    echo = script("echo.sh", 'cat\necho "$1 $2"\nexit 7\n')
+    assert run(7, "sh", echo, "--max-live", 0, input="typed\n") == ("typed\n--max-live 0\n", "")
 
 
 @case
@@ -57,6 +59,12 @@ def a_command_that_cant_be_run_has_the_exit_code_that_env_gives():
 def a_burst_is_left_alone_only_within_its_allowance():
     assert run(0, "--burst-time", "20s", EXAMPLES / "burst.sh") == ("all done\n", "")
     run(STOPPED, "--max-live", "10", "--burst-factor", "1", EXAMPLES / "burst.sh")
+
+
+@case
+def a_burst_may_reach_its_ceiling():
+    burst = script("burst.sh", "for i in 1 2 3 4 5 6 7 8 9; do sleep 0.4 & done\nwait\necho done\n")
+    assert run(0, "--max-live", 5, "--burst-time", "5s", "sh", burst) == ("done\n", "")
 
 
 @case
