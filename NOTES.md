@@ -1,8 +1,5 @@
 # Notes
 
-## Open questions
-None.
-
 ## Rules that must always hold
 1. Only processes traced to this run are frozen or killed, even if the command has gone and a
    stranger has its pid. Once the command has been collected, its group is signaled only just after
@@ -43,15 +40,9 @@ None.
     stopped.
 
 ## Other rules that a user would notice
-- In a burst, depth, live members and uncollected children may each pass their budget by a set
-  factor for a set time, and births may run ahead of their rate by a set count. All are options.
-- A run is over when its last member is gone, and not when the command exits. So a command that
-  leaves a server behind keeps the watcher waiting, unless there's a time limit.
 - A time limit has passed once exactly its time has gone by. It stops a run only if some process is
   still alive after that, so finished children that the command never waited for don't count.
-- Samples come every 1 ms while the tree is changing, and up to 20 ms apart while it isn't. Only
-  births that a sample sees are counted, so a loop that forks and waits for 900 instant children a
-  second can pass the default rate of 100.
+- Samples come every 1 ms while the tree is changing, and up to 20 ms apart while it isn't.
 - A count of live or uncollected members that's over budget is checked by a second look, and only
   those that haven't changed are held against the run.
 - A newcomer may have been born at any time since the last scan but one began, and gets the benefit
@@ -73,28 +64,24 @@ None.
 - A script's name is its interpreter's first argument that's neither an option nor an option's
   value. Only the common options are known, so a rare one's value may be taken for the script.
   A script with its own interpreter's very name, such as ./sh, is shown as `sh sh`.
-- A long name is completed from the process's executable, or else its command line. So if a link's
-  target or a script's interpreter shares its first 15 bytes, that file's name is used. A process
-  that renames itself after a path that it was given may get that path's whole name.
+- A long name is completed from the process's executable, or else its command line. So a script
+  whose first 15 bytes are its interpreter's gets that interpreter's name, as a link does under
+  rule 9. A process that renames itself after a path that it was given may get that path's whole name.
 - A name is read when a process is seen to start a program, and every 200 ms after that. A read is
-  given up after 20 ms, and then none is tried for 180 ms. Sampling comes first (rule 15), so
-  while several names hang, or in a tree of thousands, a process may finish unnamed though it lasted
-  half a second.
+  given up after 20 ms, and then none is tried for 180 ms. Sampling comes first, for rule 15.
 - Names are read again for the record. That may take 3 seconds in all, and for stopped members a
   second more, plus 1 ms a member. Any that are still unread keep the name that was read before, or
   else their first 15 bytes. Reading takes a thread, so none is read if the user's process limit
   fills before the watcher has one.
 - A finished process whose name wasn't read gets the rest from a fork of its own, or from its
   parent if it's a fork. A live fork keeps its name if its parent goes on to run another file,
-  unless that name looks incomplete. So a live fork of a bare `sh` can take the name of the script
+  unless its own looks incomplete. So a live fork of a bare `sh` can take the name of the script
   that its parent goes on to run.
-- Finished ancestors whose cut names fit a script's count as its earlier copies, unless the tree
-  suggests that they only launched it. So a recursion's levels may be out by a few. Rule 7 goes by
-  the recorded names alone.
-- In judging recursion, a finished interpreter whose script wasn't read is taken to run the last
-  finished script before it in the record that has that interpreter. Its recorded name stays, and
-  rule 7 goes by that.
-- The pattern is reported as "unclear" if the tree shows none of the three.
+- In judging recursion, unread names are guessed at. Finished ancestors whose cut names fit a script's
+  count as its earlier copies, unless the tree suggests that they only launched it, so a recursion's
+  levels may be out by a few. Unless the run was stopped for uncollected children, a finished
+  interpreter whose script wasn't read is taken to run the last finished script before it in the
+  record that has that interpreter. Neither guess affects the record or rule 7.
 - A `--report-lines` above 2^63 - 1 is refused as out of range.
 - Under `--report-lines`, even the command's own row may go. A tree of just one row keeps it, since
   replacing it would save nothing. The line `(parents that exited before they were seen)` is a row
@@ -110,24 +97,18 @@ None.
 - If `--record` only comes to name the summary's file during the run, as by a new link, the record
   isn't saved. Standard output or error may take both, even if it goes to a file, but only if both
   options name it as /dev/stdout, /dev/stderr, /dev/fd/1 or /dev/fd/2.
-- The command runs in a session of its own, at 10 more niceness. It can read a terminal on its
-  standard input, but can't open /dev/tty, as a password prompt would. It doesn't get the
-  environment variables whose names begin with `STET_`.
-- Ctrl-C, or another signal that would end the watcher, ends the run as a breach would, with no
+- The command runs at 10 more niceness. It doesn't get the environment variables whose names begin
+  with `STET_`.
+- Any signal that would end the watcher, and that it can catch, ends the run as Ctrl-C does, with no
   pattern in the report. If nothing survived, and any record and summary were saved, the watcher
-  then dies of that signal. Ctrl-Z is ignored. The watcher can't catch SIGKILL or the signal of a
-  crash, such as SIGABRT, which take the command with it, add no line to a summary, and leave the
-  rest of the run going, unwatched. Nor can it catch SIGSTOP, SIGTTIN or SIGTTOU, which suspend the
-  watch and not the run.
-- A child that /proc hides, such as another user's under `hidepid`, isn't traced, and doesn't count
-  toward the budgets, so a runaway made only of them isn't stopped. It keeps the watch going, and is
-  named as a survivor if the run is stopped. That lasts until it ends, if it's the command or an
-  orphan, and otherwise until it's collected.
+  then dies of that signal. Ctrl-Z is ignored, but SIGSTOP, SIGTTIN and SIGTTOU suspend the watcher.
+- A child that /proc hides isn't traced, but it keeps the watch going, and is named as a survivor if
+  the run is stopped. That lasts until it ends, if it's the command or an orphan, and otherwise until
+  it's collected.
 - A hidden process's descendants can't be found, and under `hidepid=2` a surviving parent's hidden
   child looks like one that has just left. The report names the ancestor that couldn't be inspected,
   or says that it may have missed some.
 - A command that hides after it was traced counts as live until it ends. While any traced member
   can't be read, no scan counts as settled, and a report says so.
-- A script with no `#!` line isn't handed to a shell. It's refused, with exit code 126.
 - A watcher that inherits children, or is process 1, starts a copy of itself to do the watching, so
   that they aren't taken for the run.
