@@ -1,7 +1,5 @@
-// Works out which pattern caused a run's growth. Each pattern that the record shows is weighed by
-// how many processes it accounts for, and the heaviest is the answer. But fixed rules come first:
-// one says whether missing waits are to blame for uncollected children, and one finds a plain loop
-// behind a crowd of live processes.
+// Works out which pattern caused a run's growth. The two rules in pattern/fixed_rules.stet come
+// first. Where neither gives an answer, it's the heaviest suspect from pattern/suspects.stet.
 part pattern/counts, pattern/fixed_rules, pattern/guesses, pattern/suspects, proofs/pattern
 
 import ./budget { Breach }

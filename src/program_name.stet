@@ -1,7 +1,7 @@
 // What's known of the name of a recorded process's program.
 //
-// A process may finish before its name is read, and then has only the part that Linux kept. Three
-// steps make up for that. One changes the record, and so the drawn tree and the --record file:
+// A process may finish or hang before its name is read, and then has only the part that Linux kept.
+// Three steps make up for that. One changes the record, and so the drawn tree and the saved file:
 // - `complete_names_from_forks`, in record.stet, takes a name from a fork or from a fork's parent.
 //
 // The others, in pattern/guesses.stet, only guess, and affect nothing but the explanation:

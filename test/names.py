@@ -93,7 +93,8 @@ def a_program_that_is_misnamed_linked_or_removed_has_its_whole_name():
 
 @case
 def a_name_that_linux_cut_in_the_middle_of_a_letter_is_completed():
-    check("  第3週の課題その1.sh (pid ", "--max-live", 5, shell_script("第3週の課題その1.sh", CROWD))
+    check("  第3週の課題その1.sh (pid ", "--max-live", 5,
+          shell_script("第3週の課題その1.sh", CROWD))
 
 
 @case

@@ -49,8 +49,9 @@ def a_wrong_option_is_named():
 @case
 def a_command_that_cant_be_run_has_the_exit_code_that_env_gives():
     os.symlink("circle", "circle")
+    lost = script("lost", "#!/missing\n")
     with open(script("busy", "#!/bin/sh\n"), "a"):
-        for command in ["./circle", "./busy", "./" + "x" * 300, "/", script("lost", "#!/missing\n")]:
+        for command in ["./circle", "./busy", "./" + "x" * 300, "/", lost]:
             code = subprocess.run(["env", command], capture_output=True).returncode
             assert code == 0 or "can't run" in run(code, command)[1]
 
@@ -86,7 +87,8 @@ def a_bystander_with_the_same_name_user_and_parent_is_spared():
 
 @case
 def leaving_the_group_the_session_and_the_parent_is_no_escape():
-    run(STOPPED, "--max-live", "10", "sh", "-c", "for i in $(seq 100); do (setsid sleep 30 &); done")
+    run(STOPPED, "--max-live", "10",
+        "sh", "-c", "for i in $(seq 100); do (setsid sleep 30 &); done")
 
 
 @case
@@ -106,7 +108,8 @@ def forking_from_a_second_thread_after_the_first_has_exited_is_no_escape():
         import ctypes, subprocess, threading, time
         def launch():
             time.sleep(0.2)
-            children = [subprocess.Popen(["sleep", "30"], start_new_session=True) for _ in range(100)]
+            children = [subprocess.Popen(["sleep", "30"], start_new_session=True)
+                        for _ in range(100)]
             time.sleep(30)
         threading.Thread(target=launch).start()
         ctypes.CDLL(None).pthread_exit(None)
